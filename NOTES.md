@@ -1,0 +1,16 @@
+# Notes
+
+## Open questions about the spec
+- **Is a value before the first heading "beyond the last heading"?** It's taken to be, since charts run in both directions. So both ends refuse until they're opened, each by itself, even under the lowest heading of a next-higher axis.
+- **Are a blank and a forbidden cell the same thing?** They're taken to be. No footnote can fill a blank. Enter "not permitted unless…" as a figure with a footnote that forbids it.
+- **Does a footnote come before interpolation or after?** One on a cell or a heading changes the cell before, and a general note changes the figure after. Either way its conditions are about the point that was asked for, and not the headings that it was moved to.
+- **What if several footnotes apply?** They all do, in the order that they were entered, so a replacement discards what came before it. The answer lists every one.
+
+## Rules that must always hold
+1. A point on the headings gives me that cell exactly, unless a footnote applies.
+2. No figure that I get draws on a blank or forbidden cell.
+3. A value beyond an axis's headings is refused, unless I allowed it for that end of that axis.
+4. A value between headings is treated as its own axis says, and nothing is ever rounded.
+5. A footnote applies exactly when its conditions hold. If my point doesn't say whether they do, I'm refused, and never given the figure without it.
+6. An answer lists the cells and notes that it used, and they add up to its figure. A refusal names what stopped it.
+7. I can't read from a chart in which I left a cell out or entered one twice.

@@ -1,0 +1,3 @@
+// Reads printed lookup charts, small print included.
+
+pub module
