@@ -1,3 +1,7 @@
 // Reads printed lookup charts, small print included.
 
 pub module
+
+import ./chart/figure
+
+pub type Figure = figure.Figure
