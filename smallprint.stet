@@ -2,6 +2,12 @@
 
 pub module
 
+import ./chart/axis
 import ./chart/figure
+import ./chart/problems
 
 pub type Figure = figure.Figure
+pub type Axis = axis.Axis
+pub type Policy = axis.Policy
+pub type Mistake = problems.Mistake
+pub type Refusal = problems.Refusal

@@ -168,3 +168,11 @@ pub spec fn Figure.equals(self, other: Figure) -> Bool { @is_ratio(other.top(), 
 pub spec fn Figure.is_below(self, other: Figure) -> Bool {
   @top() * other.bottom() < other.top() * @bottom()
 }
+
+pub proof fn Figure.order_carries(self, middle: Figure, last: Figure) {
+  claim if not middle.is_below(self) and middle.is_below(last) { @is_below(last) }
+
+  scaling_keeps_order(@top() * middle.bottom(), middle.top() * @bottom(), last.bottom())
+  scaling_keeps_order(middle.top() * last.bottom(), last.top() * middle.bottom(), @bottom())
+  scaling_keeps_order(@top() * last.bottom(), last.top() * @bottom(), middle.bottom())
+}

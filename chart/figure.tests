@@ -1,4 +1,4 @@
-fn figure(text: Str) -> Figure { Figure.read(text) else panic("{text} is a number") }
+import ./helpers { figure }
 
 fn reprinted(text: Str) -> Text? { Figure.read(text).map(number => "{number}") }
 

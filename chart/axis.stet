@@ -1,0 +1,142 @@
+// An axis of a chart, and the rule that takes a value to its headings.
+import ./figure { Figure }
+import ./input { Input }
+import ./problems { Mistake, Refusal, entered_number }
+
+// What an axis does with a value between two headings. Higher and lower are about the numbers, and
+// not where they're printed.
+pub type Policy = exact | next_higher | next_lower | interpolated
+
+// Where a value falls. `between` is `share` of the way from the heading `lower` to the next one.
+pub type Stop = on(heading: Size) | between(lower: Size, share: Figure)
+
+// `headings` is the text of each heading, and `numbers` its value. Both are kept lowest first, even
+// if they're printed the other way.
+pub type Axis {
+  internal readonly input: Input,
+  internal readonly policy: Policy,
+  internal readonly headings: List<Text>,
+  internal readonly numbers: List<Figure>,
+  is_descending: Bool,
+}
+  claim @headings.size == @numbers.size and @numbers.size >= 1
+  claim is_rising(@numbers)
+
+// An axis whose headings are numbers, in rising or falling order.
+pub fn Axis.numbered(name: Str, policy: Policy, printed: [Str]) -> Axis fails Mistake {
+  claim if succeeds { result.policy == policy }
+
+  is_descending =
+    printed.size >= 2 and entered_number(printed[0]).compare(entered_number(printed[1])) > 0
+  var headings: List<Text> = printed.map(heading => Text(heading))
+  if is_descending { headings.reverse() }
+  axis_of(Input.number(name), policy, headings, is_descending)
+}
+
+// An axis whose headings are words. Nothing lies between them, so it's always exact.
+pub fn Axis.labeled(name: Str, labels: [Str]) -> Axis fails Mistake {
+  axis_of(Input.choice(name, labels), :exact, labels.map(label => Text(label)), false)
+}
+
+fn axis_of(
+  take input: Input,
+  policy: Policy,
+  take headings: List<Text>,
+  is_descending: Bool,
+) -> Axis fails Mistake {
+  if headings.is_empty() { fail :no_choices(input.name) }
+  var numbers = List<Figure>()
+  for at, heading in headings {
+    invariant numbers.size == at and is_rising(numbers)
+
+    number = input.value_of(heading) else fail :not_a_number(heading)
+
+    // Headings that are out of order were probably miscopied, so they aren't sorted.
+    if numbers.last() is some(previous) and previous.compare(number) >= 0 {
+      fail :out_of_order(input.name, heading)
+    }
+
+    proof all_below(numbers, numbers.size, number)
+    numbers.push(number)
+  }
+
+  Axis { input, policy, headings, numbers, is_descending }
+}
+
+internal fn Axis.locate(self, value: Figure) -> Stop fails Refusal {
+  // A value on a heading stays there, whatever the policy.
+  claim every at, number in @numbers {
+    if number.equals(value) { succeeds and result is :on(heading) and heading == at }
+  }
+
+  // A value between two headings goes where the policy says.
+  claim every at in 0..@numbers.size - 1 {
+    if @numbers[at].is_below(value) and value.is_below(@numbers[at + 1]) {
+      match @policy {
+        :exact => fails
+        :next_lower => succeeds and result is :on(heading) and heading == at
+        :next_higher => succeeds and result is :on(heading) and heading == at + 1
+        :interpolated => succeeds and result is :between(lower, _) and lower == at
+      }
+    }
+  }
+
+  claim if value.is_below(@numbers[0]) or @numbers[@numbers.size - 1].is_below(value) { fails }
+
+  at = count_below(@numbers, value)
+  if at == @numbers.size { fail :too_high(@input.name, value, @numbers[at - 1]) }
+  if @numbers[at].compare(value) == 0 { return :on(at) }
+  if at == 0 { fail :too_low(@input.name, value, @numbers[0]) }
+  match @policy {
+    :exact => fail :between_headings(@input.name, value, @numbers[at - 1], @numbers[at])
+    :next_lower => :on(at - 1)
+    :next_higher => :on(at)
+    :interpolated => @along(at - 1, value)
+  }
+}
+
+fn Axis.along(self, lower: Size, value: Figure) -> Stop {
+  gap = @numbers[lower + 1].sub(@numbers[lower])
+  :between(lower, value.sub(@numbers[lower]).div(gap) else panic("no two headings are equal"))
+}
+
+fn count_below(numbers: [Figure], value: Figure) -> Size {
+  proved require is_rising(numbers)
+  claim result <= numbers.size
+  claim every at in 0..result { numbers[at].is_below(value) }
+  claim if result < numbers.size { not numbers[result].is_below(value) }
+  claim every at in result + 1..numbers.size { value.is_below(numbers[at]) }
+
+  var low = 0, high = numbers.size
+  while low < high {
+    invariant 0 <= low <= high <= numbers.size
+    invariant low == 0 or numbers[low - 1].is_below(value)
+    invariant high == numbers.size or not numbers[high].is_below(value)
+    decreases high - low
+
+    middle = low + (high - low) / 2
+    if numbers[middle].compare(value) < 0 { low = middle + 1 } else { high = middle }
+  }
+
+  proof all_below(numbers, low, value)
+  prove every at in low + 1..numbers.size { value.is_below(numbers[at]) } by {
+    value.order_carries(numbers[low], numbers[at])
+  }
+
+  low
+}
+
+spec fn is_rising(numbers: [Figure]) -> Bool {
+  every j in 0..numbers.size {
+    every i in 0..j { numbers[i].is_below(numbers[j]) }
+  }
+}
+
+// If the last of the first `count` numbers is below a value, they all are.
+proof fn all_below(numbers: [Figure], count: Int, value: Figure) {
+  require is_rising(numbers), 0 <= count <= numbers.size
+  require count == 0 or numbers[count - 1].is_below(value)
+  claim every at in 0..count { numbers[at].is_below(value) } by {
+    numbers[at].order_carries(numbers[count - 1], value)
+  }
+}

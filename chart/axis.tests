@@ -1,0 +1,44 @@
+import ./helpers { figure }
+
+fn span(policy: Policy) -> Axis { Axis.numbered("span", policy, ["10", "12.5", "20"]) }
+
+test "a value on a heading stays there under every policy" {
+  axis = span(each(Policy.all))
+  expect axis.locate(figure("10")) == :on(0)
+  expect axis.locate(figure("25/2")) == :on(1)
+  expect axis.locate(figure("20.00")) == :on(2)
+}
+
+test "each policy has its own answer between headings" {
+  expect span(:next_lower).locate(figure("15")) == :on(1)
+  expect span(:next_higher).locate(figure("12.500001")) == :on(2)
+  expect span(:interpolated).locate(figure("15")) == :between(1, figure("1/3"))
+  expect span(:exact).locate(figure("15")) fails :between_headings(
+    "span",
+    figure("15"),
+    figure("12.5"),
+    figure("20"),
+  )
+}
+
+test "both ends refuse under every policy" {
+  axis = span(each(Policy.all))
+  expect axis.locate(figure("9.99")) fails :too_low("span", figure("9.99"), figure("10"))
+  expect axis.locate(figure("20.01")) fails :too_high("span", figure("20.01"), figure("20"))
+}
+
+test "higher means a larger number even if the headings fall" {
+  gauge = Axis.numbered("gauge", :next_higher, ["14", "12", "10"])
+  :on(heading) = gauge.locate(figure("11")) else panic("next higher picks one heading")
+  expect gauge.headings[heading] == "12"
+}
+
+test "miscopied headings are refused" {
+  expect Axis.numbered("x", :exact, []) fails :no_choices("x")
+  expect Axis.numbered("x", :exact, ["1", "2", "3O"]) fails :not_a_number("3O")
+  expect Axis.numbered("x", :exact, ["1", "3", "2"]) fails :out_of_order("x", "2")
+  expect Axis.numbered("x", :exact, ["1", "1.0"]) fails :out_of_order("x", "1.0")
+  expect Axis.numbered("x", :exact, ["3", "1", "2"]) fails :out_of_order("x", _)
+  expect Axis.labeled("x", []) fails :no_choices("x")
+  expect Axis.labeled("x", ["oak", "ash", "oak"]) fails :repeated_label("x", "oak")
+}
