@@ -9,5 +9,6 @@ import ./chart/problems
 pub type Figure = figure.Figure
 pub type Axis = axis.Axis
 pub type Policy = axis.Policy
+pub type Beyond = axis.Beyond
 pub type Mistake = problems.Mistake
 pub type Refusal = problems.Refusal

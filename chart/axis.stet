@@ -7,7 +7,14 @@ import ./problems { Mistake, Refusal, entered_number }
 // not where they're printed.
 pub type Policy = exact | next_higher | next_lower | interpolated
 
-// Where a value falls. `between` is `share` of the way from the heading `lower` to the next one.
+// What an axis does with a value past an end that's been opened. It reads the heading at that end,
+// or continues the line through the last two.
+pub type Beyond = end_heading | extrapolated
+
+type Opening { beyond: Beyond, limit: Figure? }
+
+// Where a value falls. `between` is `share` of the way from the heading `lower` to the next one. An
+// extrapolated value has a share below 0 or above 1.
 pub type Stop = on(heading: Size) | between(lower: Size, share: Figure)
 
 // `headings` is the text of each heading, and `numbers` its value. Both are kept lowest first, even
@@ -18,13 +25,18 @@ pub type Axis {
   internal readonly headings: List<Text>,
   internal readonly numbers: List<Figure>,
   is_descending: Bool,
+  below: Opening? = none,
+  above: Opening? = none,
 }
   claim @headings.size == @numbers.size and @numbers.size >= 1
   claim is_rising(@numbers)
+  claim if extrapolates(@below) or extrapolates(@above) {
+    @policy == :interpolated and @numbers.size >= 2
+  }
 
 // An axis whose headings are numbers, in rising or falling order.
 pub fn Axis.numbered(name: Str, policy: Policy, printed: [Str]) -> Axis fails Mistake {
-  claim if succeeds { result.policy == policy }
+  claim if succeeds { result.policy == policy and result.is_closed() }
 
   is_descending =
     printed.size >= 2 and entered_number(printed[0]).compare(entered_number(printed[1])) > 0
@@ -35,6 +47,8 @@ pub fn Axis.numbered(name: Str, policy: Policy, printed: [Str]) -> Axis fails Mi
 
 // An axis whose headings are words. Nothing lies between them, so it's always exact.
 pub fn Axis.labeled(name: Str, labels: [Str]) -> Axis fails Mistake {
+  claim if succeeds { result.policy == :exact and result.is_closed() }
+
   axis_of(Input.choice(name, labels), :exact, labels.map(label => Text(label)), false)
 }
 
@@ -63,6 +77,43 @@ fn axis_of(
   Axis { input, policy, headings, numbers, is_descending }
 }
 
+// Returns an axis that accepts values below its lowest heading, as far as `down_to` if that's
+// given.
+pub fn Axis.allow_below(self, beyond: Beyond, down_to: Str? = none) -> Axis fails Mistake {
+  claim if succeeds { identical(result, Axis { ..self, below: result.below }) }
+
+  opening = @opening(beyond, down_to)
+  if opening.limit is some(limit) and limit.compare(@lowest()) > 0 {
+    fail :limit_inside_headings(@input.name, limit)
+  }
+
+  Axis { ..self, below: opening }
+}
+
+// Returns an axis that accepts values above its highest heading, as far as `up_to` if that's given.
+pub fn Axis.allow_above(self, beyond: Beyond, up_to: Str? = none) -> Axis fails Mistake {
+  claim if succeeds { identical(result, Axis { ..self, above: result.above }) }
+
+  opening = @opening(beyond, up_to)
+  if opening.limit is some(limit) and limit.compare(@highest()) < 0 {
+    fail :limit_inside_headings(@input.name, limit)
+  }
+
+  Axis { ..self, above: opening }
+}
+
+fn Axis.opening(self, beyond: Beyond, limit: Str?) -> Opening fails Mistake {
+  if not @input.is_number() { fail :not_numbered(@input.name) }
+  if beyond == :extrapolated and (@policy != :interpolated or @numbers.size < 2) {
+    fail :cannot_extrapolate(@input.name)
+  }
+
+  Opening { beyond, limit: if limit is some(text) { entered_number(text) } else { none } }
+}
+
+fn Axis.lowest(self) -> Figure { @numbers[0] }
+fn Axis.highest(self) -> Figure { @numbers[@numbers.size - 1] }
+
 internal fn Axis.locate(self, value: Figure) -> Stop fails Refusal {
   // A value on a heading stays there, whatever the policy.
   claim every at, number in @numbers {
@@ -81,17 +132,44 @@ internal fn Axis.locate(self, value: Figure) -> Stop fails Refusal {
     }
   }
 
-  claim if value.is_below(@numbers[0]) or @numbers[@numbers.size - 1].is_below(value) { fails }
+  // A value past an end is answered exactly when that end is open, and open that far.
+  claim if @is_under(value) { succeeds == @opens_down_to(value) }
+  claim if @is_over(value) { succeeds == @opens_up_to(value) }
+  claim if succeeds { @has_stop(result) }
 
   at = count_below(@numbers, value)
-  if at == @numbers.size { fail :too_high(@input.name, value, @numbers[at - 1]) }
+  if at == @numbers.size { return @locate_above(value) }
   if @numbers[at].compare(value) == 0 { return :on(at) }
-  if at == 0 { fail :too_low(@input.name, value, @numbers[0]) }
+  if at == 0 { return @locate_below(value) }
   match @policy {
     :exact => fail :between_headings(@input.name, value, @numbers[at - 1], @numbers[at])
     :next_lower => :on(at - 1)
     :next_higher => :on(at)
     :interpolated => @along(at - 1, value)
+  }
+}
+
+fn Axis.locate_below(self, value: Figure) -> Stop fails Refusal {
+  opening = @below else fail :too_low(@input.name, value, @lowest())
+  if opening.limit is some(limit) and value.compare(limit) < 0 {
+    fail :too_low(@input.name, value, limit)
+  }
+
+  match opening.beyond {
+    :end_heading => :on(0)
+    :extrapolated => @along(0, value)
+  }
+}
+
+fn Axis.locate_above(self, value: Figure) -> Stop fails Refusal {
+  opening = @above else fail :too_high(@input.name, value, @highest())
+  if opening.limit is some(limit) and value.compare(limit) > 0 {
+    fail :too_high(@input.name, value, limit)
+  }
+
+  match opening.beyond {
+    :end_heading => :on(@numbers.size - 1)
+    :extrapolated => @along(@numbers.size - 2, value)
   }
 }
 
@@ -124,6 +202,33 @@ fn count_below(numbers: [Figure], value: Figure) -> Size {
   }
 
   low
+}
+
+spec fn Axis.is_closed(self) -> Bool { @below is none and @above is none }
+
+internal spec fn Axis.is_under(self, value: Figure) -> Bool { value.is_below(@numbers[0]) }
+
+internal spec fn Axis.is_over(self, value: Figure) -> Bool {
+  @numbers[@numbers.size - 1].is_below(value)
+}
+
+internal spec fn Axis.opens_down_to(self, value: Figure) -> Bool {
+  @below is some(opening) and not (opening.limit is some(limit) and value.is_below(limit))
+}
+
+internal spec fn Axis.opens_up_to(self, value: Figure) -> Bool {
+  @above is some(opening) and not (opening.limit is some(limit) and limit.is_below(value))
+}
+
+internal spec fn Axis.has_stop(self, stop: Stop) -> Bool {
+  match stop {
+    :on(heading) => heading < @numbers.size
+    :between(lower, _) => lower + 1 < @numbers.size
+  }
+}
+
+spec fn extrapolates(end: Opening?) -> Bool {
+  end is some(opening) and opening.beyond == :extrapolated
 }
 
 spec fn is_rising(numbers: [Figure]) -> Bool {

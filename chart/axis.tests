@@ -42,3 +42,35 @@ test "miscopied headings are refused" {
   expect Axis.labeled("x", []) fails :no_choices("x")
   expect Axis.labeled("x", ["oak", "ash", "oak"]) fails :repeated_label("x", "oak")
 }
+
+test "opening one end leaves the other closed" {
+  axis = span(each(Policy.all))
+  expect axis.allow_above(:end_heading).locate(figure("1e9")) == :on(2)
+  expect axis.allow_above(:end_heading).locate(figure("9")) fails :too_low(_, _, _)
+  expect axis.allow_below(:end_heading).locate(figure("-1e9")) == :on(0)
+  expect axis.allow_below(:end_heading).locate(figure("21")) fails :too_high(_, _, _)
+}
+
+test "extrapolation continues from the last two headings, up to and including the limit" {
+  axis = span(:interpolated).allow_below(:extrapolated, "5").allow_above(:extrapolated, "35")
+  expect axis.locate(figure("5")) == :between(0, figure("-2"))
+  expect axis.locate(figure("35")) == :between(1, figure("3"))
+  expect axis.locate(figure("4.9")) fails :too_low("span", figure("4.9"), figure("5"))
+  expect axis.locate(figure("35.1")) fails :too_high("span", figure("35.1"), figure("35"))
+}
+
+test "an open end doesn't loosen an exact axis between its headings" {
+  expect span(:exact).allow_above(:end_heading).locate(figure("19")) fails :between_headings(
+    _, _, _, _,
+  )
+}
+
+test "an opening that makes no sense is refused" {
+  expect span(:next_lower).allow_above(:extrapolated) fails :cannot_extrapolate("span")
+  expect Axis.numbered("x", :interpolated, ["1"])
+    .allow_below(:extrapolated) fails :cannot_extrapolate("x")
+  expect span(:exact).allow_above(:end_heading, "19") fails :limit_inside_headings("span", _)
+  expect span(:exact).allow_below(:end_heading, "11") fails :limit_inside_headings("span", _)
+  expect span(:exact).allow_below(:end_heading, "zero") fails :not_a_number("zero")
+  expect Axis.labeled("wood", ["oak"]).allow_above(:end_heading) fails :not_numbered("wood")
+}

@@ -7,6 +7,9 @@ pub type Mistake =
   | no_choices(name: Text)
   | repeated_label(name: Text, label: Text)
   | out_of_order(axis: Text, heading: Text)
+  | not_numbered(name: Text)
+  | cannot_extrapolate(axis: Text)
+  | limit_inside_headings(axis: Text, limit: Figure)
 
 pub Mistake is Shown {
   fn text(self) -> Text {
@@ -15,6 +18,9 @@ pub Mistake is Shown {
       :no_choices(name) => "{name} needs at least one heading or choice"
       :repeated_label(name, label) => "{name} has \"{label}\" twice"
       :out_of_order(axis, heading) => "the heading {heading} of {axis} is repeated or out of order"
+      :not_numbered(name) => "{name} has labels, so nothing is above or below them"
+      :cannot_extrapolate(axis) => "to extrapolate, {axis} has to interpolate between two headings"
+      :limit_inside_headings(axis, limit) => "the limit {limit} is short of the end of {axis}"
     }
   }
 }
