@@ -114,6 +114,18 @@ fn Axis.opening(self, beyond: Beyond, limit: Str?) -> Opening fails Mistake {
 fn Axis.lowest(self) -> Figure { @numbers[0] }
 fn Axis.highest(self) -> Figure { @numbers[@numbers.size - 1] }
 
+// A number is matched by its value, so "6" finds the heading "6.0".
+internal fn Axis.find_heading(self, text: Str) -> Size fails Mistake {
+  value = @input.value_of(text) else fail :unknown_heading(@input.name, text)
+  at = count_below(@numbers, value)
+  if @numbers.get(at) != value { fail :unknown_heading(@input.name, text) }
+  at
+}
+
+internal fn Axis.heading_in_column(self, column: Size) -> Size {
+  if @is_descending { @headings.size - 1 - column } else { column }
+}
+
 internal fn Axis.locate(self, value: Figure) -> Stop fails Refusal {
   // A value on a heading stays there, whatever the policy.
   claim every at, number in @numbers {

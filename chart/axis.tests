@@ -1,4 +1,4 @@
-import ./helpers { figure }
+import ../tests/helpers { figure }
 
 fn span(policy: Policy) -> Axis { Axis.numbered("span", policy, ["10", "12.5", "20"]) }
 

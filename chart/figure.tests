@@ -1,4 +1,4 @@
-import ./helpers { figure }
+import ../tests/helpers { figure }
 
 fn reprinted(text: Str) -> Text? { Figure.read(text).map(number => "{number}") }
 

@@ -2,6 +2,8 @@
 import ./figure { Figure }
 import ./problems { Mistake }
 
+pub type Point = Map<Text, Figure>
+
 // A value that's either a number or one of some labels. A label stands for its place in the list,
 // so the rest of the package only deals with numbers.
 pub type Input { pub readonly name: Text, labels: Map<Text, Size> }

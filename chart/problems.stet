@@ -10,6 +10,13 @@ pub type Mistake =
   | not_numbered(name: Text)
   | cannot_extrapolate(axis: Text)
   | limit_inside_headings(axis: Text, limit: Figure)
+  | no_axes
+  | repeated_name(name: Text)
+  | unknown_heading(axis: Text, heading: Text)
+  | wrong_heading_count(expected: Size, given: Size)
+  | wrong_cell_count(expected: Size, given: Size)
+  | entered_twice(headings: List<Text>)
+  | left_out(headings: List<Text>)
 
 pub Mistake is Shown {
   fn text(self) -> Text {
@@ -21,27 +28,49 @@ pub Mistake is Shown {
       :not_numbered(name) => "{name} has labels, so nothing is above or below them"
       :cannot_extrapolate(axis) => "to extrapolate, {axis} has to interpolate between two headings"
       :limit_inside_headings(axis, limit) => "the limit {limit} is short of the end of {axis}"
+      :no_axes => "a chart needs at least one axis"
+      :repeated_name(name) => "the name {name} is used twice"
+      :unknown_heading(axis, heading) => "{axis} has no heading \"{heading}\""
+      :wrong_heading_count(expected, given) =>
+        "expected {expected.with_noun("heading", "headings")}, but got {given}"
+      :wrong_cell_count(expected, given) =>
+        "a row has {expected.with_noun("cell", "cells")}, but this one has {given}"
+      :entered_twice(headings) => "the cell {cell_name(headings)} was already entered"
+      :left_out(headings) => "the cell {cell_name(headings)} was never entered"
     }
   }
 }
 
 // Why a chart has no answer for a point.
 pub type Refusal =
+  | unknown_name(name: Text)
+  | given_twice(name: Text)
+  | unknown_value(name: Text, text: Text)
+  | missing_axis(axis: Text)
   | too_low(axis: Text, value: Figure, lowest: Figure)
   | too_high(axis: Text, value: Figure, highest: Figure)
   | between_headings(axis: Text, value: Figure, lower: Figure, higher: Figure)
+  | blank(headings: List<Text>, reason: Text)
 
 pub Refusal is Shown {
   fn text(self) -> Text {
     match self {
+      :unknown_name(name) => "the chart has nothing named \"{name}\""
+      :given_twice(name) => "{name} is given twice"
+      :unknown_value(name, text) => "\"{text}\" isn't a value for {name}"
+      :missing_axis(axis) => "no value is given for {axis}"
       :too_low(axis, value, lowest) => "{axis} is {value}, and the chart only goes down to {lowest}"
       :too_high(axis, value, highest) =>
         "{axis} is {value}, and the chart only goes up to {highest}"
       :between_headings(axis, value, lower, higher) =>
         "{axis} has to be on a heading, and {value} is between {lower} and {higher}"
+      :blank(headings, "") => "the cell {cell_name(headings)} is blank"
+      :blank(headings, reason) => "the cell {cell_name(headings)} is blank: {reason}"
     }
   }
 }
+
+pub fn cell_name(headings: [Text]) -> Text { "[{headings.join(", ")}]" }
 
 // Reads a number that's part of a chart.
 pub fn entered_number(text: Str) -> Figure fails Mistake {

@@ -1,0 +1,100 @@
+// A chart while it's being entered. A call that fails leaves the draft as it was.
+import ./axis { Axis }
+import ./grid { Cell, Content, Position }
+import ./input { Input }
+import ./problems { Mistake, entered_number }
+
+pub type Draft {
+  internal readonly axes: List<Axis>,
+  internal readonly inputs: Map<Text, Input>,
+  internal readonly cells: Map<Position, Frozen<Cell>> = Map(),
+}
+
+// Cells are named by a heading from each axis, in the order that the axes have here.
+pub fn Draft.new(axes: [Axis]) -> Draft fails Mistake {
+  if axes.is_empty() { fail :no_axes }
+  var inputs = Map<Text, Input>()
+  for input in axes.map(axis => axis.input) {
+    if inputs.has(input.name) { fail :repeated_name(input.name) }
+    inputs[input.name] = input
+  }
+
+  Draft { axes, inputs }
+}
+
+// Enters one cell, which is a number, or a dash for a blank.
+pub fn Draft.cell(edit self, headings: [Str], printed: Str) fails Mistake {
+  @fill([@position_of(headings)], Cell { content: content_of(printed) })
+}
+
+// Enters the cells along the last axis, in the order that its headings were given. `headings` has
+// one for each other axis. A "_" leaves its cell for another call.
+pub fn Draft.row(edit self, headings: [Str], printed: [Str]) fails Mistake {
+  start = position_on(@axes[..@axes.size - 1], headings)
+  across = @axes[@axes.size - 1]
+  if printed.size != across.headings.size {
+    fail :wrong_cell_count(across.headings.size, printed.size)
+  }
+
+  var entries = List<(Position, Cell)>()
+  for column, text in printed {
+    if text.trim() == "_" { continue }
+    position = start + [across.heading_in_column(column)]
+    @check_vacant(position)
+    entries.push((position, Cell { content: content_of(text) }))
+  }
+
+  for (position, cell) in take entries { @cells[position] = Frozen.of(cell) }
+}
+
+fn Draft.fill(edit self, positions: [Position], take cell: Cell) fails Mistake {
+  for position in positions { @check_vacant(position) }
+  one_cell = Frozen.of(cell)
+  for position in positions { @cells[position] = one_cell }
+}
+
+fn Draft.check_vacant(self, position: Position) fails Mistake {
+  if @cells.has(position) { fail :entered_twice(@headings_at(position)) }
+}
+
+// An empty text isn't a blank, since it's as likely to be a cell that got lost.
+fn content_of(printed: Str) -> Content fails Mistake {
+  if printed.trim() is "-" | "–" | "—" { :blank("") } else { :printed(entered_number(printed)) }
+}
+
+fn Draft.position_of(self, headings: [Str]) -> Position fails Mistake {
+  position_on(@axes, headings)
+}
+
+fn position_on(axes: [Axis], headings: [Str]) -> Position fails Mistake {
+  if headings.size != axes.size { fail :wrong_heading_count(axes.size, headings.size) }
+  var position = Position()
+  for at, axis in axes { position.push(axis.find_heading(headings[at])) }
+  position
+}
+
+internal fn Draft.headings_at(self, position: Position) -> List<Text> {
+  List.filled_by(@axes.size, at => @axes[at].headings[position[at]])
+}
+
+// Returns the first position that has no cell yet. It visits at most one more position than there
+// are cells, however large the axes make the chart.
+internal fn Draft.first_gap(self) -> Position? {
+  var position: Position = List.filled(@axes.size, 0)
+  for _ in 0..@cells.size {
+    if not @cells.has(position) { break }
+    if not @advance(edit position) { return none }
+  }
+
+  position
+}
+
+// Counts up like an odometer, and returns false if it rolls over.
+fn Draft.advance(self, edit position: Position) -> Bool {
+  for at, axis in reverse @axes {
+    position[at] = (position[at] + 1) % axis.headings.size
+    if position[at] > 0 { return true }
+  }
+
+  false
+}

@@ -1,0 +1,33 @@
+// The cells of a chart, and which of them a reading draws on.
+import ./axis { Stop }
+import ./figure { Figure }
+
+// A heading on each axis, counted from the lowest.
+pub type Position = List<Size>
+
+pub type Content = printed(Figure) | blank(reason: Text)
+
+pub data Cell { content: Content }
+
+pub data Corner { position: Position, weight: Figure }
+
+// Returns the positions around a point, and the share that each has in its figure. An axis that
+// stops on a heading adds no neighbor, so a blank beside that heading isn't touched.
+pub fn corners_around(stops: [Stop]) -> List<Corner> {
+  var corners: List<Corner> = [Corner { position: [], weight: Figure.of(1) }]
+  for stop in stops { corners = corners.flat_map(corner => corner.extended(stop)) }
+  corners
+}
+
+fn Corner.extended(self, stop: Stop) -> List<Corner> {
+  match stop {
+    :on(heading) => [Corner { position: @position + [heading], weight: @weight }]
+    :between(lower, share) => {
+      upper_weight = @weight.mul(share)
+      [
+        Corner { position: @position + [lower], weight: @weight.sub(upper_weight) },
+        Corner { position: @position + [lower + 1], weight: upper_weight },
+      ]
+    }
+  }
+}
