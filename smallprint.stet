@@ -6,6 +6,7 @@ import ./chart/axis
 import ./chart/chart
 import ./chart/draft
 import ./chart/figure
+import ./chart/grid
 import ./chart/problems
 import ./chart/reading
 
@@ -14,6 +15,7 @@ pub type Axis = axis.Axis
 pub type Policy = axis.Policy
 pub type Beyond = axis.Beyond
 pub type Draft = draft.Draft
+pub type Span = grid.Span
 pub type Chart = chart.Chart
 pub type Reading = reading.Reading
 pub type UsedCell = reading.UsedCell

@@ -59,6 +59,6 @@ fn Chart.use_cell(self, corner: Corner) -> UsedCell fails Refusal {
   headings = @entered.headings_at(corner.position)
   match cell.content {
     :blank(reason) => fail :blank(headings, reason)
-    :printed(figure) => UsedCell { headings, figure, weight: corner.weight }
+    :printed(figure) => UsedCell { headings, merged: cell.merged, figure, weight: corner.weight }
   }
 }

@@ -1,6 +1,6 @@
 // A chart while it's being entered. A call that fails leaves the draft as it was.
 import ./axis { Axis }
-import ./grid { Cell, Content, Position }
+import ./grid { Cell, Content, Position, Span }
 import ./input { Input }
 import ./problems { Mistake, entered_number }
 
@@ -47,6 +47,16 @@ pub fn Draft.row(edit self, headings: [Str], printed: [Str]) fails Mistake {
   for (position, cell) in take entries { @cells[position] = Frozen.of(cell) }
 }
 
+// Enters one cell that covers a block of headings, with a span for each axis.
+pub fn Draft.merge(edit self, block: [Span], printed: Str) fails Mistake {
+  @fill(@positions_in(block), Cell { content: content_of(printed), merged: block })
+}
+
+// Enters a block of forbidden cells. A refusal gives the reason.
+pub fn Draft.blank(edit self, block: [Span], reason: Str) fails Mistake {
+  @fill(@positions_in(block), Cell { content: :blank(reason) })
+}
+
 fn Draft.fill(edit self, positions: [Position], take cell: Cell) fails Mistake {
   for position in positions { @check_vacant(position) }
   one_cell = Frozen.of(cell)
@@ -64,6 +74,28 @@ fn content_of(printed: Str) -> Content fails Mistake {
 
 fn Draft.position_of(self, headings: [Str]) -> Position fails Mistake {
   position_on(@axes, headings)
+}
+
+fn Draft.positions_in(self, block: [Span]) -> List<Position> fails Mistake {
+  if block.size != @axes.size { fail :wrong_heading_count(@axes.size, block.size) }
+  var positions: List<Position> = [Position()]
+  for at, axis in @axes {
+    (first, last) = ends_of(block[at], axis)
+    positions =
+      positions.flat_map(start => List.filled_by(last - first + 1, n => start + [first + n]))
+  }
+
+  positions
+}
+
+fn ends_of(span: Span, axis: Axis) -> (Size, Size) fails Mistake {
+  (one, other) = match span {
+    :at(heading) => (axis.find_heading(heading), axis.find_heading(heading))
+    :through(from, to) => (axis.find_heading(from), axis.find_heading(to))
+    :all => (0, axis.headings.size - 1)
+  }
+
+  (min(one, other), max(one, other))
 }
 
 fn position_on(axes: [Axis], headings: [Str]) -> Position fails Mistake {

@@ -7,7 +7,11 @@ pub type Position = List<Size>
 
 pub type Content = printed(Figure) | blank(reason: Text)
 
-pub data Cell { content: Content }
+// Some neighboring headings of one axis. `through` includes both of its ends, in either order.
+pub type Span = at(Text) | through(Text, Text) | all
+
+// The positions of a merged cell all share one Cell.
+pub data Cell { content: Content, merged: List<Span>? = none }
 
 pub data Corner { position: Position, weight: Figure }
 

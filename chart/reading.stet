@@ -1,8 +1,14 @@
 // An answer, with the working that led to it.
 import ./figure { Figure }
+import ./grid { Span }
 
 // `figure` is the sum of each cell's figure times its weight.
 pub data Reading { figure: Figure, cells: List<UsedCell> }
 
-// `headings` has one for each axis, as it was entered. The weights of a reading add up to 1.
-pub data UsedCell { headings: List<Text>, figure: Figure, weight: Figure }
+// A merged cell is listed for each set of headings that it's read under.
+pub data UsedCell {
+  headings: List<Text>,  // one for each axis, as it was entered
+  merged: List<Span>?,   // the block that the cell covers, if it's merged
+  figure: Figure,
+  weight: Figure,  // The weights of a reading add up to 1.
+}
