@@ -17,6 +17,8 @@ pub type Mistake =
   | wrong_cell_count(expected: Size, given: Size)
   | entered_twice(headings: List<Text>)
   | left_out(headings: List<Text>)
+  | unknown_name(name: Text)
+  | unknown_value(name: Text, text: Text)
 
 pub Mistake is Shown {
   fn text(self) -> Text {
@@ -37,6 +39,8 @@ pub Mistake is Shown {
         "a row has {expected.with_noun("cell", "cells")}, but this one has {given}"
       :entered_twice(headings) => "the cell {cell_name(headings)} was already entered"
       :left_out(headings) => "the cell {cell_name(headings)} was never entered"
+      :unknown_name(name) => "the chart has no axis or fact named \"{name}\""
+      :unknown_value(name, text) => "\"{text}\" isn't a value for {name}"
     }
   }
 }
@@ -55,7 +59,7 @@ pub type Refusal =
 pub Refusal is Shown {
   fn text(self) -> Text {
     match self {
-      :unknown_name(name) => "the chart has nothing named \"{name}\""
+      :unknown_name(name) => "the chart has no axis or fact named \"{name}\""
       :given_twice(name) => "{name} is given twice"
       :unknown_value(name, text) => "\"{text}\" isn't a value for {name}"
       :missing_axis(axis) => "no value is given for {axis}"

@@ -1,0 +1,120 @@
+// The conditions under which a footnote applies.
+import ./figure { Figure }
+import ./input { Input, Point }
+import ./problems { Mistake }
+
+// Each names an axis or a fact, and then what it's compared with. Only numbers are in an order.
+pub type Condition =
+  | equals(Text, Text)
+  | one_of(Text, List<Text>)
+  | other_than(Text, Text)
+  | below(Text, Text)
+  | at_most(Text, Text)
+  | above(Text, Text)
+  | at_least(Text, Text)
+
+pub type Test =
+  | one_of(List<Figure>)
+  | other_than(Figure)
+  | below(Figure)
+  | at_most(Figure)
+  | above(Figure)
+  | at_least(Figure)
+
+// A condition whose name and values are known to be the chart's.
+pub data Check { name: Text, test: Test }
+
+// Holds if every check of `all` does, and one of `any` too, unless that's empty.
+pub data Trigger { all: List<Check>, any: List<Check> }
+
+pub type Verdict = applies | does_not_apply | depends_on(name: Text)
+
+// A misspelled name or label is refused here, since its footnote would otherwise never apply.
+pub fn Check.new(condition: Condition, inputs: Map<Text, Input>) -> Check fails Mistake {
+  (name, test) = match condition {
+    :equals(name, text) => (name, Test.one_of([value_for(inputs, name, text)]))
+    :one_of(name, []) => fail :no_choices(name)
+    :one_of(name, texts) => (name, Test.one_of(texts.map(text => value_for(inputs, name, text))))
+    :other_than(name, text) => (name, Test.other_than(value_for(inputs, name, text)))
+    :below(name, text) => (name, Test.below(bound_for(inputs, name, text)))
+    :at_most(name, text) => (name, Test.at_most(bound_for(inputs, name, text)))
+    :above(name, text) => (name, Test.above(bound_for(inputs, name, text)))
+    :at_least(name, text) => (name, Test.at_least(bound_for(inputs, name, text)))
+  }
+
+  Check { name, test }
+}
+
+fn value_for(inputs: Map<Text, Input>, name: Str, text: Str) -> Figure fails Mistake {
+  input = inputs.get(name) else fail :unknown_name(name)
+  input.value_of(text) else fail :unknown_value(name, text)
+}
+
+fn bound_for(inputs: Map<Text, Input>, name: Str, text: Str) -> Figure fails Mistake {
+  if inputs.get(name) is some(input) and not input.is_number() { fail :not_numbered(name) }
+  value_for(inputs, name, text)
+}
+
+// A fact that the point lacks only matters if the others don't settle the question.
+pub fn Trigger.verdict(self, point: Point) -> Verdict {
+  claim (result is :applies) == @is_met(point)
+  claim (result is :does_not_apply) == @is_ruled_out(point)
+  claim if result is :depends_on(name) { not point.has(name) }
+
+  if @all.any(check => check.outcome(point) == false) { return :does_not_apply }
+  if not @any.is_empty() and not @any.any(check => check.outcome(point) == true) {
+    unknown = @any.first_where(check => not point.has(check.name)) else return :does_not_apply
+    return :depends_on(unknown.name)
+  }
+
+  unknown = @all.first_where(check => not point.has(check.name)) else return :applies
+  :depends_on(unknown.name)
+}
+
+// Returns none if the point lacks the value.
+fn Check.outcome(self, point: Point) -> Bool? {
+  value = try point.get(@name)
+  @test.accepts(value)
+}
+
+fn Test.accepts(self, value: Figure) -> Bool {
+  claim result == @is_true_of(value)
+
+  match self {
+    :one_of(choices) => choices.any(choice => value.compare(choice) == 0)
+    :other_than(choice) => value.compare(choice) != 0
+    :below(bound) => value.compare(bound) < 0
+    :at_most(bound) => value.compare(bound) <= 0
+    :above(bound) => value.compare(bound) > 0
+    :at_least(bound) => value.compare(bound) >= 0
+  }
+}
+
+pub spec fn Trigger.is_met(self, point: Point) -> Bool {
+  (every check in @all { check.is_true(point) })
+    and (@any.size == 0 or any check in @any { check.is_true(point) })
+}
+
+pub spec fn Trigger.is_ruled_out(self, point: Point) -> Bool {
+  (any check in @all { check.is_false(point) })
+    or (@any.size > 0 and every check in @any { check.is_false(point) })
+}
+
+spec fn Check.is_true(self, point: Point) -> Bool {
+  point.get(@name) is some(value) and @test.is_true_of(value)
+}
+
+spec fn Check.is_false(self, point: Point) -> Bool {
+  point.get(@name) is some(value) and not @test.is_true_of(value)
+}
+
+spec fn Test.is_true_of(self, value: Figure) -> Bool {
+  match self {
+    :one_of(choices) => any choice in choices { value.equals(choice) }
+    :other_than(choice) => not value.equals(choice)
+    :below(bound) => value.is_below(bound)
+    :at_most(bound) => not bound.is_below(value)
+    :above(bound) => bound.is_below(value)
+    :at_least(bound) => not value.is_below(bound)
+  }
+}

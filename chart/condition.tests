@@ -1,0 +1,49 @@
+fn inputs() -> Map<Text, Input> {
+  Map.of([Input.number("wind"), Input.choice("ground", ["firm", "soft", "ice"])], x => (x.name, x))
+}
+
+fn verdict(all: [Condition], any: [Condition], given: [(Str, Str)]) -> Verdict {
+  known = inputs()
+  var point = Point()
+  for (name, text) in given { point[name] = value_for(known, name, text) }
+  Trigger { all: all.map(x => Check(x, known)), any: any.map(x => Check(x, known)) }.verdict(point)
+}
+
+// Returns which of the winds 19.9, 20 and 20.1 meet the condition.
+fn winds_meeting(condition: Condition) -> Text {
+  winds: List<Str> = ["19.9", "20.0", "20.1"]
+  winds.filter(wind => verdict([condition], [], [("wind", wind)]) == :applies).join(" ")
+}
+
+test winds_meeting {
+  :equals("wind", "20")           => "20.0"
+  :one_of("wind", ["20.1", "20"]) => "20.0 20.1"
+  :other_than("wind", "20")       => "19.9 20.1"
+  :below("wind", "20")            => "19.9"
+  :at_most("wind", "20")          => "19.9 20.0"
+  :above("wind", "20")            => "20.1"
+  :at_least("wind", "20")         => "20.0 20.1"
+}
+
+const windy_and_soft: List<Condition> = [:above("wind", "20"), :equals("ground", "soft")]
+
+test "when all have to hold, a fact is asked for unless another rules the note out" {
+  expect verdict([], [], []) == :applies
+  expect verdict(windy_and_soft, [], [("wind", "25"), ("ground", "soft")]) == :applies
+  expect verdict(windy_and_soft, [], [("wind", "25")]) == :depends_on("ground")
+  expect verdict(windy_and_soft, [], [("ground", "ice")]) == :does_not_apply
+}
+
+test "when one has to hold, a fact is asked for unless another already does" {
+  expect verdict([], windy_and_soft, [("ground", "soft")]) == :applies
+  expect verdict([], windy_and_soft, [("ground", "ice")]) == :depends_on("wind")
+  expect verdict([], windy_and_soft, [("wind", "5"), ("ground", "ice")]) == :does_not_apply
+}
+
+test "a condition that could never be tested is refused" {
+  expect Check(:above("wnid", "20"), inputs()) fails :unknown_name("wnid")
+  expect Check(:above("wind", "high"), inputs()) fails :unknown_value("wind", "high")
+  expect Check(:equals("ground", "Soft"), inputs()) fails :unknown_value("ground", "Soft")
+  expect Check(:above("ground", "firm"), inputs()) fails :not_numbered("ground")
+  expect Check(:one_of("ground", []), inputs()) fails :no_choices("ground")
+}
