@@ -4,9 +4,12 @@ pub module
 
 import ./chart/axis
 import ./chart/chart
+import ./chart/condition
 import ./chart/draft
 import ./chart/figure
+import ./chart/footnote
 import ./chart/grid
+import ./chart/input
 import ./chart/problems
 import ./chart/reading
 
@@ -16,8 +19,13 @@ pub type Policy = axis.Policy
 pub type Beyond = axis.Beyond
 pub type Draft = draft.Draft
 pub type Span = grid.Span
+pub type Fact = input.Input
+pub type Footnote = footnote.Footnote
+pub type Effect = footnote.Effect
+pub type Condition = condition.Condition
 pub type Chart = chart.Chart
 pub type Reading = reading.Reading
 pub type UsedCell = reading.UsedCell
+pub type UsedNote = footnote.UsedNote
 pub type Mistake = problems.Mistake
 pub type Refusal = problems.Refusal

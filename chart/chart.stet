@@ -2,6 +2,7 @@
 import ./axis { Stop }
 import ./draft { Draft }
 import ./figure { Figure }
+import ./footnote { apply_notes }
 import ./grid { Corner, corners_around }
 import ./input { Point }
 import ./problems { Mistake, Refusal }
@@ -34,14 +35,15 @@ fn Chart.parse_point(self, pairs: [(Str, Str)]) -> Point fails Refusal {
 }
 
 fn Chart.read_at(self, point: Point) -> Reading fails Refusal {
-  var cells = List<UsedCell>(), figure = Figure.of(0)
+  var cells = List<UsedCell>(), total = Figure.of(0)
   for corner in corners_around(@stops_at(point)) {
     cell = @use_cell(corner)
-    figure = figure.add(cell.figure.mul(cell.weight))
+    total = total.add(cell.figure.mul(cell.weight))
     cells.push(cell)
   }
 
-  Reading { figure, cells }
+  (figure, notes) = apply_notes(@entered.general_notes, total, point, [])
+  Reading { figure, cells, notes }
 }
 
 fn Chart.stops_at(self, point: Point) -> List<Stop> fails Refusal {

@@ -46,8 +46,8 @@ pub fn Check.new(condition: Condition, inputs: Map<Text, Input>) -> Check fails 
 }
 
 fn value_for(inputs: Map<Text, Input>, name: Str, text: Str) -> Figure fails Mistake {
-  input = inputs.get(name) else fail :unknown_name(name)
-  input.value_of(text) else fail :unknown_value(name, text)
+  input = inputs.get(name) else fail :undeclared_name(name)
+  input.value_of(text) else fail :impossible_value(name, text)
 }
 
 fn bound_for(inputs: Map<Text, Input>, name: Str, text: Str) -> Figure fails Mistake {

@@ -41,9 +41,9 @@ test "when one has to hold, a fact is asked for unless another already does" {
 }
 
 test "a condition that could never be tested is refused" {
-  expect Check(:above("wnid", "20"), inputs()) fails :unknown_name("wnid")
-  expect Check(:above("wind", "high"), inputs()) fails :unknown_value("wind", "high")
-  expect Check(:equals("ground", "Soft"), inputs()) fails :unknown_value("ground", "Soft")
+  expect Check(:above("wnid", "20"), inputs()) fails :undeclared_name("wnid")
+  expect Check(:above("wind", "high"), inputs()) fails :impossible_value("wind", "high")
+  expect Check(:equals("ground", "Soft"), inputs()) fails :impossible_value("ground", "Soft")
   expect Check(:above("ground", "firm"), inputs()) fails :not_numbered("ground")
   expect Check(:one_of("ground", []), inputs()) fails :no_choices("ground")
 }

@@ -1,5 +1,6 @@
 // A chart while it's being entered. A call that fails leaves the draft as it was.
 import ./axis { Axis }
+import ./footnote { Footnote, Note }
 import ./grid { Cell, Content, Position, Span }
 import ./input { Input }
 import ./problems { Mistake, entered_number }
@@ -8,13 +9,16 @@ pub type Draft {
   internal readonly axes: List<Axis>,
   internal readonly inputs: Map<Text, Input>,
   internal readonly cells: Map<Position, Frozen<Cell>> = Map(),
+  internal readonly general_notes: List<Frozen<Note>> = [],
+  marks: Set<Text> = Set(),
 }
 
-// Cells are named by a heading from each axis, in the order that the axes have here.
-pub fn Draft.new(axes: [Axis]) -> Draft fails Mistake {
+// Cells are named by a heading from each axis, in the order that the axes have here. A fact is
+// anything else that a footnote's condition asks about.
+pub fn Draft.new(axes: [Axis], facts: [Input] = []) -> Draft fails Mistake {
   if axes.is_empty() { fail :no_axes }
   var inputs = Map<Text, Input>()
-  for input in axes.map(axis => axis.input) {
+  for input in axes.map(axis => axis.input) + facts {
     if inputs.has(input.name) { fail :repeated_name(input.name) }
     inputs[input.name] = input
   }
@@ -55,6 +59,18 @@ pub fn Draft.merge(edit self, block: [Span], printed: Str) fails Mistake {
 // Enters a block of forbidden cells. A refusal gives the reason.
 pub fn Draft.blank(edit self, block: [Span], reason: Str) fails Mistake {
   @fill(@positions_in(block), Cell { content: :blank(reason) })
+}
+
+// Enters a note on the whole chart. It changes the figure after any interpolation.
+pub fn Draft.general_note(edit self, footnote: Footnote) fails Mistake {
+  @general_notes.push(@checked_note(footnote))
+  @marks.add(footnote.mark)
+}
+
+// A mark can't be used again, since a note that was entered twice would apply twice.
+fn Draft.checked_note(self, footnote: Footnote) -> Frozen<Note> fails Mistake {
+  if @marks.has(footnote.mark) { fail :repeated_mark(footnote.mark) }
+  Frozen.of(Note(footnote, @inputs))
 }
 
 fn Draft.fill(edit self, positions: [Position], take cell: Cell) fails Mistake {

@@ -17,8 +17,9 @@ pub type Mistake =
   | wrong_cell_count(expected: Size, given: Size)
   | entered_twice(headings: List<Text>)
   | left_out(headings: List<Text>)
-  | unknown_name(name: Text)
-  | unknown_value(name: Text, text: Text)
+  | undeclared_name(name: Text)
+  | impossible_value(name: Text, text: Text)
+  | repeated_mark(mark: Text)
 
 pub Mistake is Shown {
   fn text(self) -> Text {
@@ -39,8 +40,9 @@ pub Mistake is Shown {
         "a row has {expected.with_noun("cell", "cells")}, but this one has {given}"
       :entered_twice(headings) => "the cell {cell_name(headings)} was already entered"
       :left_out(headings) => "the cell {cell_name(headings)} was never entered"
-      :unknown_name(name) => "the chart has no axis or fact named \"{name}\""
-      :unknown_value(name, text) => "\"{text}\" isn't a value for {name}"
+      :undeclared_name(name) => "the chart has no axis or fact named \"{name}\""
+      :impossible_value(name, text) => "\"{text}\" isn't a value for {name}"
+      :repeated_mark(mark) => "there's already a note {mark}"
     }
   }
 }
@@ -55,6 +57,8 @@ pub type Refusal =
   | too_high(axis: Text, value: Figure, highest: Figure)
   | between_headings(axis: Text, value: Figure, lower: Figure, higher: Figure)
   | blank(headings: List<Text>, reason: Text)
+  | missing_fact(fact: Text, mark: Text)
+  | forbidden(mark: Text, text: Text, headings: List<Text>)  // A general note has no headings.
 
 pub Refusal is Shown {
   fn text(self) -> Text {
@@ -70,6 +74,10 @@ pub Refusal is Shown {
         "{axis} has to be on a heading, and {value} is between {lower} and {higher}"
       :blank(headings, "") => "the cell {cell_name(headings)} is blank"
       :blank(headings, reason) => "the cell {cell_name(headings)} is blank: {reason}"
+      :missing_fact(fact, mark) => "note {mark} depends on {fact}, which isn't given"
+      :forbidden(mark, text, []) => "note {mark} forbids this: {text}"
+      :forbidden(mark, text, headings) =>
+        "note {mark} forbids the cell {cell_name(headings)}: {text}"
     }
   }
 }

@@ -1,9 +1,10 @@
 // An answer, with the working that led to it.
 import ./figure { Figure }
+import ./footnote { UsedNote }
 import ./grid { Span }
 
-// `figure` is the sum of each cell's figure times its weight.
-pub data Reading { figure: Figure, cells: List<UsedCell> }
+// `figure` is the sum of each cell's figure times its weight, as changed by the general `notes`.
+pub data Reading { figure: Figure, cells: List<UsedCell>, notes: List<UsedNote> }
 
 // A merged cell is listed for each set of headings that it's read under.
 pub data UsedCell {

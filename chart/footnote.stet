@@ -1,0 +1,95 @@
+// Footnotes, and what they do to a figure.
+import ./condition { Check, Condition, Trigger }
+import ./figure { Figure }
+import ./input { Input, Point }
+import ./problems { Mistake, Refusal, entered_number }
+
+// A remark changes nothing, and is only listed in the reading.
+pub type Effect =
+  | add(Text)
+  | multiply(Text)
+  | replace(Text)
+  | raise_to(Text)
+  | cap_at(Text)
+  | forbid
+  | remark
+
+// It applies if all of `when` hold, and one of `when_any` too, unless that's empty.
+pub data Footnote {
+  mark: Text,
+  text: Text,
+  effect: Effect,
+  when: List<Condition> = [],
+  when_any: List<Condition> = [],
+}
+
+// A footnote that applied, with the figure that it was given and the one that it left.
+pub data UsedNote { mark: Text, text: Text, before: Figure, after: Figure }
+
+pub type Change =
+  | add(Figure)
+  | multiply(Figure)
+  | replace(Figure)
+  | raise_to(Figure)
+  | cap_at(Figure)
+  | forbid
+  | remark
+
+// A footnote whose numbers and conditions have been checked.
+pub data Note { mark: Text, text: Text, change: Change, trigger: Trigger }
+
+pub fn Note.new(footnote: Footnote, inputs: Map<Text, Input>) -> Note fails Mistake {
+  change: Change = match footnote.effect {
+    :add(text) => :add(entered_number(text))
+    :multiply(text) => :multiply(entered_number(text))
+    :replace(text) => :replace(entered_number(text))
+    :raise_to(text) => :raise_to(entered_number(text))
+    :cap_at(text) => :cap_at(entered_number(text))
+    :forbid => :forbid
+    :remark => :remark
+  }
+
+  trigger = Trigger {
+    all: footnote.when.map(condition => Check(condition, inputs)),
+    any: footnote.when_any.map(condition => Check(condition, inputs)),
+  }
+
+  Note { mark: footnote.mark, text: footnote.text, change, trigger }
+}
+
+// Applies the notes in order, and returns the figure with those that applied. `headings` names the
+// cell in a refusal, and is empty for general notes.
+pub fn apply_notes(
+  notes: [Frozen<Note>],
+  start: Figure,
+  point: Point,
+  headings: [Text],
+) -> (Figure, List<UsedNote>) fails Refusal {
+  var figure = start, used = List<UsedNote>()
+  for note in notes {
+    match note.trigger.verdict(point) {
+      :does_not_apply => {}
+      :depends_on(fact) => fail :missing_fact(fact, note.mark)
+      :applies => {
+        after = note.change.applied_to(figure) else fail :forbidden(note.mark, note.text, headings)
+        used.push(UsedNote { mark: note.mark, text: note.text, before: figure, after })
+        figure = after
+      }
+    }
+  }
+
+  (figure, used)
+}
+
+// Returns none if the figure is forbidden.
+fn Change.applied_to(self, figure: Figure) -> Figure? {
+  match self {
+    :add(amount) => figure.add(amount)
+    :multiply(factor) => figure.mul(factor)
+    :replace(other) => other
+    :raise_to(least) => if figure.compare(least) < 0 { least } else { figure }
+    :cap_at(most) => if figure.compare(most) > 0 { most } else { figure }
+    :forbid => none
+    :remark => figure
+  }
+}
