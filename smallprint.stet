@@ -21,6 +21,7 @@ pub type Draft = draft.Draft
 pub type Span = grid.Span
 pub type Fact = input.Input
 pub type Footnote = footnote.Footnote
+pub type Place = draft.Place
 pub type Effect = footnote.Effect
 pub type Condition = condition.Condition
 pub type Chart = chart.Chart

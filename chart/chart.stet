@@ -37,7 +37,7 @@ fn Chart.parse_point(self, pairs: [(Str, Str)]) -> Point fails Refusal {
 fn Chart.read_at(self, point: Point) -> Reading fails Refusal {
   var cells = List<UsedCell>(), total = Figure.of(0)
   for corner in corners_around(@stops_at(point)) {
-    cell = @use_cell(corner)
+    cell = @use_cell(corner, point)
     total = total.add(cell.figure.mul(cell.weight))
     cells.push(cell)
   }
@@ -56,11 +56,14 @@ fn Chart.stops_at(self, point: Point) -> List<Stop> fails Refusal {
   stops
 }
 
-fn Chart.use_cell(self, corner: Corner) -> UsedCell fails Refusal {
+fn Chart.use_cell(self, corner: Corner, point: Point) -> UsedCell fails Refusal {
   cell = @entered.cells.get(corner.position) else panic("a chart has a cell at every position")
   headings = @entered.headings_at(corner.position)
-  match cell.content {
+  printed = match cell.content {
     :blank(reason) => fail :blank(headings, reason)
-    :printed(figure) => UsedCell { headings, merged: cell.merged, figure, weight: corner.weight }
+    :printed(number) => number
   }
+
+  (figure, notes) = apply_notes(@entered.notes_on(cell, corner.position), printed, point, headings)
+  UsedCell { headings, merged: cell.merged, printed, notes, figure, weight: corner.weight }
 }

@@ -5,10 +5,17 @@ import ./grid { Cell, Content, Position, Span }
 import ./input { Input }
 import ./problems { Mistake, entered_number }
 
+// Where a footnote's mark is printed. A cell is named by a heading from each axis.
+pub type Place = cell(headings: List<Text>) | heading(axis: Text, heading: Text)
+
+// `cells` has the first position of each marked cell, and `headings` an axis and a heading on it.
+pub data MarkedNote { note: Frozen<Note>, cells: Set<Position>, headings: List<(Size, Size)> }
+
 pub type Draft {
   internal readonly axes: List<Axis>,
   internal readonly inputs: Map<Text, Input>,
   internal readonly cells: Map<Position, Frozen<Cell>> = Map(),
+  internal readonly marked_notes: List<MarkedNote> = [],
   internal readonly general_notes: List<Frozen<Note>> = [],
   marks: Set<Text> = Set(),
 }
@@ -28,7 +35,7 @@ pub fn Draft.new(axes: [Axis], facts: [Input] = []) -> Draft fails Mistake {
 
 // Enters one cell, which is a number, or a dash for a blank.
 pub fn Draft.cell(edit self, headings: [Str], printed: Str) fails Mistake {
-  @fill([@position_of(headings)], Cell { content: content_of(printed) })
+  @fill([position_on(@axes, headings)], content_of(printed))
 }
 
 // Enters the cells along the last axis, in the order that its headings were given. `headings` has
@@ -45,7 +52,7 @@ pub fn Draft.row(edit self, headings: [Str], printed: [Str]) fails Mistake {
     if text.trim() == "_" { continue }
     position = start + [across.heading_in_column(column)]
     @check_vacant(position)
-    entries.push((position, Cell { content: content_of(text) }))
+    entries.push((position, Cell { content: content_of(text), first: position }))
   }
 
   for (position, cell) in take entries { @cells[position] = Frozen.of(cell) }
@@ -53,12 +60,39 @@ pub fn Draft.row(edit self, headings: [Str], printed: [Str]) fails Mistake {
 
 // Enters one cell that covers a block of headings, with a span for each axis.
 pub fn Draft.merge(edit self, block: [Span], printed: Str) fails Mistake {
-  @fill(@positions_in(block), Cell { content: content_of(printed), merged: block })
+  @fill(@positions_in(block), content_of(printed), block)
 }
 
 // Enters a block of forbidden cells. A refusal gives the reason.
 pub fn Draft.blank(edit self, block: [Span], reason: Str) fails Mistake {
-  @fill(@positions_in(block), Cell { content: :blank(reason) })
+  @fill(@positions_in(block), :blank(reason))
+}
+
+// Enters a note that's marked on some headings, or on cells that are already entered. It changes
+// each of those cells once, before any interpolation. Any position of a merged cell marks all of
+// it.
+pub fn Draft.footnote(edit self, places: [Place], footnote: Footnote) fails Mistake {
+  if places.is_empty() { fail :marks_nothing(footnote.mark) }
+  var marked = MarkedNote { note: @checked_note(footnote), cells: Set(), headings: [] }
+  for place in places {
+    match place {
+      :cell(headings) => {
+        cell = @cells.get(position_on(@axes, headings.map(heading => heading[..])))
+          else fail :left_out(headings)
+
+        // The note could never apply, though its author expects that it will.
+        if cell.content is :blank(_) { fail :marks_blank(footnote.mark, headings) }
+        marked.cells.add(cell.first)
+      }
+      :heading(name, heading) => {
+        at = @axes.find_where(axis => axis.input.name == name) else fail :not_an_axis(name)
+        marked.headings.push((at, @axes[at].find_heading(heading)))
+      }
+    }
+  }
+
+  @marked_notes.push(marked)
+  @marks.add(footnote.mark)
 }
 
 // Enters a note on the whole chart. It changes the figure after any interpolation.
@@ -73,10 +107,15 @@ fn Draft.checked_note(self, footnote: Footnote) -> Frozen<Note> fails Mistake {
   Frozen.of(Note(footnote, @inputs))
 }
 
-fn Draft.fill(edit self, positions: [Position], take cell: Cell) fails Mistake {
+fn Draft.fill(
+  edit self,
+  positions: [Position],
+  take content: Content,
+  take merged: List<Span>? = none,
+) fails Mistake {
   for position in positions { @check_vacant(position) }
-  one_cell = Frozen.of(cell)
-  for position in positions { @cells[position] = one_cell }
+  cell = Frozen.of(Cell { content, first: positions[0], merged })
+  for position in positions { @cells[position] = cell }
 }
 
 fn Draft.check_vacant(self, position: Position) fails Mistake {
@@ -86,10 +125,6 @@ fn Draft.check_vacant(self, position: Position) fails Mistake {
 // An empty text isn't a blank, since it's as likely to be a cell that got lost.
 fn content_of(printed: Str) -> Content fails Mistake {
   if printed.trim() is "-" | "–" | "—" { :blank("") } else { :printed(entered_number(printed)) }
-}
-
-fn Draft.position_of(self, headings: [Str]) -> Position fails Mistake {
-  position_on(@axes, headings)
 }
 
 fn Draft.positions_in(self, block: [Span]) -> List<Position> fails Mistake {
@@ -119,6 +154,14 @@ fn position_on(axes: [Axis], headings: [Str]) -> Position fails Mistake {
   var position = Position()
   for at, axis in axes { position.push(axis.find_heading(headings[at])) }
   position
+}
+
+internal fn Draft.notes_on(self, cell: Cell, position: Position) -> List<Frozen<Note>> {
+  @marked_notes.filter_map(marked => if marked.covers(cell, position) { marked.note } else { none })
+}
+
+fn MarkedNote.covers(self, cell: Cell, position: Position) -> Bool {
+  @cells.has(cell.first) or @headings.any(((axis, heading)) => position[axis] == heading)
 }
 
 internal fn Draft.headings_at(self, position: Position) -> List<Text> {

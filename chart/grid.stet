@@ -10,8 +10,8 @@ pub type Content = printed(Figure) | blank(reason: Text)
 // Some neighboring headings of one axis. `through` includes both of its ends, in either order.
 pub type Span = at(Text) | through(Text, Text) | all
 
-// The positions of a merged cell all share one Cell.
-pub data Cell { content: Content, merged: List<Span>? = none }
+// The positions of a merged cell all share one Cell, which is known by the `first` of them.
+pub data Cell { content: Content, first: Position, merged: List<Span>? = none }
 
 pub data Corner { position: Position, weight: Figure }
 

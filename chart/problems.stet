@@ -20,6 +20,9 @@ pub type Mistake =
   | undeclared_name(name: Text)
   | impossible_value(name: Text, text: Text)
   | repeated_mark(mark: Text)
+  | not_an_axis(name: Text)
+  | marks_nothing(mark: Text)
+  | marks_blank(mark: Text, headings: List<Text>)
 
 pub Mistake is Shown {
   fn text(self) -> Text {
@@ -43,6 +46,9 @@ pub Mistake is Shown {
       :undeclared_name(name) => "the chart has no axis or fact named \"{name}\""
       :impossible_value(name, text) => "\"{text}\" isn't a value for {name}"
       :repeated_mark(mark) => "there's already a note {mark}"
+      :not_an_axis(name) => "the chart has no axis named \"{name}\""
+      :marks_nothing(mark) => "note {mark} isn't on any cell or heading"
+      :marks_blank(mark, headings) => "note {mark} is on the blank {cell_name(headings)}"
     }
   }
 }

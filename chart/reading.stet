@@ -10,6 +10,8 @@ pub data Reading { figure: Figure, cells: List<UsedCell>, notes: List<UsedNote> 
 pub data UsedCell {
   headings: List<Text>,  // one for each axis, as it was entered
   merged: List<Span>?,   // the block that the cell covers, if it's merged
-  figure: Figure,
+  printed: Figure,
+  notes: List<UsedNote>,
+  figure: Figure,  // what the notes made of the printed figure
   weight: Figure,  // The weights of a reading add up to 1.
 }

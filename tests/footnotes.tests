@@ -1,0 +1,91 @@
+// Notes that are marked on cells and headings.
+import smallprint { Axis, Chart, Draft, Effect, Fact, Footnote, Place, Policy, Reading }
+import ./helpers { figure }
+
+fn joist_draft(policy: Policy = :interpolated) -> Draft {
+  var draft = Draft(
+    [Axis.labeled("wood", ["oak", "ash"]), Axis.numbered("span", policy, ["2", "4", "6"])],
+    [Fact.choice("service", ["wet", "dry"])],
+  )
+  draft.merge([:all, :at("2")], "100")
+  draft.row(["oak"], ["_", "80", "40"])
+  draft.row(["ash"], ["_", "60", "-"])
+  draft
+}
+
+fn note(effect: Effect) -> Footnote { Footnote { mark: "*", text: "see terms", effect } }
+
+fn read(places: [Place], footnote: Footnote, wood: Str, span: Str) -> Reading {
+  var draft = joist_draft()
+  draft.footnote(places, footnote)
+  Chart(draft).read([("wood", wood), ("span", span)])
+}
+
+test "a footnote changes its own cell, before interpolation" {
+  places: List<Place> = [:cell(["oak", "6"])]
+  expect read(places, note(:replace("20")), "oak", "6").figure == figure("20")
+  expect read(places, note(:replace("20")), "oak", "4").figure == figure("80")
+  reading = read(places, note(:replace("20")), "oak", "5")
+  expect reading.figure == figure("50") and reading.cells[0].notes.is_empty()
+  expect reading.cells[1].printed == figure("40") and reading.cells[1].notes[0].mark == "*"
+}
+
+test "a mark on a merged cell covers all of it, and one on a heading covers just that heading" {
+  expect read([:cell(["ash", "2"])], note(:add("1")), each("oak", "ash"), "2").figure
+    == figure("101")
+  expect read([:heading("wood", "ash")], note(:add("1")), "ash", "3").figure == figure("81")
+  expect read([:heading("wood", "ash")], note(:add("1")), "oak", "2").figure == figure("100")
+}
+
+test "a cell that's marked twice is changed once" {
+  places: List<Place> = [:heading("wood", "oak"), :heading("span", "4"), :cell(["oak", "4"])]
+  expect read(places, note(:multiply("0.5")), "oak", "4").figure == figure("40")
+}
+
+test "interpolation doesn't draw on a cell that a footnote forbids" {
+  places: List<Place> = [:cell(["oak", "6"])]
+  expect read(places, note(:forbid), "oak", "4.001") fails :forbidden("*", "see terms", [
+    "oak", "6",
+  ])
+  expect read(places, note(:forbid), "oak", "4").figure == figure("80")
+}
+
+test "a fact is only needed for the cells that are used" {
+  if_wet = Footnote { ..note(:add("1")), when: [:equals("service", "wet")] }
+  expect read([:heading("span", "6")], if_wet, "oak", "4").figure == figure("80")
+  expect read([:heading("span", "6")], if_wet, "oak", "5") fails :missing_fact("service", "*")
+}
+
+test "a condition is about the point, and not the heading that it's moved to" {
+  var draft = joist_draft(:next_higher)
+  draft.footnote([:cell(["oak", "6"])], Footnote { ..note(:add("1")), when: [:below("span", "5")] })
+  expect Chart(draft).read([("wood", "oak"), ("span", "4.5")]).figure == figure("41")
+  expect Chart(draft).read([("wood", "oak"), ("span", "5")]).figure == figure("40")
+}
+
+test "general notes come last, whenever they were entered" {
+  var draft = joist_draft()
+  draft.general_note(Footnote { mark: "1", text: "halve it", effect: :multiply("1/2") })
+  draft.footnote([:cell(["oak", "4"])], note(:add("10")))
+  expect Chart(draft).read([("wood", "oak"), ("span", "4")]).figure == figure("45")
+}
+
+test "a misplaced footnote is refused whole" {
+  var draft = joist_draft()
+  footnote = note(:replace("1"))
+  expect draft.footnote([], footnote) fails :marks_nothing("*")
+  expect draft.footnote([:cell(["oak", "4"]), :cell(["ash", "6"])], footnote) fails :marks_blank(
+    "*",
+    ["ash", "6"],
+  )
+  expect draft.footnote([:heading("service", "wet")], footnote) fails :not_an_axis("service")
+  expect draft.footnote([:heading("span", "5")], footnote) fails :unknown_heading("span", "5")
+  expect Chart(draft).read([("wood", "oak"), ("span", "4")]).figure == figure("80")
+  draft.footnote([:heading("span", "4")], footnote)
+  expect draft.general_note(footnote) fails :repeated_mark("*")
+}
+
+test "a cell has to be entered before it's marked" {
+  var draft = Draft([Axis.labeled("wood", ["oak"])])
+  expect draft.footnote([:cell(["oak"])], note(:remark)) fails :left_out(["oak"])
+}
