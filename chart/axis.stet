@@ -79,7 +79,7 @@ fn axis_of(
 
 // Returns an axis that accepts values below its lowest heading, as far as `down_to` if that's
 // given.
-pub fn Axis.allow_below(self, beyond: Beyond, down_to: Str? = none) -> Axis fails Mistake {
+pub fn Axis.allow_below(self, beyond: Beyond, down_to: Text? = none) -> Axis fails Mistake {
   claim if succeeds { identical(result, Axis { ..self, below: result.below }) }
 
   opening = @opening(beyond, down_to)
@@ -91,7 +91,7 @@ pub fn Axis.allow_below(self, beyond: Beyond, down_to: Str? = none) -> Axis fail
 }
 
 // Returns an axis that accepts values above its highest heading, as far as `up_to` if that's given.
-pub fn Axis.allow_above(self, beyond: Beyond, up_to: Str? = none) -> Axis fails Mistake {
+pub fn Axis.allow_above(self, beyond: Beyond, up_to: Text? = none) -> Axis fails Mistake {
   claim if succeeds { identical(result, Axis { ..self, above: result.above }) }
 
   opening = @opening(beyond, up_to)
@@ -102,7 +102,7 @@ pub fn Axis.allow_above(self, beyond: Beyond, up_to: Str? = none) -> Axis fails 
   Axis { ..self, above: opening }
 }
 
-fn Axis.opening(self, beyond: Beyond, limit: Str?) -> Opening fails Mistake {
+fn Axis.opening(self, beyond: Beyond, limit: Text?) -> Opening fails Mistake {
   if not @input.is_number() { fail :not_numbered(@input.name) }
   if beyond == :extrapolated and (@policy != :interpolated or @numbers.size < 2) {
     fail :cannot_extrapolate(@input.name)

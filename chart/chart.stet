@@ -19,11 +19,11 @@ pub fn Chart.new(take draft: Draft) -> Chart fails Mistake {
 
 // Reads the chart at a point, which is pairs of a name and its value, in any order. An Int, a
 // Decimal or another chart's Figure goes in exactly as "{value}".
-pub fn Chart.read(self, point: [(Str, Str)]) -> Reading fails Refusal {
+pub fn Chart.read(self, point: [(Text, Text)]) -> Reading fails Refusal {
   @read_at(@parse_point(point))
 }
 
-fn Chart.parse_point(self, pairs: [(Str, Str)]) -> Point fails Refusal {
+fn Chart.parse_point(self, pairs: [(Text, Text)]) -> Point fails Refusal {
   var point = Point()
   for (name, text) in pairs {
     input = @entered.inputs.get(name) else fail :unknown_name(name)

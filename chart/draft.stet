@@ -77,8 +77,7 @@ pub fn Draft.footnote(edit self, places: [Place], footnote: Footnote) fails Mist
   for place in places {
     match place {
       :cell(headings) => {
-        cell = @cells.get(position_on(@axes, headings.map(heading => heading[..])))
-          else fail :left_out(headings)
+        cell = @cells.get(position_on(@axes, headings)) else fail :left_out(headings)
 
         // The note could never apply, though its author expects that it will.
         if cell.content is :blank(_) { fail :marks_blank(footnote.mark, headings) }

@@ -11,7 +11,7 @@ fn rate_draft() -> Draft {
   draft
 }
 
-fn read(notes: [Footnote], point: [(Str, Str)]) -> Reading {
+fn read(notes: [Footnote], point: [(Text, Text)]) -> Reading {
   var draft = rate_draft()
   for note in notes { draft.general_note(note) }
   Chart(draft).read(point)
