@@ -2,6 +2,7 @@
 import ./figure { Figure }
 import ./footnote { UsedNote }
 import ./grid { Span }
+import ./problems { cell_name }
 
 // `figure` is the sum of each cell's figure times its weight, as changed by the general `notes`.
 pub data Reading { figure: Figure, cells: List<UsedCell>, notes: List<UsedNote> }
@@ -14,4 +15,25 @@ pub data UsedCell {
   notes: List<UsedNote>,
   figure: Figure,  // what the notes made of the printed figure
   weight: Figure,  // The weights of a reading add up to 1.
+}
+
+// Prints the figure, and under it a line for each cell and note.
+pub Reading is Shown {
+  fn text(self) -> Text {
+    var text = "{@figure}"
+    for cell in @cells {
+      text.add("\n  {cell_name(cell.headings)} is {cell.printed}")
+      if cell.merged is not none { text.add(" (merged)") }
+      if @cells.size > 1 { text.add(", with weight {cell.weight}") }
+      for note in cell.notes { text.add("\n    {note_line(note)}") }
+    }
+
+    for note in @notes { text.add("\n  {note_line(note)}") }
+    text
+  }
+}
+
+fn note_line(note: UsedNote) -> Text {
+  change = if note.before == note.after { "" } else { " ({note.before} becomes {note.after})" }
+  "note {note.mark}: {note.text}{change}"
 }
