@@ -15,10 +15,7 @@ pub fn Figure.of(whole: Int) -> Figure {
 }
 
 pub fn Figure.add(self, other: Figure) -> Figure {
-  claim result.is_ratio(
-    @top() * other.bottom() + other.top() * @bottom(),
-    @bottom() * other.bottom(),
-  )
+  claim result.is_sum(self, other)
 
   reduced(
     @numerator.mul(other.denominator).add(other.numerator.mul(@denominator)),
@@ -39,7 +36,7 @@ pub fn Figure.sub(self, other: Figure) -> Figure {
 }
 
 pub fn Figure.mul(self, other: Figure) -> Figure {
-  claim result.is_ratio(@top() * other.top(), @bottom() * other.bottom())
+  claim result.is_product(self, other)
 
   reduced(@numerator.mul(other.numerator), @denominator.mul(other.denominator))
 }
@@ -164,6 +161,14 @@ pub spec fn Figure.is_ratio(self, top: Int, bottom: Int) -> Bool {
 }
 
 pub spec fn Figure.equals(self, other: Figure) -> Bool { @is_ratio(other.top(), other.bottom()) }
+
+pub spec fn Figure.is_sum(self, a: Figure, b: Figure) -> Bool {
+  @is_ratio(a.top() * b.bottom() + b.top() * a.bottom(), a.bottom() * b.bottom())
+}
+
+pub spec fn Figure.is_product(self, a: Figure, b: Figure) -> Bool {
+  @is_ratio(a.top() * b.top(), a.bottom() * b.bottom())
+}
 
 pub spec fn Figure.is_below(self, other: Figure) -> Bool {
   @top() * other.bottom() < other.top() * @bottom()

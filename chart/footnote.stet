@@ -65,8 +65,16 @@ pub fn apply_notes(
   point: Point,
   headings: [Text],
 ) -> (Figure, List<UsedNote>) fails Refusal {
+  claim succeeds == every note in notes { note.lets_through(point) }
+  claim if succeeds {
+    is_working(result.1, applying(notes, point), start, result.0)
+  }
+
   var figure = start, used = List<UsedNote>()
-  for note in notes {
+  for at, note in notes {
+    invariant every earlier in notes[..at] { earlier.lets_through(point) }
+    invariant is_working(used, applying(notes[..at], point), start, figure)
+
     match note.trigger.verdict(point) {
       :does_not_apply => {}
       :depends_on(fact) => fail :missing_fact(fact, note.mark)
@@ -83,6 +91,9 @@ pub fn apply_notes(
 
 // Returns none if the figure is forbidden.
 fn Change.applied_to(self, figure: Figure) -> Figure? {
+  claim (result is none) == (self is :forbid)
+  claim if result is some(after) { @turns(figure, after) }
+
   match self {
     :add(amount) => figure.add(amount)
     :multiply(factor) => figure.mul(factor)
@@ -91,5 +102,42 @@ fn Change.applied_to(self, figure: Figure) -> Figure? {
     :cap_at(most) => if figure.compare(most) > 0 { most } else { figure }
     :forbid => none
     :remark => figure
+  }
+}
+
+// The point settles whether the note applies, and if it does, it isn't one that forbids.
+pub spec fn Note.lets_through(self, point: Point) -> Bool {
+  @trigger.is_ruled_out(point) or (@trigger.is_met(point) and @change is not :forbid)
+}
+
+pub spec fn applying(notes: [Frozen<Note>], point: Point) -> [Frozen<Note>] {
+  notes.filter(note => note.trigger.is_met(point))
+}
+
+// `used` lists just these notes, and they lead from `start` to `end`, one after another.
+pub spec fn is_working(
+  used: [UsedNote],
+  notes: [Frozen<Note>],
+  start: Figure,
+  end: Figure,
+) -> Bool {
+  used.size == notes.size
+    and end == (if used.size == 0 { start } else { used[used.size - 1].after })
+    and every at, step in used {
+      step.mark == notes[at].mark
+        and step.before == (if at == 0 { start } else { used[at - 1].after })
+        and notes[at].change.turns(step.before, step.after)
+    }
+}
+
+spec fn Change.turns(self, before: Figure, after: Figure) -> Bool {
+  match self {
+    :add(amount) => after.is_sum(before, amount)
+    :multiply(factor) => after.is_product(before, factor)
+    :replace(other) => after == other
+    :raise_to(least) => after == if before.is_below(least) { least } else { before }
+    :cap_at(most) => after == if most.is_below(before) { most } else { before }
+    :forbid => false
+    :remark => after == before
   }
 }
