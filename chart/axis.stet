@@ -81,6 +81,7 @@ fn axis_of(
 // given.
 pub fn Axis.allow_below(self, beyond: Beyond, down_to: Text? = none) -> Axis fails Mistake {
   claim if succeeds { identical(result, Axis { ..self, below: result.below }) }
+  claim if succeeds { is_as_asked(result.below, beyond, down_to) }
 
   opening = @opening(beyond, down_to)
   if opening.limit is some(limit) and limit.compare(@lowest()) > 0 {
@@ -93,6 +94,7 @@ pub fn Axis.allow_below(self, beyond: Beyond, down_to: Text? = none) -> Axis fai
 // Returns an axis that accepts values above its highest heading, as far as `up_to` if that's given.
 pub fn Axis.allow_above(self, beyond: Beyond, up_to: Text? = none) -> Axis fails Mistake {
   claim if succeeds { identical(result, Axis { ..self, above: result.above }) }
+  claim if succeeds { is_as_asked(result.above, beyond, up_to) }
 
   opening = @opening(beyond, up_to)
   if opening.limit is some(limit) and limit.compare(@highest()) < 0 {
@@ -134,7 +136,7 @@ internal fn Axis.locate(self, value: Figure) -> Stop fails Refusal {
 
   // A value between two headings goes where the policy says.
   claim every at in 0..@numbers.size - 1 {
-    if @numbers[at].is_below(value) and value.is_below(@numbers[at + 1]) {
+    if @is_in_gap(at, value) {
       match @policy {
         :exact => fails
         :next_lower => succeeds and result is :on(heading) and heading == at
@@ -147,7 +149,11 @@ internal fn Axis.locate(self, value: Figure) -> Stop fails Refusal {
   // A value past an end is answered exactly when that end is open, and open that far.
   claim if @is_under(value) { succeeds == @opens_down_to(value) }
   claim if @is_over(value) { succeeds == @opens_up_to(value) }
-  claim if succeeds { @has_stop(result) }
+
+  // The answer never reaches past the value's neighbors, or to the wrong side of it.
+  claim every heading: Size {
+    if succeeds and result.draws_on(heading) { @may_use(heading, value) }
+  }
 
   at = count_below(@numbers, value)
   if at == @numbers.size { return @locate_above(value) }
@@ -218,25 +224,52 @@ fn count_below(numbers: [Figure], value: Figure) -> Size {
 
 spec fn Axis.is_closed(self) -> Bool { @below is none and @above is none }
 
-internal spec fn Axis.is_under(self, value: Figure) -> Bool { value.is_below(@numbers[0]) }
+spec fn Axis.is_under(self, value: Figure) -> Bool { value.is_below(@numbers[0]) }
 
-internal spec fn Axis.is_over(self, value: Figure) -> Bool {
-  @numbers[@numbers.size - 1].is_below(value)
-}
+spec fn Axis.is_over(self, value: Figure) -> Bool { @numbers[@numbers.size - 1].is_below(value) }
 
-internal spec fn Axis.opens_down_to(self, value: Figure) -> Bool {
+spec fn Axis.opens_down_to(self, value: Figure) -> Bool {
   @below is some(opening) and not (opening.limit is some(limit) and value.is_below(limit))
 }
 
-internal spec fn Axis.opens_up_to(self, value: Figure) -> Bool {
+spec fn Axis.opens_up_to(self, value: Figure) -> Bool {
   @above is some(opening) and not (opening.limit is some(limit) and limit.is_below(value))
 }
 
-internal spec fn Axis.has_stop(self, stop: Stop) -> Bool {
-  match stop {
-    :on(heading) => heading < @numbers.size
-    :between(lower, _) => lower + 1 < @numbers.size
+// The value is within the headings, or past an end that's open that far.
+internal spec fn Axis.reaches(self, value: Figure) -> Bool {
+  (not @is_under(value) or @opens_down_to(value)) and (not @is_over(value) or @opens_up_to(value))
+}
+
+internal spec fn Axis.is_on(self, heading: Int, value: Figure) -> Bool {
+  0 <= heading < @numbers.size and @numbers[heading].equals(value)
+}
+
+// Whether the axis lets a reading at `value` draw on the cells under a heading.
+internal spec fn Axis.may_use(self, heading: Int, value: Figure) -> Bool {
+  last = @numbers.size - 1
+  @is_on(heading, value)
+    or (@is_in_gap(heading, value) and @policy is :next_lower | :interpolated)
+    or (@is_in_gap(heading - 1, value) and @policy is :next_higher | :interpolated)
+    or (@is_under(value) and (heading == 0 or (heading == 1 and extrapolates(@below))))
+    or (@is_over(value) and (heading == last or (heading == last - 1 and extrapolates(@above))))
+}
+
+spec fn Axis.is_in_gap(self, lower: Int, value: Figure) -> Bool {
+  0 <= lower < @numbers.size - 1
+    and @numbers[lower].is_below(value)
+    and value.is_below(@numbers[lower + 1])
+}
+
+pub spec fn Stop.draws_on(self, heading: Int) -> Bool {
+  match self {
+    :on(only) => heading == only
+    :between(lower, _) => heading == lower or heading == lower + 1
   }
+}
+
+spec fn is_as_asked(end: Opening?, beyond: Beyond, limit: Text?) -> Bool {
+  end is some(opening) and opening.beyond == beyond and (opening.limit is none) == (limit is none)
 }
 
 spec fn extrapolates(end: Opening?) -> Bool {

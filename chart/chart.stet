@@ -1,9 +1,9 @@
 // A finished chart, and how it's read.
-import ./axis { Stop }
+import ./axis { Axis, Stop }
 import ./draft { Draft }
 import ./figure { Figure }
-import ./footnote { apply_notes }
-import ./grid { Corner, corners_around }
+import ./footnote { Note, UsedNote, apply_notes, applying, is_working }
+import ./grid { Corner, Position, corners_around }
 import ./input { Point }
 import ./problems { Mistake, Refusal }
 import ./reading { Reading, UsedCell }
@@ -35,20 +35,65 @@ fn Chart.parse_point(self, pairs: [(Text, Text)]) -> Point fails Refusal {
 }
 
 fn Chart.read_at(self, point: Point) -> Reading fails Refusal {
-  var cells = List<UsedCell>(), total = Figure.of(0)
-  for corner in corners_around(@stops_at(point)) {
-    cell = @use_cell(corner, point)
-    total = total.add(cell.figure.mul(cell.weight))
-    cells.push(cell)
+  // A point on the headings gives that cell exactly, unless a footnote applies.
+  claim every position: Position {
+    if @is_on_headings(point, position) and @plain_figure(point, position) is some(printed) {
+      succeeds and result.figure.equals(printed)
+    }
   }
 
-  (figure, notes) = apply_notes(@entered.general_notes, total, point, [])
+  // No axis is read beyond its ends, unless it allows that.
+  claim if succeeds {
+    every axis in @entered.axes {
+      point.get(axis.input.name) is some(value) and axis.reaches(value)
+    }
+  }
+
+  // Each listed cell is one that every axis allows, isn't forbidden, and has had its footnotes.
+  claim if succeeds {
+    every used in result.cells {
+      @may_use(point, used.position) and @is_true_account(point, used)
+    }
+  }
+
+  // The figure comes from the listed cells alone, and then has had the general notes.
+  claim if succeeds {
+    is_noted(point, @entered.general_notes, weighted_sum(result.cells), result.notes, result.figure)
+  }
+
+  stops = @stops_at(point)
+  corners = corners_around(stops)
+  var cells = List<UsedCell>()
+  for at, corner in corners {
+    invariant cells.size == at
+    invariant every i, used in cells {
+      used.position == corners[i].position
+        and used.weight == corners[i].weight
+        and @is_true_account(point, used)
+    }
+
+    cells.push(@use_cell(corner, point))
+  }
+
+  (figure, notes) = apply_notes(@entered.general_notes, weighted_sum(cells), point, [])
   Reading { figure, cells, notes }
 }
 
 fn Chart.stops_at(self, point: Point) -> List<Stop> fails Refusal {
+  claim if succeeds { result.size == @entered.axes.size }
+  claim if succeeds {
+    every at, axis in @entered.axes { is_stop_for(point, axis, result[at]) }
+  }
+
+  claim if fails {
+    every position: Position { not @is_on_headings(point, position) }
+  }
+
   var stops = List<Stop>()
-  for axis in @entered.axes {
+  for at, axis in @entered.axes {
+    invariant stops.size == at
+    invariant every i, stop in stops { is_stop_for(point, @entered.axes[i], stop) }
+
     value = point.get(axis.input.name) else fail :missing_axis(axis.input.name)
     stops.push(axis.locate(value))
   }
@@ -57,13 +102,100 @@ fn Chart.stops_at(self, point: Point) -> List<Stop> fails Refusal {
 }
 
 fn Chart.use_cell(self, corner: Corner, point: Point) -> UsedCell fails Refusal {
-  cell = @entered.cells.get(corner.position) else panic("a chart has a cell at every position")
-  headings = @entered.headings_at(corner.position)
+  claim if succeeds {
+    result.position == corner.position and result.weight == corner.weight
+  }
+
+  claim if succeeds { @is_true_account(point, result) }
+  claim if @plain_figure(point, corner.position) is some(printed) {
+    succeeds and result.figure == printed
+  }
+
+  Corner { position, weight } = corner
+  cell = @entered.cells.get(position) else panic("a chart has a cell at every position")
+  headings = @entered.headings_at(position)
   printed = match cell.content {
     :blank(reason) => fail :blank(headings, reason)
     :printed(number) => number
   }
 
-  (figure, notes) = apply_notes(@entered.notes_on(cell, corner.position), printed, point, headings)
-  UsedCell { headings, merged: cell.merged, printed, notes, figure, weight: corner.weight }
+  (figure, notes) = apply_notes(@entered.notes_on(cell, position), printed, point, headings)
+  UsedCell { position, headings, merged: cell.merged, printed, notes, figure, weight }
+}
+
+fn weighted_sum(cells: [UsedCell]) -> Figure {
+  claim if cells.size == 1 and cells[0].weight.is_ratio(1, 1) { result.equals(cells[0].figure) }
+
+  var total = Figure.of(0)
+  for at, cell in cells {
+    invariant if at == 0 { total.top() == 0 }
+    invariant if at == 1 and cells[0].weight.is_ratio(1, 1) { total.equals(cells[0].figure) }
+
+    part = cell.figure.mul(cell.weight)
+    proof cell.figure.survives_whole_weight(cell.weight, part, total, total.add(part))
+    total = total.add(part)
+  }
+
+  total
+}
+
+spec fn is_stop_for(point: Point, axis: Axis, stop: Stop) -> Bool {
+  point.get(axis.input.name) is some(value)
+    and axis.reaches(value)
+    and (every heading: Size {
+      if stop.draws_on(heading) { axis.may_use(heading, value) }
+    })
+    and (every heading: Size {
+      if axis.is_on(heading, value) { stop == :on(heading) }
+    })
+}
+
+spec fn Chart.is_on_headings(self, point: Point, position: [Size]) -> Bool {
+  position.size == @entered.axes.size and every at, axis in @entered.axes {
+    point.get(axis.input.name) is some(value) and axis.is_on(position[at], value)
+  }
+}
+
+spec fn Chart.may_use(self, point: Point, position: [Size]) -> Bool {
+  position.size == @entered.axes.size and every at, axis in @entered.axes {
+    point.get(axis.input.name) is some(value) and axis.may_use(position[at], value)
+  }
+}
+
+// The figure that's printed at a position, if the point rules out every note that could change it.
+spec fn Chart.plain_figure(self, point: Point, position: Position) -> Figure? {
+  cell = try @entered.cells.get(position)
+  :printed(figure) = cell.content else return none
+  is_plain = are_ruled_out(@entered.notes_marked_on(cell, position), point)
+    and are_ruled_out(@entered.general_notes, point)
+  if is_plain { figure } else { none }
+}
+
+spec fn are_ruled_out(notes: [Frozen<Note>], point: Point) -> Bool {
+  every note in notes { note.trigger.is_ruled_out(point) }
+}
+
+spec fn Chart.is_true_account(self, point: Point, used: UsedCell) -> Bool {
+  @entered.cells.get(used.position) is some(cell)
+    and cell.content is :printed(figure)
+    and used.printed == figure
+    and is_noted(
+      point,
+      @entered.notes_marked_on(cell, used.position),
+      figure,
+      used.notes,
+      used.figure,
+    )
+}
+
+// No note forbids the figure or is left in doubt, and those that apply lead from `start` to `end`.
+spec fn is_noted(
+  point: Point,
+  notes: [Frozen<Note>],
+  start: Figure,
+  used: [UsedNote],
+  end: Figure,
+) -> Bool {
+  (every note in notes { note.lets_through(point) })
+    and is_working(used, applying(notes, point), start, end)
 }

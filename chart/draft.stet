@@ -156,11 +156,13 @@ fn position_on(axes: [Axis], headings: [Str]) -> Position fails Mistake {
 }
 
 internal fn Draft.notes_on(self, cell: Cell, position: Position) -> List<Frozen<Note>> {
+  claim result == @notes_marked_on(cell, position)
+
   @marked_notes.filter_map(marked => if marked.covers(cell, position) { marked.note } else { none })
 }
 
 fn MarkedNote.covers(self, cell: Cell, position: Position) -> Bool {
-  @cells.has(cell.first) or @headings.any(((axis, heading)) => position[axis] == heading)
+  @cells.has(cell.first) or @headings.any(((axis, heading)) => position.get(axis) == heading)
 }
 
 internal fn Draft.headings_at(self, position: Position) -> List<Text> {
@@ -187,4 +189,12 @@ fn Draft.advance(self, edit position: Position) -> Bool {
   }
 
   false
+}
+
+internal spec fn Draft.notes_marked_on(self, cell: Cell, position: [Size]) -> [Frozen<Note>] {
+  @marked_notes.filter(marked => marked.is_on(cell, position)).map(marked => marked.note)
+}
+
+spec fn MarkedNote.is_on(self, cell: Cell, position: [Size]) -> Bool {
+  @cells.has(cell.first) or any mark in @headings { position.get(mark.0) == mark.1 }
 }

@@ -18,8 +18,17 @@ pub data Corner { position: Position, weight: Figure }
 // Returns the positions around a point, and the share that each has in its figure. An axis that
 // stops on a heading adds no neighbor, so a blank beside that heading isn't touched.
 pub fn corners_around(stops: [Stop]) -> List<Corner> {
+  claim every corner in result { is_around(corner.position, stops) }
+  claim if are_on_headings(stops) { result.size == 1 and result[0].weight.is_ratio(1, 1) }
+
   var corners: List<Corner> = [Corner { position: [], weight: Figure.of(1) }]
-  for stop in stops { corners = corners.flat_map(corner => corner.extended(stop)) }
+  for at, stop in stops {
+    invariant every corner in corners { is_around(corner.position, stops[..at]) }
+    invariant if are_on_headings(stops) { corners.size == 1 and corners[0].weight.is_ratio(1, 1) }
+
+    corners = corners.flat_map(corner => corner.extended(stop))
+  }
+
   corners
 }
 
@@ -34,4 +43,12 @@ fn Corner.extended(self, stop: Stop) -> List<Corner> {
       ]
     }
   }
+}
+
+pub spec fn is_around(position: [Size], stops: [Stop]) -> Bool {
+  position.size == stops.size and every at, stop in stops { stop.draws_on(position[at]) }
+}
+
+pub spec fn are_on_headings(stops: [Stop]) -> Bool {
+  every stop in stops { stop is :on(_) }
 }
