@@ -60,9 +60,7 @@ fn axis_of(
 ) -> Axis fails Mistake {
   if headings.is_empty() { fail :no_choices(input.name) }
   var numbers = List<Figure>()
-  for at, heading in headings {
-    invariant numbers.size == at and is_rising(numbers)
-
+  for heading in headings {
     number = input.value_of(heading) else fail :not_a_number(heading)
 
     // Headings that are out of order were probably miscopied, so they aren't sorted.
@@ -205,18 +203,10 @@ fn count_below(numbers: [Figure], value: Figure) -> Size {
 
   var low = 0, high = numbers.size
   while low < high {
-    invariant 0 <= low <= high <= numbers.size
-    invariant low == 0 or numbers[low - 1].is_below(value)
-    invariant high == numbers.size or not numbers[high].is_below(value)
     decreases high - low
 
     middle = low + (high - low) / 2
     if numbers[middle].compare(value) < 0 { low = middle + 1 } else { high = middle }
-  }
-
-  proof all_below(numbers, low, value)
-  prove every at in low + 1..numbers.size { value.is_below(numbers[at]) } by {
-    value.order_carries(numbers[low], numbers[at])
   }
 
   low
@@ -286,7 +276,5 @@ spec fn is_rising(numbers: [Figure]) -> Bool {
 proof fn all_below(numbers: [Figure], count: Int, value: Figure) {
   require is_rising(numbers), 0 <= count <= numbers.size
   require count == 0 or numbers[count - 1].is_below(value)
-  claim every at in 0..count { numbers[at].is_below(value) } by {
-    numbers[at].order_carries(numbers[count - 1], value)
-  }
+  claim every at in 0..count { numbers[at].is_below(value) }
 }

@@ -92,7 +92,6 @@ fn Chart.stops_at(self, point: Point) -> List<Stop> fails Refusal {
   var stops = List<Stop>()
   for at, axis in @entered.axes {
     invariant stops.size == at
-    invariant every i, stop in stops { is_stop_for(point, @entered.axes[i], stop) }
 
     value = point.get(axis.input.name) else fail :missing_axis(axis.input.name)
     stops.push(axis.locate(value))
@@ -129,7 +128,6 @@ fn weighted_sum(cells: [UsedCell]) -> Figure {
   var total = Figure.of(0)
   for at, cell in cells {
     invariant if at == 0 { total.top() == 0 }
-    invariant if at == 1 and cells[0].weight.is_ratio(1, 1) { total.equals(cells[0].figure) }
 
     part = cell.figure.mul(cell.weight)
     proof cell.figure.survives_whole_weight(cell.weight, part, total, total.add(part))

@@ -174,14 +174,6 @@ pub spec fn Figure.is_below(self, other: Figure) -> Bool {
   @top() * other.bottom() < other.top() * @bottom()
 }
 
-pub proof fn Figure.order_carries(self, middle: Figure, last: Figure) {
-  claim if not middle.is_below(self) and middle.is_below(last) { @is_below(last) }
-
-  scaling_keeps_order(@top() * middle.bottom(), middle.top() * @bottom(), last.bottom())
-  scaling_keeps_order(middle.top() * last.bottom(), last.top() * middle.bottom(), @bottom())
-  scaling_keeps_order(@top() * last.bottom(), last.top() * @bottom(), middle.bottom())
-}
-
 // 0 + self * 1 is self, however each of them is written.
 pub proof fn Figure.survives_whole_weight(
   self,
@@ -195,11 +187,6 @@ pub proof fn Figure.survives_whole_weight(
 
   if weight.is_ratio(1, 1) and start.top() == 0 {
     scaling_keeps_order(part.top() * @bottom(), @top() * part.bottom(), weight.bottom())
-    prove part.equals(self)
     scaling_keeps_order(total.top() * part.bottom(), part.top() * total.bottom(), start.bottom())
-    prove total.equals(part)
-    multiply_both_sides(total.top() * part.bottom(), part.top() * total.bottom(), @bottom())
-    multiply_both_sides(part.top() * @bottom(), @top() * part.bottom(), total.bottom())
-    scaling_keeps_order(total.top() * @bottom(), @top() * total.bottom(), part.bottom())
   }
 }

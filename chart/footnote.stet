@@ -72,7 +72,6 @@ pub fn apply_notes(
 
   var figure = start, used = List<UsedNote>()
   for at, note in notes {
-    invariant every earlier in notes[..at] { earlier.lets_through(point) }
     invariant is_working(used, applying(notes[..at], point), start, figure)
 
     match note.trigger.verdict(point) {

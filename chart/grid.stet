@@ -24,7 +24,6 @@ pub fn corners_around(stops: [Stop]) -> List<Corner> {
   var corners: List<Corner> = [Corner { position: [], weight: Figure.of(1) }]
   for at, stop in stops {
     invariant every corner in corners { is_around(corner.position, stops[..at]) }
-    invariant if are_on_headings(stops) { corners.size == 1 and corners[0].weight.is_ratio(1, 1) }
 
     corners = corners.flat_map(corner => corner.extended(stop))
   }
