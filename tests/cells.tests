@@ -100,6 +100,7 @@ test "a miscopied row is refused whole" {
   expect draft.row(["10"], ["1", "", "_"]) fails :not_a_number("")
   expect draft.row(["10"], ["1", "2"]) fails :wrong_cell_count(3, 2)
   expect draft.row(["15"], ["1", "2", "_"]) fails :unknown_heading("load", "15")
+  expect draft.row(["ten"], ["1", "2", "_"]) fails :unknown_heading("load", "ten")
   expect draft.row(["10", "3"], ["1", "2", "_"]) fails :wrong_heading_count(1, 2)
   expect Chart(draft) fails :left_out(["10", "3"])
 }
@@ -107,4 +108,19 @@ test "a miscopied row is refused whole" {
 test "a chart needs axes with different names" {
   expect Draft([]) fails :no_axes
   expect Draft([Axis.labeled("x", ["a"]), Axis.labeled("x", ["b"])]) fails :repeated_name("x")
+}
+
+test "a chart of 8,000 cells gives a product exactly" {
+  headings = List.filled_by(20, n => "{n}")
+  var draft = Draft(["x", "y", "z"].map(name => Axis.numbered(name, :interpolated, headings)))
+  for x in 0..20 {
+    for y in 0..20 {
+      row = List.filled_by(20, z => "{x * y * z}")
+      draft.row(["{x}", "{y}"], row)
+    }
+  }
+
+  // A product is linear along each axis, so interpolation has no error.
+  reading = Chart(draft).read([("x", "55/3"), ("y", "1e-30"), ("z", "3 1/7")])
+  expect reading.figure == figure("1210/21").mul(figure("1e-30"))
 }

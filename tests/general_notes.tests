@@ -71,3 +71,7 @@ test "a miscopied note is refused, and leaves its mark free" {
   expect Chart(draft).read([("kg", "10")]).figure == figure("105")
   expect Draft([Axis.labeled("x", ["a"])], [Fact.number("x")]) fails :repeated_name("x")
 }
+
+test "a note that changes nothing is still printed" {
+  expect "{read([note("a", :remark)], [("kg", "10")])}" == "100\n  [10] is 100\n  note a: see terms"
+}

@@ -1,0 +1,28 @@
+fn refusal_text(refusal: Refusal) -> Text { "{refusal}" }
+
+// The demo's test has the other refusals.
+test refusal_text {
+  :unknown_name("spam")                        => `the chart has no axis or fact named "spam"`
+  :given_twice("span")                         => "span is given twice"
+  :unknown_value("span", "ten")                => `"ten" isn't a value for span`
+  :missing_axis("span")                        => "no value is given for span"
+  :too_low("span", Figure.of(1), Figure.of(3)) => "span is 1, and the chart only goes down to 3"
+  :blank(["oak", "6"], "too long")             => "the cell [oak, 6] is blank: too long"
+  :forbidden("a", "dry only", ["oak", "6"])    => "note a forbids the cell [oak, 6]: dry only"
+}
+
+expect refusal_text(:between_headings("span", Figure.of(4), Figure.of(3), Figure.of(6)))
+  == "span has to be on a heading, and 4 is between 3 and 6"
+
+fn mistake_text(mistake: Mistake) -> Text { "{mistake}" }
+
+test mistake_text {
+  :not_a_number("3O")             => `"3O" isn't a number`
+  :out_of_order("span", "2")      => "the heading 2 of span is repeated or out of order"
+  :unknown_heading("span", "5")   => `span has no heading "5"`
+  :wrong_heading_count(1, 2)      => "expected 1 heading, but got 2"
+  :wrong_cell_count(3, 2)         => "a row has 3 cells, but this one has 2"
+  :entered_twice(["oak", "6"])    => "the cell [oak, 6] was already entered"
+  :left_out(["oak", "6"])         => "the cell [oak, 6] was never entered"
+  :marks_blank("a", ["oak", "6"]) => "note a is on the blank [oak, 6]"
+}
