@@ -1,4 +1,5 @@
-// Reads printed lookup charts, small print included.
+// Reads printed lookup charts, small print included. Declare each Axis, enter the cells and
+// footnotes in a Draft, make a Chart of it, and `read` that at a point. README.md has an example.
 
 pub module
 
