@@ -50,6 +50,7 @@ fn Chart.read_at(self, point: Point) -> Reading fails Refusal {
   }
 
   // Each listed cell is one that every axis allows, isn't forbidden, and has had its footnotes.
+  claim if succeeds { result.cells.size >= 1 }
   claim if succeeds {
     every used in result.cells {
       @may_use(point, used.position) and @is_true_account(point, used)

@@ -121,7 +121,12 @@ pub Figure is Shown {
       else panic("a denominator isn't zero")
     if not scaled.remainder.is_zero() { return "{@numerator}/{@denominator}" }
     var text = with_point(scaled.quotient, places)
-    while text.ends_with("0") { _ = text.pop() }
+    while text.ends_with("0") {
+      decreases text.size
+
+      text.truncate(text.size - 1)
+    }
+
     text.trim_suffix(".")
   }
 }

@@ -18,6 +18,7 @@ pub data Corner { position: Position, weight: Figure }
 // Returns the positions around a point, and the share that each has in its figure. An axis that
 // stops on a heading adds no neighbor, so a blank beside that heading isn't touched.
 pub fn corners_around(stops: [Stop]) -> List<Corner> {
+  claim result.size >= 1
   claim every corner in result { is_around(corner.position, stops) }
   claim if are_on_headings(stops) { result.size == 1 and result[0].weight.is_ratio(1, 1) }
 
