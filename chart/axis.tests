@@ -74,3 +74,11 @@ test "an opening that makes no sense is refused" {
   expect span(:exact).allow_below(:end_heading, "zero") fails :not_a_number("zero")
   expect Axis.labeled("wood", ["oak"]).allow_above(:end_heading) fails :not_numbered("wood")
 }
+
+test "a limit that isn't a whole number is kept exactly" {
+  axis = span(each(Policy.all)).allow_below(:end_heading, "9.5").allow_above(:end_heading, "20 2/3")
+  expect axis.locate(figure("9.5")) == :on(0)
+  expect axis.locate(figure("62/3")) == :on(2)
+  expect axis.locate(figure("9.49")) fails :too_low("span", figure("9.49"), figure("9.5"))
+  expect axis.locate(figure("20.67")) fails :too_high("span", figure("20.67"), figure("62/3"))
+}

@@ -1,5 +1,6 @@
 fn inputs() -> Map<Text, Input> {
-  Map.of([Input.number("wind"), Input.choice("ground", ["firm", "soft", "ice"])], x => (x.name, x))
+  ground = Input.choice("ground", ["firm", "soft", "ice"])
+  Map.of([Input.number("wind"), Input.number("heat"), ground], x => (x.name, x))
 }
 
 fn verdict(all: [Condition], any: [Condition], given: [(Str, Str)]) -> Verdict {
@@ -38,6 +39,17 @@ test "when one has to hold, a fact is asked for unless another already does" {
   expect verdict([], windy_and_soft, [("ground", "soft")]) == :applies
   expect verdict([], windy_and_soft, [("ground", "ice")]) == :depends_on("wind")
   expect verdict([], windy_and_soft, [("wind", "5"), ("ground", "ice")]) == :does_not_apply
+}
+
+test "every value of a one_of counts" {
+  expect winds_meeting(:one_of("wind", ["5", "20.1", "7", "8", "19.9"])) == "19.9 20.1"
+}
+
+test "the fact that's asked for is one that still decides the note" {
+  icy: List<Condition> = [:equals("ground", "ice")]
+  windy_or_cold: List<Condition> = [:below("heat", "0"), :above("wind", "20")]
+  expect verdict(icy, windy_or_cold, [("wind", "25")]) == :depends_on("ground")
+  expect verdict(icy, windy_or_cold, [("wind", "5"), ("ground", "ice")]) == :depends_on("heat")
 }
 
 test "a condition that could never be tested is refused" {

@@ -67,6 +67,16 @@ test "a row follows falling headings as they're printed" {
   expect chart.read([("metal", "Copper"), ("gauge", "11")]) fails :unknown_value("metal", "Copper")
 }
 
+test "a row follows falling headings however many there are" {
+  headings = List.filled_by(each(1..8), at => "{20 - at}")
+  var draft = Draft([Axis.numbered("gauge", :exact, headings)])
+  draft.row([], headings)
+  chart = Chart(draft)
+  for heading in headings {
+    expect chart.read([("gauge", heading)]).figure == figure(heading)
+  }
+}
+
 test "a badly given point is refused by name" {
   expect beams().read([("load", "10")]) fails :missing_axis("span")
   expect beams().read([("load", "10"), ("spam", "3")]) fails :unknown_name("spam")
@@ -85,6 +95,21 @@ test "a chart can't be made until every cell is entered" {
   expect Chart(draft) fails :left_out(["20", "9"])
   draft.cell(["20", "9"], "6")
   expect read(Chart(draft), "10", "6").figure == figure("2")
+}
+
+fn binary_digits(number: Size) -> List<Text> {
+  List.filled_by(4, place => "{(number >> (3 - place)) & 1}")
+}
+
+test "a cell that's left out is found wherever it is among four axes" {
+  gap = each(0..16)
+  var draft = Draft(["w", "x", "y", "z"].map(name => Axis.labeled(name, ["0", "1"])))
+  for at in 0..16 {
+    if at != gap { draft.cell(binary_digits(at), "1") }
+  }
+
+  missing = binary_digits(gap)
+  expect Chart(draft) fails :left_out(missing)
 }
 
 test "a chart of 2^70 cells is found to be unfinished at once" {

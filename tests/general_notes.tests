@@ -39,6 +39,11 @@ test "notes apply in the order that they were entered, and each is listed" {
     == "b: 100 to 110, a: 110 to 220"
 }
 
+test "each note is listed with its own text" {
+  notes = List.filled_by(5, at => Footnote { mark: "{at}", text: "term {at}", effect: :remark })
+  expect read(notes, [("kg", "10")]).notes.map(used => used.text) == notes.map(each => each.text)
+}
+
 test "a note applies only under its conditions, and isn't skipped for want of a fact" {
   notes = [
     Footnote { ..note("a", :add("5")), when: [:equals("fragile", "yes"), :above("kg", "12")] },

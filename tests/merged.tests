@@ -45,6 +45,14 @@ test "a block that overlaps another is refused whole" {
   expect Chart(draft) fails :left_out(["A", "300"])
 }
 
+test "a block can't cover a cell that's in its middle" {
+  var draft = Draft([Axis.numbered("heat", :exact, ["100", "200", "300"])])
+  draft.cell(["200"], "1")
+  expect draft.merge([:all], "9") fails :entered_twice(["200"])
+  expect draft.blank([:all], "no") fails :entered_twice(["200"])
+  expect Chart(draft) fails :left_out(["100"])
+}
+
 test "a block has to name headings of every axis" {
   var draft = pressure_draft()
   expect draft.merge([:all], "9") fails :wrong_heading_count(2, 1)
