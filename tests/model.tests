@@ -1,6 +1,6 @@
 // A slow, plain reader of charts, written from SPEC.md and NOTES.md. It has its own fractions, and
 // calls nothing of the package's. It interpolates one axis at a time, and has no weights.
-import smallprint { Beyond, Policy }
+import smallprint { Beyond, Policy, Span }
 
 pub data Fraction { top: Int, bottom: Int = 1 }
 
@@ -23,15 +23,18 @@ pub data End { beyond: Beyond, limit: Int? }
 pub data Ruler { name: Text, policy: Policy, headings: List<Int>, below: End?, above: End? }
 
 // A cell or a merged cell, with the headings that it covers on each axis. A blank has no number.
-pub data Block { covers: List<List<Int>>, number: Int? }
+pub data Block { covers: List<List<Int>>, number: Int?, reason: Text, merged: List<Span>? }
 
-pub type Relation = equal | unequal | less | at_most | more | at_least
-pub data Comparison { name: Text, relation: Relation, number: Int }
+// Only `among` looks at the `others`.
+pub type Relation = equal | among | unequal | less | at_most | more | at_least
+pub data Comparison { name: Text, relation: Relation, number: Int, others: List<Int> }
+
 pub type Action = add | multiply | replace | raise_to | cap_at | forbid | remark
 
 // A general note is on no blocks and no headings.
 pub data Rule {
   mark: Text,
+  text: Text,
   action: Action,
   number: Int,
   all: List<Comparison>,
@@ -44,18 +47,23 @@ pub fn Rule.is_general(self) -> Bool { @blocks.is_empty() and @headings.is_empty
 
 pub data Model { rulers: List<Ruler>, blocks: List<Block>, rules: List<Rule> }
 
-// `used` has each cell's headings and then its marks, and at the end the general marks.
-pub data Answer { figure: Fraction, used: List<Text> }
-pub data Refused { why: Text }
+pub data Step { mark: Text, text: Text, before: Fraction, after: Fraction }
+pub data Source { headings: List<Int>, printed: Fraction, merged: List<Span>?, steps: List<Step> }
+pub data Answer { figure: Fraction, sources: List<Source>, steps: List<Step> = [] }
+
+pub type Refused =
+  | too_low(axis: Text, lowest: Int)
+  | too_high(axis: Text, highest: Int)
+  | between(axis: Text, lower: Int, higher: Int)
+  | blank(headings: List<Int>, reason: Text)
+  | needs_one_of(facts: List<Text>, mark: Text)
+  | forbidden(mark: Text, text: Text, headings: List<Int>)
 
 pub fn Model.answer(self, point: Map<Text, Int>) -> Answer fails Refused {
   picks = @rulers.map(ruler => ruler.pick(point[ruler.name]))
-  var answer = @answer_under([], picks, point)
-  for rule in @rules {
-    if rule.is_general() { rule.apply(edit answer, point) }
-  }
-
-  answer
+  answer = @answer_under([], picks, point)
+  (figure, steps) = follow(@rules.filter(rule => rule.is_general()), answer.figure, point, [])
+  Answer { ..answer, figure, steps }
 }
 
 // Returns the one heading that a value is read at, or the two that it's interpolated from.
@@ -64,19 +72,19 @@ fn Ruler.pick(self, value: Int) -> List<Int> fails Refused {
   lower = @headings.filter(heading => heading < value).sorted().reversed()
   higher = @headings.filter(heading => heading > value).sorted()
   if lower.is_empty() {
-    end = @below else fail Refused { why: "{@name} too low" }
-    if end.limit is some(limit) and value < limit { fail Refused { why: "{@name} too low" } }
+    end = @below else fail :too_low(@name, higher[0])
+    if end.limit is some(limit) and value < limit { fail :too_low(@name, limit) }
     return if end.beyond == :extrapolated { [higher[0], higher[1]] } else { [higher[0]] }
   }
 
   if higher.is_empty() {
-    end = @above else fail Refused { why: "{@name} too high" }
-    if end.limit is some(limit) and value > limit { fail Refused { why: "{@name} too high" } }
+    end = @above else fail :too_high(@name, lower[0])
+    if end.limit is some(limit) and value > limit { fail :too_high(@name, limit) }
     return if end.beyond == :extrapolated { [lower[1], lower[0]] } else { [lower[0]] }
   }
 
   match @policy {
-    :exact => fail Refused { why: "{@name} between {lower[0]} and {higher[0]}" }
+    :exact => fail :between(@name, lower[0], higher[0])
     :next_higher => [higher[0]]
     :next_lower => [lower[0]]
     :interpolated => [lower[0], higher[0]]
@@ -93,7 +101,7 @@ fn Model.answer_under(self, chosen: [Int], picks: [List<Int>], point: Map<Text, 
   value = point[@rulers[chosen.size].name]
   rise = second.figure.plus(first.figure.times(-1, 1))
   figure = first.figure.plus(rise.times(value - pick[0], pick[1] - pick[0]))
-  Answer { figure, used: first.used + second.used }
+  Answer { figure, sources: first.sources + second.sources }
 }
 
 pub fn Block.holds(self, headings: [Int]) -> Bool {
@@ -105,16 +113,14 @@ pub fn Block.holds(self, headings: [Int]) -> Bool {
 }
 
 fn Model.cell_answer(self, headings: [Int], point: Map<Text, Int>) -> Answer fails Refused {
-  name = headings.map(heading => "{heading}").join(" ")
   block = @blocks.first_where(each => each.holds(headings)) else panic("blocks cover the chart")
-  number = block.number else fail Refused { why: "blank {name}" }
-  var answer = Answer { figure: Fraction { top: number }, used: [name] }
-  for rule in @rules {
-    is_under_heading = rule.headings.any(((axis, heading)) => headings[axis] == heading)
-    if rule.blocks.has(block) or is_under_heading { rule.apply(edit answer, point) }
-  }
+  printed = Fraction { top: block.number else fail :blank(headings, block.reason) }
+  rules = @rules.filter(rule => {
+    rule.blocks.has(block) or rule.headings.any(((axis, heading)) => headings[axis] == heading)
+  })
 
-  answer
+  (figure, steps) = follow(rules, printed, point, headings)
+  Answer { figure, sources: [Source { headings, printed, merged: block.merged, steps }] }
 }
 
 // A comparison with a missing fact counts as `if_unknown`.
@@ -127,6 +133,7 @@ fn Comparison.holds(self, point: Map<Text, Int>) -> Bool? {
   value = try point.get(@name)
   match @relation {
     :equal => value == @number
+    :among => value == @number or @others.has(value)
     :unequal => value != @number
     :less => value < @number
     :at_most => value <= @number
@@ -135,20 +142,38 @@ fn Comparison.holds(self, point: Map<Text, Int>) -> Bool? {
   }
 }
 
-fn Rule.apply(self, edit answer: Answer, point: Map<Text, Int>) fails Refused {
-  if @holds(point, true) != @holds(point, false) { fail Refused { why: "{@mark} needs a fact" } }
-  if not @holds(point, true) { return }
-  figure = answer.figure
-  own = Fraction { top: @number }
-  is_less = figure.top < @number * figure.bottom
-  answer.used.push(@mark)
-  answer.figure = match @action {
-    :add => figure.plus(own)
-    :multiply => figure.times(@number, 1)
-    :replace => own
-    :raise_to => if is_less { own } else { figure }
-    :cap_at => if is_less { figure } else { own }
-    :forbid => fail Refused { why: "{@mark} forbids" }
-    :remark => figure
+// Returns the missing facts that could still change whether a rule in doubt holds.
+fn Rule.open_facts(self, point: Map<Text, Int>) -> List<Text> {
+  is_any_settled = @any.any(comparison => comparison.holds(point) == true)
+  open = if is_any_settled { @all } else { @all + @any }
+  open.map(comparison => comparison.name).filter(name => not point.has(name))
+}
+
+fn follow(
+  rules: [Rule],
+  start: Fraction,
+  point: Map<Text, Int>,
+  headings: [Int],
+) -> (Fraction, List<Step>) fails Refused {
+  var figure = start, steps = List<Step>()
+  for rule in rules {
+    if not rule.holds(point, true) { continue }
+    if not rule.holds(point, false) { fail :needs_one_of(rule.open_facts(point), rule.mark) }
+    own = Fraction { top: rule.number }
+    is_less = figure.top < rule.number * figure.bottom
+    after = match rule.action {
+      :add => figure.plus(own)
+      :multiply => figure.times(rule.number, 1)
+      :replace => own
+      :raise_to => if is_less { own } else { figure }
+      :cap_at => if is_less { figure } else { own }
+      :forbid => fail :forbidden(rule.mark, rule.text, headings)
+      :remark => figure
+    }
+
+    steps.push(Step { mark: rule.mark, text: rule.text, before: figure, after })
+    figure = after
   }
+
+  (figure, steps)
 }

@@ -3,7 +3,10 @@ import random { Rng }
 import smallprint { Axis, Beyond, Chart, Condition, Draft, Effect, Fact, Figure, Footnote, Place }
 import smallprint { Policy, Reading, Refusal, Span, UsedNote }
 import ./helpers { figure }
-import ./model { Action, Block, Comparison, End, Model, Refused, Relation, Rule, Ruler }
+import ./model { Action, Block, Comparison, End, Fraction, Model, Refused, Relation, Rule, Ruler }
+import ./model { Step }
+
+const facts: List<Text> = ["wind", "heat", "soil"]
 
 fn one_of<T: Copy + Owned>(edit rng: Rng, choices: [T]) -> T { choices[rng.below(choices.size)] }
 
@@ -24,13 +27,19 @@ fn random_end(edit rng: Rng, can_extrapolate: Bool, limit: Int) -> End? {
   End { beyond, limit: if rng.below(2) == 0 { limit } else { none } }
 }
 
+fn spans_of(covers: [List<Int>]) -> List<Span> {
+  covers.map(run => Span.through("{run[0]}", "{run[run.size - 1]}"))
+}
+
+fn random_block(edit rng: Rng, covers: [List<Int>]) -> Block {
+  number = if rng.below(10) == 0 { none } else { rng.below(120) - 20 }
+  Block { covers, number, reason: "reason {rng.below(100)}", merged: spans_of(covers) }
+}
+
 // Cuts a block in two at random, until the pieces are single cells or are left merged.
 fn random_blocks(edit rng: Rng, covers: [List<Int>]) -> List<Block> {
   wide = List.filled_by(covers.size, axis => axis).filter(axis => covers[axis].size > 1)
-  if wide.is_empty() or rng.below(8) == 0 {
-    return [Block { covers, number: if rng.below(10) == 0 { none } else { rng.below(120) - 20 } }]
-  }
-
+  if wide.is_empty() or rng.below(8) == 0 { return [random_block(edit rng, covers)] }
   axis = one_of(edit rng, wide)
   var first = copy covers, second = copy covers
   second[axis] = first[axis].split_off(1 + rng.below(covers[axis].size - 1))
@@ -38,11 +47,12 @@ fn random_blocks(edit rng: Rng, covers: [List<Int>]) -> List<Block> {
 }
 
 fn random_comparisons(edit rng: Rng, rulers: [Ruler]) -> List<Comparison> {
-  names = rulers.map(ruler => ruler.name) + ["fact"]
-  List.filled_by(rng.below(3), _ => Comparison {
+  names = rulers.map(ruler => ruler.name) + facts
+  List.filled_by(one_of(edit rng, [0, 0, 0, 1, 1, 2, 3, 4]), _ => Comparison {
     name: one_of(edit rng, names),
     relation: one_of(edit rng, Relation.all),
     number: rng.below(5) - 1,
+    others: List.filled_by(rng.below(5), _ => rng.below(5) - 1),
   })
 }
 
@@ -52,6 +62,7 @@ fn random_rule(edit rng: Rng, mark: Str, rulers: [Ruler], blocks: [Block]) -> Ru
   heading = one_of(edit rng, rulers[axis].headings)
   Rule {
     mark,
+    text: "the text of {mark}",
     action: one_of(edit rng, Action.all),
     number: rng.below(60) - 5,
     all: random_comparisons(edit rng, rulers),
@@ -66,7 +77,7 @@ fn random_rule(edit rng: Rng, mark: Str, rulers: [Ruler], blocks: [Block]) -> Ru
 fn random_model(edit rng: Rng) -> Model {
   rulers = List.filled_by(1 + rng.below(3), at => random_ruler(edit rng, "axis {at}"))
   blocks = random_blocks(edit rng, rulers.map(ruler => ruler.headings))
-  rules = List.filled_by(rng.below(5), at => random_rule(edit rng, "note {at}", rulers, blocks))
+  rules = List.filled_by(rng.below(9), at => random_rule(edit rng, "note {at}", rulers, blocks))
   Model { rulers, blocks, rules }
 }
 
@@ -75,7 +86,10 @@ fn random_point(edit rng: Rng, model: Model) -> Map<Text, Int> {
     (ruler.name, one_of(edit rng, ruler.headings) + one_of(edit rng, [-2, -1, 0, 0, 1, 2]))
   })
 
-  if rng.below(4) > 0 { point["fact"] = rng.below(5) - 1 }
+  for fact in facts {
+    if rng.below(5) > 0 { point[fact] = rng.below(5) - 1 }
+  }
+
   point
 }
 
@@ -97,6 +111,7 @@ fn condition_for(comparison: Comparison) -> Condition {
   (name, number) = (comparison.name, "{comparison.number}")
   match comparison.relation {
     :equal => :equals(name, number)
+    :among => :one_of(name, [number] + comparison.others.map(other => "{other}"))
     :unequal => :other_than(name, number)
     :less => :below(name, number)
     :at_most => :at_most(name, number)
@@ -117,17 +132,17 @@ fn footnote_for(rule: Rule) -> Footnote {
   }
 
   when = rule.all.map(condition_for)
-  Footnote { mark: rule.mark, text: "", effect, when, when_any: rule.any.map(condition_for) }
+  Footnote { mark: rule.mark, text: rule.text, effect, when, when_any: rule.any.map(condition_for) }
 }
 
 fn chart_for(model: Model) -> Chart {
-  var draft = Draft(model.rulers.map(axis_for), [Fact.number("fact")])
+  var draft = Draft(model.rulers.map(axis_for), facts.map(name => Fact.number(name)))
   for block in model.blocks {
-    spans = block.covers.map(run => Span.through("{run[0]}", "{run[run.size - 1]}"))
+    spans = spans_of(block.covers)
     if block.number is some(number) {
       draft.merge(spans, "{number}")
     } else {
-      draft.blank(spans, "")
+      draft.blank(spans, block.reason)
     }
   }
 
@@ -141,15 +156,25 @@ fn chart_for(model: Model) -> Chart {
   Chart(draft)
 }
 
-fn in_model_words(refusal: Refusal) -> Text {
-  match refusal {
-    :too_low(axis, _, _) => "{axis} too low"
-    :too_high(axis, _, _) => "{axis} too high"
-    :between_headings(axis, _, lower, higher) => "{axis} between {lower} and {higher}"
-    :blank(headings, _) => "blank {headings.join(" ")}"
-    :missing_fact(_, mark) => "{mark} needs a fact"
-    :forbidden(mark, _, _) => "{mark} forbids"
-    else => "{refusal}"
+fn figure_for(fraction: Fraction) -> Figure { figure("{fraction.top}/{fraction.bottom}") }
+fn headings_for(headings: [Int]) -> List<Text> { headings.map(heading => "{heading}") }
+
+fn note_for(step: Step) -> UsedNote {
+  (before, after) = (figure_for(step.before), figure_for(step.after))
+  UsedNote { mark: step.mark, text: step.text, before, after }
+}
+
+// There's just one, unless several missing facts could each decide a note.
+fn refusals_for(refused: Refused, point: Map<Text, Int>) -> List<Refusal> {
+  match refused {
+    :too_low(axis, lowest) => [:too_low(axis, Figure.of(point[axis]), Figure.of(lowest))]
+    :too_high(axis, highest) => [:too_high(axis, Figure.of(point[axis]), Figure.of(highest))]
+    :between(axis, lower, higher) => [
+      :between_headings(axis, Figure.of(point[axis]), Figure.of(lower), Figure.of(higher)),
+    ]
+    :blank(headings, reason) => [:blank(headings_for(headings), reason)]
+    :needs_one_of(names, mark) => names.map(name => Refusal.missing_fact(name, mark))
+    :forbidden(mark, text, headings) => [:forbidden(mark, text, headings_for(headings))]
   }
 }
 
@@ -176,19 +201,32 @@ fn expect_working_adds_up(reading: Reading) {
   expect reading.figure == after_notes(total, reading.notes)
 }
 
+fn refusal_at(chart: Chart, pairs: [(Text, Text)]) -> Refusal {
+  reading = chart.read(pairs) catch refusal { return refusal }
+  panic("{pairs} should be refused, but reads as {reading}")
+}
+
 // Returns the reading, or none if both refused for the same reason.
 fn compare_at(chart: Chart, model: Model, point: Map<Text, Int>) -> Reading? {
   pairs = point.map((name, value) => (name, "{value}"))
-  reading = chart.read(pairs) catch refusal {
-    expect model.answer(point) fails Refused { why: in_model_words(refusal) }
+  answer = model.answer(point) catch refused {
+    allowed = refusals_for(refused, point)
+    expect allowed.has(refusal_at(chart, pairs))
     return none
   }
 
-  answer = model.answer(point)
-  used =
-    reading.cells.flat_map(cell => [cell.headings.join(" ")] + cell.notes.map(note => note.mark))
-  expect reading.figure == figure("{answer.figure.top}/{answer.figure.bottom}")
-  expect used + reading.notes.map(note => note.mark) == answer.used
+  reading = chart.read(pairs)
+  expect reading.figure == figure_for(answer.figure)
+  expect reading.notes == answer.steps.map(note_for)
+  expect reading.cells.size == answer.sources.size
+  for at, source in answer.sources {
+    cell = reading.cells[at]
+    expect cell.headings == headings_for(source.headings)
+    expect cell.printed == figure_for(source.printed)
+    expect cell.merged == source.merged
+    expect cell.notes == source.steps.map(note_for)
+  }
+
   expect_working_adds_up(reading)
   reading
 }
@@ -208,6 +246,7 @@ test "the random charts reach three-way interpolation and stacked notes" {
   readings = List.filled_by(300, seed => u64(seed)).flat_map(compare_chart)
   expect readings.size > 2000
   expect readings.any(reading => reading.cells.size == 8)
-  expect readings.any(reading => reading.cells.any(cell => cell.notes.size > 1))
+  expect readings.any(reading => reading.cells.any(cell => cell.notes.size > 2))
+  expect readings.any(reading => reading.notes.size > 2)
   expect readings.any(reading => reading.cells.any(cell => cell.weight.numerator.negative))
 }
