@@ -10,7 +10,8 @@ pub fn fraction(top: Int, bottom: Int) -> Fraction {
 }
 
 fn Fraction.plus(self, other: Fraction) -> Fraction {
-  fraction(@top * other.bottom + other.top * @bottom, @bottom * other.bottom)
+  bottom = @bottom / @bottom.gcd(other.bottom) * other.bottom
+  fraction(@top * (bottom / @bottom) + other.top * (bottom / other.bottom), bottom)
 }
 
 fn Fraction.times(self, top: Int, bottom: Int) -> Fraction {
@@ -23,7 +24,7 @@ pub data End { beyond: Beyond, limit: Int? }
 pub data Ruler { name: Text, policy: Policy, headings: List<Int>, below: End?, above: End? }
 
 // A cell or a merged cell, with the headings that it covers on each axis. A blank has no number.
-pub data Block { covers: List<List<Int>>, number: Int?, reason: Text, merged: List<Span>? }
+pub data Block { covers: List<List<Int>>, number: Fraction?, reason: Text, merged: List<Span>? }
 
 // Only `among` looks at the `others`.
 pub type Relation = equal | among | unequal | less | at_most | more | at_least
@@ -36,7 +37,7 @@ pub data Rule {
   mark: Text,
   text: Text,
   action: Action,
-  number: Int,
+  number: Fraction,
   all: List<Comparison>,
   any: List<Comparison>,
   blocks: List<Block>,
@@ -114,7 +115,7 @@ pub fn Block.holds(self, headings: [Int]) -> Bool {
 
 fn Model.cell_answer(self, headings: [Int], point: Map<Text, Int>) -> Answer fails Refused {
   block = @blocks.first_where(each => each.holds(headings)) else panic("blocks cover the chart")
-  printed = Fraction { top: block.number else fail :blank(headings, block.reason) }
+  printed = block.number else fail :blank(headings, block.reason)
   rules = @rules.filter(rule => {
     rule.blocks.has(block) or rule.headings.any(((axis, heading)) => headings[axis] == heading)
   })
@@ -159,11 +160,11 @@ fn follow(
   for rule in rules {
     if not rule.holds(point, true) { continue }
     if not rule.holds(point, false) { fail :needs_one_of(rule.open_facts(point), rule.mark) }
-    own = Fraction { top: rule.number }
-    is_less = figure.top < rule.number * figure.bottom
+    own = rule.number
+    is_less = figure.top * own.bottom < own.top * figure.bottom
     after = match rule.action {
       :add => figure.plus(own)
-      :multiply => figure.times(rule.number, 1)
+      :multiply => figure.times(own.top, own.bottom)
       :replace => own
       :raise_to => if is_less { own } else { figure }
       :cap_at => if is_less { figure } else { own }

@@ -1,117 +1,41 @@
 // Enters random charts in both the package and the model, and compares what they answer.
 import random { Rng }
-import smallprint { Axis, Beyond, Chart, Condition, Draft, Effect, Fact, Figure, Footnote, Place }
-import smallprint { Policy, Reading, Refusal, Span, UsedNote }
-import ./helpers { figure }
-import ./model { Action, Block, Comparison, End, Fraction, Model, Refused, Relation, Rule, Ruler }
-import ./model { Step }
+import smallprint { Axis, Chart, Condition, Draft, Effect, Fact, Figure, Footnote, Place }
+import smallprint { Reading, Refusal, UsedNote }
+import ./model { Comparison, Fraction, Refused, Rule, Ruler, Step }
+import ./random_models { Sample, facts, random_sample }
+import ./scales { Scale, Style, one_of, spelled }
 
-const facts: List<Text> = ["wind", "heat", "soil"]
-
-fn one_of<T: Copy + Owned>(edit rng: Rng, choices: [T]) -> T { choices[rng.below(choices.size)] }
-
-fn random_ruler(edit rng: Rng, name: Str) -> Ruler {
-  policy = one_of(edit rng, Policy.all[..] + [Policy.interpolated, :interpolated])
-  var headings: List<Int> = [rng.below(4) - 3]
-  for at in 0..rng.below(4) { headings.push(headings[at] + 1 + rng.below(4)) }
-  can_extrapolate = policy == :interpolated and headings.size > 1
-  below = random_end(edit rng, can_extrapolate, headings[0] - 1)
-  above = random_end(edit rng, can_extrapolate, headings[headings.size - 1] + 1)
-  if rng.below(2) == 0 { headings.reverse() }
-  Ruler { name, policy, headings, below, above }
+fn number_for(edit rng: Rng, number: Fraction) -> Text {
+  spelled(number.top, number.bottom, one_of(edit rng, Style.all))
 }
 
-fn random_end(edit rng: Rng, can_extrapolate: Bool, limit: Int) -> End? {
-  if rng.below(3) == 0 { return none }
-  beyond = if can_extrapolate { one_of(edit rng, Beyond.all) } else { :end_heading }
-  End { beyond, limit: if rng.below(2) == 0 { limit } else { none } }
-}
-
-fn spans_of(covers: [List<Int>]) -> List<Span> {
-  covers.map(run => Span.through("{run[0]}", "{run[run.size - 1]}"))
-}
-
-fn random_block(edit rng: Rng, covers: [List<Int>]) -> Block {
-  number = if rng.below(10) == 0 { none } else { rng.below(120) - 20 }
-  Block { covers, number, reason: "reason {rng.below(100)}", merged: spans_of(covers) }
-}
-
-// Cuts a block in two at random, until the pieces are single cells or are left merged.
-fn random_blocks(edit rng: Rng, covers: [List<Int>]) -> List<Block> {
-  wide = List.filled_by(covers.size, axis => axis).filter(axis => covers[axis].size > 1)
-  if wide.is_empty() or rng.below(8) == 0 { return [random_block(edit rng, covers)] }
-  axis = one_of(edit rng, wide)
-  var first = copy covers, second = copy covers
-  second[axis] = first[axis].split_off(1 + rng.below(covers[axis].size - 1))
-  random_blocks(edit rng, first) + random_blocks(edit rng, second)
-}
-
-fn random_comparisons(edit rng: Rng, rulers: [Ruler]) -> List<Comparison> {
-  names = rulers.map(ruler => ruler.name) + facts
-  List.filled_by(one_of(edit rng, [0, 0, 0, 1, 1, 2, 3, 4]), _ => Comparison {
-    name: one_of(edit rng, names),
-    relation: one_of(edit rng, Relation.all),
-    number: rng.below(5) - 1,
-    others: List.filled_by(rng.below(5), _ => rng.below(5) - 1),
-  })
-}
-
-fn random_rule(edit rng: Rng, mark: Str, rulers: [Ruler], blocks: [Block]) -> Rule {
-  is_general = rng.below(3) == 0
-  axis = rng.below(rulers.size)
-  heading = one_of(edit rng, rulers[axis].headings)
-  Rule {
-    mark,
-    text: "the text of {mark}",
-    action: one_of(edit rng, Action.all),
-    number: rng.below(60) - 5,
-    all: random_comparisons(edit rng, rulers),
-    any: random_comparisons(edit rng, rulers),
-    blocks: blocks.filter(
-      block => not is_general and block.number is not none and rng.below(3) == 0
-    ),
-    headings: if is_general or rng.below(2) == 0 { [] } else { [(axis, heading)] },
-  }
-}
-
-fn random_model(edit rng: Rng) -> Model {
-  rulers = List.filled_by(1 + rng.below(3), at => random_ruler(edit rng, "axis {at}"))
-  blocks = random_blocks(edit rng, rulers.map(ruler => ruler.headings))
-  rules = List.filled_by(rng.below(9), at => random_rule(edit rng, "note {at}", rulers, blocks))
-  Model { rulers, blocks, rules }
-}
-
-fn random_point(edit rng: Rng, model: Model) -> Map<Text, Int> {
-  var point = Map.of(model.rulers, ruler => {
-    (ruler.name, one_of(edit rng, ruler.headings) + one_of(edit rng, [-2, -1, 0, 0, 1, 2]))
-  })
-
-  for fact in facts {
-    if rng.below(5) > 0 { point[fact] = rng.below(5) - 1 }
-  }
-
-  point
-}
-
-fn axis_for(ruler: Ruler) -> Axis {
-  headings = ruler.headings.map(heading => "{heading}")
+fn axis_for(edit rng: Rng, ruler: Ruler, scale: Scale) -> Axis {
+  headings = ruler.headings.map(heading => scale.text(heading))
+  if scale is :labels(_) { return Axis.labeled(ruler.name, headings) }
   var axis = Axis.numbered(ruler.name, ruler.policy, headings)
   if ruler.below is some(end) {
-    axis = axis.allow_below(end.beyond, end.limit.map(n => "{n}"))
+    axis = axis.allow_below(end.beyond, end.limit.map(n => scale.random_text(edit rng, n)))
   }
 
   if ruler.above is some(end) {
-    axis = axis.allow_above(end.beyond, end.limit.map(n => "{n}"))
+    axis = axis.allow_above(end.beyond, end.limit.map(n => scale.random_text(edit rng, n)))
   }
 
   axis
 }
 
-fn condition_for(comparison: Comparison) -> Condition {
-  (name, number) = (comparison.name, "{comparison.number}")
+fn fact_for(name: Str, scale: Scale) -> Fact {
+  if scale is :labels(labels) { Fact.choice(name, labels) } else { Fact.number(name) }
+}
+
+fn Sample.condition_for(self, edit rng: Rng, comparison: Comparison) -> Condition {
+  name = comparison.name
+  number = @scales[name].random_text(edit rng, comparison.number)
+  others = comparison.others.map(other => @scales[name].random_text(edit rng, other))
   match comparison.relation {
     :equal => :equals(name, number)
-    :among => :one_of(name, [number] + comparison.others.map(other => "{other}"))
+    :among => :one_of(name, [number] + others)
     :unequal => :other_than(name, number)
     :less => :below(name, number)
     :at_most => :at_most(name, number)
@@ -120,44 +44,70 @@ fn condition_for(comparison: Comparison) -> Condition {
   }
 }
 
-fn footnote_for(rule: Rule) -> Footnote {
+fn Sample.footnote_for(self, edit rng: Rng, rule: Rule) -> Footnote {
+  number = number_for(edit rng, rule.number)
   effect: Effect = match rule.action {
-    :add => :add("{rule.number}")
-    :multiply => :multiply("{rule.number}")
-    :replace => :replace("{rule.number}")
-    :raise_to => :raise_to("{rule.number}")
-    :cap_at => :cap_at("{rule.number}")
+    :add => :add(number)
+    :multiply => :multiply(number)
+    :replace => :replace(number)
+    :raise_to => :raise_to(number)
+    :cap_at => :cap_at(number)
     :forbid => :forbid
     :remark => :remark
   }
 
-  when = rule.all.map(condition_for)
-  Footnote { mark: rule.mark, text: rule.text, effect, when, when_any: rule.any.map(condition_for) }
+  when = rule.all.map(comparison => @condition_for(edit rng, comparison))
+  when_any = rule.any.map(comparison => @condition_for(edit rng, comparison))
+  Footnote { mark: rule.mark, text: rule.text, effect, when, when_any }
 }
 
-fn chart_for(model: Model) -> Chart {
-  var draft = Draft(model.rulers.map(axis_for), facts.map(name => Fact.number(name)))
-  for block in model.blocks {
-    spans = spans_of(block.covers)
+// Names any one cell of a block, with its headings in any spelling.
+fn Sample.random_name(self, edit rng: Rng, covers: [List<Int>]) -> List<Text> {
+  List.filled_by(covers.size, axis => {
+    heading = one_of(edit rng, covers[axis])
+    @scale_of(axis).random_text(edit rng, heading)
+  })
+}
+
+fn Sample.enter_rule(self, edit rng: Rng, edit draft: Draft, rule: Rule) {
+  var places = rule.blocks.map(block => Place.cell(@random_name(edit rng, block.covers)))
+  for (axis, heading) in rule.headings {
+    places.push(:heading(@model.rulers[axis].name, @scale_of(axis).random_text(edit rng, heading)))
+  }
+
+  footnote = @footnote_for(edit rng, rule)
+  if rule.is_general() { draft.general_note(footnote) } else { draft.footnote(places, footnote) }
+}
+
+fn Sample.chart(self, edit rng: Rng) -> Chart {
+  axes = @model.rulers.map(ruler => axis_for(edit rng, ruler, @scales[ruler.name]))
+  var draft = Draft(axes, facts.map(name => fact_for(name, @scales[name])))
+  for block in @model.blocks {
+    spans = block.merged else panic("each block has spans")
     if block.number is some(number) {
-      draft.merge(spans, "{number}")
+      draft.merge(spans, number_for(edit rng, number))
     } else {
       draft.blank(spans, block.reason)
     }
   }
 
-  for rule in model.rules {
-    places = rule.blocks.map(block => Place.cell(block.covers.map(run => "{run[0]}")))
-      + rule.headings.map(((axis, heading)) => Place.heading("axis {axis}", "{heading}"))
-    footnote = footnote_for(rule)
-    if rule.is_general() { draft.general_note(footnote) } else { draft.footnote(places, footnote) }
-  }
-
+  for rule in @model.rules { @enter_rule(edit rng, edit draft, rule) }
   Chart(draft)
 }
 
-fn figure_for(fraction: Fraction) -> Figure { figure("{fraction.top}/{fraction.bottom}") }
-fn headings_for(headings: [Int]) -> List<Text> { headings.map(heading => "{heading}") }
+// This doesn't read text, so a slip in the package's reader can't change what's expected too.
+fn figure_for(fraction: Fraction) -> Figure {
+  Figure.of(fraction.top).div(Figure.of(fraction.bottom)) else panic("a bottom isn't zero")
+}
+
+fn Sample.value_for(self, axis: Str, value: Int) -> Figure {
+  :parts(parts) = @scales[axis] else panic("only a number can be off the headings")
+  figure_for(Fraction { top: value, bottom: parts })
+}
+
+fn Sample.headings_for(self, headings: [Int]) -> List<Text> {
+  List.filled_by(headings.size, axis => @scale_of(axis).text(headings[axis]))
+}
 
 fn note_for(step: Step) -> UsedNote {
   (before, after) = (figure_for(step.before), figure_for(step.after))
@@ -165,16 +115,21 @@ fn note_for(step: Step) -> UsedNote {
 }
 
 // There's just one, unless several missing facts could each decide a note.
-fn refusals_for(refused: Refused, point: Map<Text, Int>) -> List<Refusal> {
+fn Sample.refusals_for(self, refused: Refused, point: Map<Text, Int>) -> List<Refusal> {
   match refused {
-    :too_low(axis, lowest) => [:too_low(axis, Figure.of(point[axis]), Figure.of(lowest))]
-    :too_high(axis, highest) => [:too_high(axis, Figure.of(point[axis]), Figure.of(highest))]
-    :between(axis, lower, higher) => [
-      :between_headings(axis, Figure.of(point[axis]), Figure.of(lower), Figure.of(higher)),
+    :too_low(axis, lowest) => [
+      :too_low(axis, @value_for(axis, point[axis]), @value_for(axis, lowest)),
     ]
-    :blank(headings, reason) => [:blank(headings_for(headings), reason)]
+    :too_high(axis, highest) => [
+      :too_high(axis, @value_for(axis, point[axis]), @value_for(axis, highest)),
+    ]
+    :between(axis, lower, higher) => {
+      value = @value_for(axis, point[axis])
+      [:between_headings(axis, value, @value_for(axis, lower), @value_for(axis, higher))]
+    }
+    :blank(headings, reason) => [:blank(@headings_for(headings), reason)]
     :needs_one_of(names, mark) => names.map(name => Refusal.missing_fact(name, mark))
-    :forbidden(mark, text, headings) => [:forbidden(mark, text, headings_for(headings))]
+    :forbidden(mark, text, headings) => [:forbidden(mark, text, @headings_for(headings))]
   }
 }
 
@@ -207,10 +162,12 @@ fn refusal_at(chart: Chart, pairs: [(Text, Text)]) -> Refusal {
 }
 
 // Returns the reading, or none if both refused for the same reason.
-fn compare_at(chart: Chart, model: Model, point: Map<Text, Int>) -> Reading? {
-  pairs = point.map((name, value) => (name, "{value}"))
-  answer = model.answer(point) catch refused {
-    allowed = refusals_for(refused, point)
+fn Sample.compare_at_random(self, edit rng: Rng, chart: Chart) -> Reading? {
+  point = @random_point(edit rng)
+  var pairs = point.map((name, value) => (name, @scales[name].random_text(edit rng, value)))
+  rng.shuffle(edit pairs)
+  answer = @model.answer(point) catch refused {
+    allowed = @refusals_for(refused, point)
     expect allowed.has(refusal_at(chart, pairs))
     return none
   }
@@ -221,7 +178,7 @@ fn compare_at(chart: Chart, model: Model, point: Map<Text, Int>) -> Reading? {
   expect reading.cells.size == answer.sources.size
   for at, source in answer.sources {
     cell = reading.cells[at]
-    expect cell.headings == headings_for(source.headings)
+    expect cell.headings == @headings_for(source.headings)
     expect cell.printed == figure_for(source.printed)
     expect cell.merged == source.merged
     expect cell.notes == source.steps.map(note_for)
@@ -233,11 +190,9 @@ fn compare_at(chart: Chart, model: Model, point: Map<Text, Int>) -> Reading? {
 
 fn compare_chart(seed: u64) -> List<Reading> {
   var rng = random.new(seed)
-  model = random_model(edit rng)
-  chart = chart_for(model)
-  List
-    .filled_by(25, _ => random_point(edit rng, model))
-    .filter_map(point => { compare_at(chart, model, point) })
+  sample = random_sample(edit rng)
+  chart = sample.chart(edit rng)
+  List.filled_by(25, _ => sample.compare_at_random(edit rng, chart)).filter_map(reading => reading)
 }
 
 test "a random chart reads as the model says" (seed: u64) { _ = compare_chart(seed) }
