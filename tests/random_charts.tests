@@ -79,18 +79,35 @@ fn Sample.enter_rule(self, edit rng: Rng, edit draft: Draft, rule: Rule) {
   if rule.is_general() { draft.general_note(footnote) } else { draft.footnote(places, footnote) }
 }
 
-fn Sample.chart(self, edit rng: Rng) -> Chart {
-  axes = @model.rulers.map(ruler => axis_for(edit rng, ruler, @scales[ruler.name]))
-  var draft = Draft(axes, facts.map(name => fact_for(name, @scales[name])))
-  for block in @model.blocks {
-    spans = block.merged else panic("each block has spans")
-    if block.number is some(number) {
-      draft.merge(spans, number_for(edit rng, number))
+fn Sample.enter_blocks(self, edit rng: Rng, edit draft: Draft) {
+  last = @model.rulers.size - 1
+  columns = @model.rulers[last].headings
+  var blocks = copy @model.blocks, rows = Map<List<List<Int>>, List<Text>>()
+  rng.shuffle(edit blocks)
+  for block in blocks {
+    printed = block.number.map(number => number_for(edit rng, number))
+      else Text(one_of(edit rng, ["-", " – ", "—"]))
+    if block.merged is some(spans) {
+      if block.number is none {
+        draft.blank(spans, block.reason)
+      } else {
+        draft.merge(spans, printed)
+      }
+    } else if rng.below(4) == 0 {
+      draft.cell(@random_name(edit rng, block.covers), printed)
     } else {
-      draft.blank(spans, block.reason)
+      edit row = rows.get_or_insert(block.covers[..last], columns.map(_ => Text("_")))
+      row[columns.find(block.covers[last][0]) else panic("a cell is in a column")] = printed
     }
   }
 
+  for covers, row in rows { draft.row(@random_name(edit rng, covers), row) }
+}
+
+fn Sample.chart(self, edit rng: Rng) -> Chart {
+  axes = @model.rulers.map(ruler => axis_for(edit rng, ruler, @scales[ruler.name]))
+  var draft = Draft(axes, facts.map(name => fact_for(name, @scales[name])))
+  @enter_blocks(edit rng, edit draft)
   for rule in @model.rules { @enter_rule(edit rng, edit draft, rule) }
   Chart(draft)
 }
@@ -197,10 +214,11 @@ fn compare_chart(seed: u64) -> List<Reading> {
 
 test "a random chart reads as the model says" (seed: u64) { _ = compare_chart(seed) }
 
-test "the random charts reach three-way interpolation and stacked notes" {
-  readings = List.filled_by(300, seed => u64(seed)).flat_map(compare_chart)
-  expect readings.size > 2000
+test "the random charts reach four-way interpolation and stacked notes" {
+  readings = List.filled_by(1000, seed => u64(seed)).flat_map(compare_chart)
+  expect readings.size > 7000
   expect readings.any(reading => reading.cells.size == 8)
+  expect readings.any(reading => reading.cells.size == 16)
   expect readings.any(reading => reading.cells.any(cell => cell.notes.size > 2))
   expect readings.any(reading => reading.notes.size > 2)
   expect readings.any(reading => reading.cells.any(cell => cell.weight.numerator.negative))

@@ -10,24 +10,30 @@ pub const facts: List<Text> = ["wind", "heat", "soil"]
 pub data Sample { model: Model, scales: Map<Text, Scale> }
 
 pub fn random_sample(edit rng: Rng) -> Sample {
-  names = List.filled_by(1 + rng.below(3), at => "axis {at}")
+  names = List.filled_by(1 + rng.below(4), at => "axis {at}")
   scales = Map.of(names + facts, name => (name, random_scale(edit rng)))
-  rulers = names.map(name => random_ruler(edit rng, name, scales[name]))
+
+  // Chance alone would seldom let all four axes interpolate.
+  policies: List<Policy> = if rng.below(2) == 0 { [:interpolated] } else { Policy.all[..] }
+  rulers = names.map(name => random_ruler(edit rng, name, scales[name], policies))
   var sample = Sample { model: Model { rulers, blocks: [], rules: [] }, scales }
   sample.model.blocks = sample.random_blocks(edit rng, rulers.map(ruler => ruler.headings))
   sample.model.rules = List.filled_by(rng.below(9), at => sample.random_rule(edit rng, "note {at}"))
   sample
 }
 
-fn random_ruler(edit rng: Rng, name: Str, scale: Scale) -> Ruler {
+fn random_ruler(edit rng: Rng, name: Str, scale: Scale, policies: [Policy]) -> Ruler {
   if scale is :labels(labels) {
     places = List.filled_by(labels.size, at => Int(at))
     return Ruler { name, policy: :exact, headings: places, below: none, above: none }
   }
 
-  policy = one_of(edit rng, Policy.all[..] + [Policy.interpolated, :interpolated])
+  policy = one_of(edit rng, policies)
   var headings: List<Int> = [rng.below(4) - 3]
-  for at in 0..rng.below(4) { headings.push(headings[at] + 1 + rng.below(4)) }
+  for at in 0..one_of(edit rng, [0, 1, 1, 2, 2, 3, 4, 6]) {
+    headings.push(headings[at] + 1 + rng.below(4))
+  }
+
   can_extrapolate = policy == :interpolated and headings.size > 1
   below = random_end(edit rng, can_extrapolate, headings[0] - 1)
   above = random_end(edit rng, can_extrapolate, headings[headings.size - 1] + 1)
@@ -55,8 +61,13 @@ fn Sample.random_blocks(self, edit rng: Rng, covers: [List<Int>]) -> List<Block>
   @random_blocks(edit rng, first) + @random_blocks(edit rng, second)
 }
 
+// Most single cells have no spans, and are entered by `row` or `cell`.
 fn Sample.random_block(self, edit rng: Rng, covers: [List<Int>]) -> Block {
-  number = if rng.below(10) == 0 { none } else { random_number(edit rng) }
+  number = if rng.below(16) == 0 { none } else { random_number(edit rng) }
+  if covers.all(run => run.size == 1) and rng.below(8) > 0 {
+    return Block { covers, number, reason: "", merged: none }
+  }
+
   spans = List.filled_by(covers.size, axis => @random_span(edit rng, axis, covers[axis]))
   Block { covers, number, reason: "reason {rng.below(100)}", merged: spans }
 }
@@ -64,7 +75,10 @@ fn Sample.random_block(self, edit rng: Rng, covers: [List<Int>]) -> Block {
 fn Sample.random_span(self, edit rng: Rng, axis: Int, run: [Int]) -> Span {
   first = @scale_of(axis).random_text(edit rng, run[0])
   last = @scale_of(axis).random_text(edit rng, run[run.size - 1])
-  Span.through(first, last)
+  var spans: List<Span> = [:through(first, last), :through(last, first)]
+  if run.size == 1 { spans.push(:at(first)) }
+  if run == @model.rulers[axis].headings { spans.push(:all) }
+  one_of(edit rng, spans)
 }
 
 pub fn Sample.scale_of(self, axis: Int) -> Scale { @scales[@model.rulers[axis].name] }
@@ -92,8 +106,11 @@ fn Sample.random_comparisons(self, edit rng: Rng) -> List<Comparison> {
 
 fn Sample.random_rule(self, edit rng: Rng, mark: Str) -> Rule {
   is_general = rng.below(3) == 0
-  axis = rng.below(@model.rulers.size)
-  heading = one_of(edit rng, @model.rulers[axis].headings)
+  headings = List.filled_by(if is_general { 0 } else { rng.below(4) }, _ => {
+    axis = rng.below(@model.rulers.size)
+    (Int(axis), one_of(edit rng, @model.rulers[axis].headings))
+  })
+
   Rule {
     mark,
     text: "the text of {mark}",
@@ -104,7 +121,7 @@ fn Sample.random_rule(self, edit rng: Rng, mark: Str) -> Rule {
     blocks: @model.blocks.filter(
       block => not is_general and block.number is not none and rng.below(3) == 0
     ),
-    headings: if is_general or rng.below(2) == 0 { [] } else { [(axis, heading)] },
+    headings,
   }
 }
 
