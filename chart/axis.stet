@@ -37,6 +37,10 @@ pub type Axis {
 // An axis whose headings are numbers, in rising or falling order.
 pub fn Axis.numbered(name: Str, policy: Policy, printed: [Str]) -> Axis fails Mistake {
   claim if succeeds { result.policy == policy and result.is_closed() }
+  claim if succeeds { result.input.name == name and result.is_printed_as(printed) }
+  claim if succeeds {
+    every at, heading in result.headings { Figure.read(heading) == result.numbers[at] }
+  }
 
   is_descending =
     printed.size >= 2 and entered_number(printed[0]).compare(entered_number(printed[1])) > 0
@@ -48,6 +52,7 @@ pub fn Axis.numbered(name: Str, policy: Policy, printed: [Str]) -> Axis fails Mi
 // An axis whose headings are words. Nothing lies between them, so it's always exact.
 pub fn Axis.labeled(name: Str, labels: [Str]) -> Axis fails Mistake {
   claim if succeeds { result.policy == :exact and result.is_closed() }
+  claim if succeeds { result.input.name == name and result.is_printed_as(labels) }
 
   axis_of(Input.choice(name, labels), :exact, labels.map(label => Text(label)), false)
 }
@@ -60,7 +65,10 @@ fn axis_of(
 ) -> Axis fails Mistake {
   if headings.is_empty() { fail :no_choices(input.name) }
   var numbers = List<Figure>()
-  for heading in headings {
+  for at, heading in headings {
+    invariant numbers.size == at
+    invariant every i, number in numbers { input.value_of(headings[i]) == number }
+
     number = input.value_of(heading) else fail :not_a_number(heading)
 
     // Headings that are out of order were probably miscopied, so they aren't sorted.
@@ -116,6 +124,8 @@ fn Axis.highest(self) -> Figure { @numbers[@numbers.size - 1] }
 
 // A number is matched by its value, so "6" finds the heading "6.0".
 internal fn Axis.find_heading(self, text: Str) -> Size fails Mistake {
+  claim if succeeds { @names(text, result) }
+
   value = @input.value_of(text) else fail :unknown_heading(@input.name, text)
   at = count_below(@numbers, value)
   if @numbers.get(at) != value { fail :unknown_heading(@input.name, text) }
@@ -123,6 +133,9 @@ internal fn Axis.find_heading(self, text: Str) -> Size fails Mistake {
 }
 
 internal fn Axis.heading_in_column(self, column: Size) -> Size {
+  proved require column < @headings.size
+  claim result < @headings.size and @headings[result] == @as_printed()[column]
+
   if @is_descending { @headings.size - 1 - column } else { column }
 }
 
@@ -212,6 +225,19 @@ fn count_below(numbers: [Figure], value: Figure) -> Size {
   low
 }
 
+internal spec fn Axis.as_printed(self) -> [Text] {
+  if @is_descending { @headings.reversed() } else { @headings }
+}
+
+spec fn Axis.is_printed_as(self, printed: [Str]) -> Bool {
+  @headings.size == printed.size and every at, heading in printed { @as_printed()[at] == heading }
+}
+
+// The text has the value of that heading.
+internal spec fn Axis.names(self, text: Str, heading: Int) -> Bool {
+  @input.value_of(text) is some(value) and @is_on(heading, value)
+}
+
 spec fn Axis.is_closed(self) -> Bool { @below is none and @above is none }
 
 spec fn Axis.is_under(self, value: Figure) -> Bool { value.is_below(@numbers[0]) }
@@ -259,7 +285,9 @@ pub spec fn Stop.draws_on(self, heading: Int) -> Bool {
 }
 
 spec fn is_as_asked(end: Opening?, beyond: Beyond, limit: Text?) -> Bool {
-  end is some(opening) and opening.beyond == beyond and (opening.limit is none) == (limit is none)
+  opening = end else return false
+  text = limit else return opening.beyond == beyond and opening.limit is none
+  opening.beyond == beyond and opening.limit is some(number) and Figure.read(text) == number
 }
 
 spec fn extrapolates(end: Opening?) -> Bool {
