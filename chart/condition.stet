@@ -31,6 +31,8 @@ pub type Verdict = applies | does_not_apply | depends_on(name: Text)
 
 // A misspelled name or label is refused here, since its footnote would otherwise never apply.
 pub fn Check.new(condition: Condition, inputs: Map<Text, Input>) -> Check fails Mistake {
+  claim if succeeds { result.is_entered_as(condition, inputs) }
+
   (name, test) = match condition {
     :equals(name, text) => (name, Test.one_of([value_for(inputs, name, text)]))
     :one_of(name, []) => fail :no_choices(name)
@@ -59,7 +61,7 @@ fn bound_for(inputs: Map<Text, Input>, name: Str, text: Str) -> Figure fails Mis
 pub fn Trigger.verdict(self, point: Point) -> Verdict {
   claim (result is :applies) == @is_met(point)
   claim (result is :does_not_apply) == @is_ruled_out(point)
-  claim if result is :depends_on(name) { not point.has(name) }
+  claim if result is :depends_on(name) { @waits_for(name, point) }
 
   if @all.any(check => check.outcome(point) == false) { return :does_not_apply }
   if not @any.is_empty() and not @any.any(check => check.outcome(point) == true) {
@@ -100,6 +102,15 @@ pub spec fn Trigger.is_ruled_out(self, point: Point) -> Bool {
     or (@any.size > 0 and every check in @any { check.is_false(point) })
 }
 
+// The point lacks a fact, and a check on it could still change the verdict. No check of `any` can,
+// once another holds.
+pub spec fn Trigger.waits_for(self, name: Str, point: Point) -> Bool {
+  if point.has(name) or @is_met(point) or @is_ruled_out(point) { return false }
+  is_any_open = every check in @any { not check.is_true(point) }
+  (any check in @all { check.name == name })
+    or (is_any_open and any check in @any { check.name == name })
+}
+
 spec fn Check.is_true(self, point: Point) -> Bool {
   point.get(@name) is some(value) and @test.is_true_of(value)
 }
@@ -116,5 +127,31 @@ spec fn Test.is_true_of(self, value: Figure) -> Bool {
     :at_most(bound) => not bound.is_below(value)
     :above(bound) => bound.is_below(value)
     :at_least(bound) => not value.is_below(bound)
+  }
+}
+
+pub spec fn are_entered_as(
+  checks: [Check],
+  conditions: [Condition],
+  inputs: Map<Text, Input>,
+) -> Bool {
+  checks.size == conditions.size
+    and every at, check in checks { check.is_entered_as(conditions[at], inputs) }
+}
+
+spec fn Check.is_entered_as(self, condition: Condition, inputs: Map<Text, Input>) -> Bool {
+  input = inputs.get(@name) else return false
+  match (condition, @test) {
+    (:equals(name, text), :one_of(values)) =>
+      name == @name and values.size == 1 and input.value_of(text) == values[0]
+    (:one_of(name, texts), :one_of(values)) => name == @name
+      and values.size == texts.size
+      and every at, value in values { input.value_of(texts[at]) == value }
+    (:other_than(name, text), :other_than(value))
+      | (:below(name, text), :below(value))
+      | (:at_most(name, text), :at_most(value))
+      | (:above(name, text), :above(value))
+      | (:at_least(name, text), :at_least(value)) => name == @name and input.value_of(text) == value
+    else => false
   }
 }

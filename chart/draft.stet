@@ -72,6 +72,14 @@ pub fn Draft.blank(edit self, block: [Span], reason: Str) fails Mistake {
 // each of those cells once, before any interpolation. Any position of a merged cell marks all of
 // it.
 pub fn Draft.footnote(edit self, places: [Place], footnote: Footnote) fails Mistake {
+  claim if fails { identical(self, old self) }
+  claim identical(self, Draft { ..old self, marked_notes: @marked_notes, marks: @marks })
+  claim if succeeds {
+    @marked_notes.last() is some(added)
+      and identical(@marked_notes, old @marked_notes + [added])
+      and added.note.is_entered_as(footnote, @inputs)
+  }
+
   if places.is_empty() { fail :marks_nothing(footnote.mark) }
   var marked = MarkedNote { note: @checked_note(footnote), cells: Set(), headings: [] }
   for place in places {
@@ -96,6 +104,14 @@ pub fn Draft.footnote(edit self, places: [Place], footnote: Footnote) fails Mist
 
 // Enters a note on the whole chart. It changes the figure after any interpolation.
 pub fn Draft.general_note(edit self, footnote: Footnote) fails Mistake {
+  claim if fails { identical(self, old self) }
+  claim identical(self, Draft { ..old self, general_notes: @general_notes, marks: @marks })
+  claim if succeeds {
+    @general_notes.last() is some(note)
+      and @general_notes == old @general_notes + [note]
+      and note.is_entered_as(footnote, @inputs)
+  }
+
   @general_notes.push(@checked_note(footnote))
   @marks.add(footnote.mark)
 }

@@ -1,5 +1,5 @@
 // Footnotes, and what they do to a figure.
-import ./condition { Check, Condition, Trigger }
+import ./condition { Check, Condition, Trigger, are_entered_as }
 import ./figure { Figure }
 import ./input { Input, Point }
 import ./problems { Mistake, Refusal, entered_number }
@@ -39,6 +39,8 @@ pub type Change =
 pub data Note { mark: Text, text: Text, change: Change, trigger: Trigger }
 
 pub fn Note.new(footnote: Footnote, inputs: Map<Text, Input>) -> Note fails Mistake {
+  claim if succeeds { result.is_entered_as(footnote, inputs) }
+
   change: Change = match footnote.effect {
     :add(text) => :add(entered_number(text))
     :multiply(text) => :multiply(entered_number(text))
@@ -68,6 +70,10 @@ pub fn apply_notes(
   claim succeeds == every note in notes { note.lets_through(point) }
   claim if succeeds {
     is_working(result.1, applying(notes, point), start, result.0)
+  }
+
+  claim if fails refusal {
+    any note in notes { note.explains(refusal, point, headings) }
   }
 
   var figure = start, used = List<UsedNote>()
@@ -109,6 +115,19 @@ pub spec fn Note.lets_through(self, point: Point) -> Bool {
   @trigger.is_ruled_out(point) or (@trigger.is_met(point) and @change is not :forbid)
 }
 
+// The refusal names this note, and says truly why it stops a reading.
+pub spec fn Note.explains(self, refusal: Refusal, point: Point, headings: [Text]) -> Bool {
+  match refusal {
+    :missing_fact(fact, mark) => mark == @mark and @trigger.waits_for(fact, point)
+    :forbidden(mark, text, cell) => mark == @mark
+      and text == @text
+      and cell == headings
+      and @trigger.is_met(point)
+      and @change is :forbid
+    else => false
+  }
+}
+
 pub spec fn applying(notes: [Frozen<Note>], point: Point) -> [Frozen<Note>] {
   notes.filter(note => note.trigger.is_met(point))
 }
@@ -124,6 +143,7 @@ pub spec fn is_working(
     and end == (if used.size == 0 { start } else { used[used.size - 1].after })
     and every at, step in used {
       step.mark == notes[at].mark
+        and step.text == notes[at].text
         and step.before == (if at == 0 { start } else { used[at - 1].after })
         and notes[at].change.turns(step.before, step.after)
     }
@@ -138,5 +158,25 @@ spec fn Change.turns(self, before: Figure, after: Figure) -> Bool {
     :cap_at(most) => after == if most.is_below(before) { most } else { before }
     :forbid => false
     :remark => after == before
+  }
+}
+
+pub spec fn Note.is_entered_as(self, footnote: Footnote, inputs: Map<Text, Input>) -> Bool {
+  @mark == footnote.mark
+    and @text == footnote.text
+    and @change.is_entered_as(footnote.effect)
+    and are_entered_as(@trigger.all, footnote.when, inputs)
+    and are_entered_as(@trigger.any, footnote.when_any, inputs)
+}
+
+spec fn Change.is_entered_as(self, effect: Effect) -> Bool {
+  match (effect, self) {
+    (:add(text), :add(number))
+      | (:multiply(text), :multiply(number))
+      | (:replace(text), :replace(number))
+      | (:raise_to(text), :raise_to(number))
+      | (:cap_at(text), :cap_at(number)) => Figure.read(text) == number
+    (:forbid, :forbid) | (:remark, :remark) => true
+    else => false
   }
 }
