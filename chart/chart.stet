@@ -10,9 +10,13 @@ import ./reading { Reading, UsedCell }
 
 // A chart that has every one of its cells. It never changes.
 pub type Chart { entered: Draft }
+  claim @entered.is_complete()
 
 // Fails if a cell was left out, since a forgotten cell shouldn't pass for a blank.
 pub fn Chart.new(take draft: Draft) -> Chart fails Mistake {
+  claim succeeds == draft.is_complete()
+  claim if succeeds { identical(result.entered, draft) }
+
   if draft.first_gap() is some(position) { fail :left_out(draft.headings_at(position)) }
   Chart { entered: draft }
 }

@@ -19,6 +19,9 @@ pub type Draft {
   internal readonly general_notes: List<Frozen<Note>> = [],
   marks: Set<Text> = Set(),
 }
+  claim every method {
+    if fails { identical(self, old self) }
+  }
 
 // Cells are named by a heading from each axis, in the order that the axes have here. A fact is
 // anything else that a footnote's condition asks about.
@@ -72,7 +75,6 @@ pub fn Draft.blank(edit self, block: [Span], reason: Str) fails Mistake {
 // each of those cells once, before any interpolation. Any position of a merged cell marks all of
 // it.
 pub fn Draft.footnote(edit self, places: [Place], footnote: Footnote) fails Mistake {
-  claim if fails { identical(self, old self) }
   claim identical(self, Draft { ..old self, marked_notes: @marked_notes, marks: @marks })
   claim if succeeds {
     @marked_notes.last() is some(added)
@@ -104,7 +106,6 @@ pub fn Draft.footnote(edit self, places: [Place], footnote: Footnote) fails Mist
 
 // Enters a note on the whole chart. It changes the figure after any interpolation.
 pub fn Draft.general_note(edit self, footnote: Footnote) fails Mistake {
-  claim if fails { identical(self, old self) }
   claim identical(self, Draft { ..old self, general_notes: @general_notes, marks: @marks })
   claim if succeeds {
     @general_notes.last() is some(note)
@@ -188,10 +189,21 @@ internal fn Draft.headings_at(self, position: Position) -> List<Text> {
 // Returns the first position that has no cell yet. It visits at most one more position than there
 // are cells, however large the axes make the chart.
 internal fn Draft.first_gap(self) -> Position? {
+  claim if result is some(gap) { @is_inside(gap) and not @cells.has(gap) }
+  claim if result is none { @is_complete() }
+
   var position: Position = List.filled(@axes.size, 0)
-  for _ in 0..@cells.size {
+  for passed in 0..@cells.size {
+    invariant @is_inside(position)
+    invariant @cells.keys().count(key => is_before(key, position)) >= passed
+    invariant every other: Position {
+      if @is_inside(other) and is_before(other, position) { @cells.has(other) }
+    }
+
     if not @cells.has(position) { break }
+    spec previous = position
     if not @advance(edit position) { return none }
+    proof passes_one_more(@cells.keys(), previous, position)
   }
 
   position
@@ -199,7 +211,22 @@ internal fn Draft.first_gap(self) -> Position? {
 
 // Counts up like an odometer, and returns false if it rolls over.
 fn Draft.advance(self, edit position: Position) -> Bool {
+  proved require @is_inside(position)
+  claim @is_inside(position)
+  claim if result { is_before(old position, position) }
+  claim every other: Position {
+    if @is_inside(other) and (not result or is_before(other, position)) {
+      other == old position or is_before(other, old position)
+    }
+  }
+
   for at, axis in reverse @axes {
+    invariant position.size == @axes.size
+    invariant every i in 0..at { position[i] == (old position)[i] }
+    invariant every i in at..@axes.size {
+      position[i] == 0 and (old position)[i] == @axes[i].headings.size - 1
+    }
+
     position[at] = (position[at] + 1) % axis.headings.size
     if position[at] > 0 { return true }
   }
@@ -213,4 +240,27 @@ internal spec fn Draft.notes_marked_on(self, cell: Cell, position: [Size]) -> [F
 
 spec fn MarkedNote.is_on(self, cell: Cell, position: [Size]) -> Bool {
   @cells.has(cell.first) or any mark in @headings { position.get(mark.0) == mark.1 }
+}
+
+internal spec fn Draft.is_inside(self, position: [Size]) -> Bool {
+  position.size == @axes.size and every at, axis in @axes { position[at] < axis.headings.size }
+}
+
+internal spec fn Draft.is_complete(self) -> Bool {
+  every position: Position {
+    if @is_inside(position) { @cells.has(position) }
+  }
+}
+
+// The order in which an odometer counts.
+spec fn is_before(a: [Size], b: [Size]) -> Bool {
+  a.size == b.size and any at in 0..a.size {
+    a[at] < b[at] and every i in 0..at { a[i] == b[i] }
+  }
+}
+
+// So the search can't pass more positions than there are cells.
+proof fn passes_one_more(keys: [Position], previous: [Size], next: [Size]) {
+  require keys.has(previous), is_before(previous, next)
+  claim keys.count(key => is_before(key, next)) > keys.count(key => is_before(key, previous))
 }
