@@ -125,6 +125,9 @@ fn Axis.highest(self) -> Figure { @numbers[@numbers.size - 1] }
 // A number is matched by its value, so "6" finds the heading "6.0".
 internal fn Axis.find_heading(self, text: Str) -> Size fails Mistake {
   claim if succeeds { @names(text, result) }
+  claim if succeeds {
+    every heading: Size { @names(text, heading) == (heading == result) }
+  }
 
   value = @input.value_of(text) else fail :unknown_heading(@input.name, text)
   at = count_below(@numbers, value)
@@ -135,6 +138,7 @@ internal fn Axis.find_heading(self, text: Str) -> Size fails Mistake {
 internal fn Axis.heading_in_column(self, column: Size) -> Size {
   proved require column < @headings.size
   claim result < @headings.size and @headings[result] == @as_printed()[column]
+  claim @column_of(result) == column
 
   if @is_descending { @headings.size - 1 - column } else { column }
 }
@@ -236,6 +240,21 @@ spec fn Axis.is_printed_as(self, printed: [Str]) -> Bool {
 // The text has the value of that heading.
 internal spec fn Axis.names(self, text: Str, heading: Int) -> Bool {
   @input.value_of(text) is some(value) and @is_on(heading, value)
+}
+
+// The heading is from one text's value up to the other's.
+internal spec fn Axis.is_among(self, low: Str, high: Str, heading: Int) -> Bool {
+  number = @numbers.get(heading) else return false
+  @input.value_of(low) is some(least)
+    and not number.is_below(least)
+    and @input.value_of(high) is some(most)
+    and not most.is_below(number)
+}
+
+internal spec fn Axis.column_of(self, heading: Int) -> Int {
+  claim if 0 <= heading < @headings.size { @as_printed().get(result) == @headings[heading] }
+
+  if @is_descending { @headings.size - 1 - heading } else { heading }
 }
 
 spec fn Axis.is_closed(self) -> Bool { @below is none and @above is none }

@@ -19,13 +19,24 @@ pub type Draft {
   internal readonly general_notes: List<Frozen<Note>> = [],
   marks: Set<Text> = Set(),
 }
+  // No call overwrites a cell, and one that fails changes nothing.
+  claim every method {
+    every position, cell in old @cells { @cells.get(position) == cell }
+  }
+
   claim every method {
     if fails { identical(self, old self) }
+  }
+
+  claim every method except [footnote, general_note] {
+    identical(self, Draft { ..old self, cells: @cells })
   }
 
 // Cells are named by a heading from each axis, in the order that the axes have here. A fact is
 // anything else that a footnote's condition asks about.
 pub fn Draft.new(axes: [Axis], facts: [Input] = []) -> Draft fails Mistake {
+  claim if succeeds { identical(result, Draft { axes, inputs: result.inputs }) }
+
   if axes.is_empty() { fail :no_axes }
   var inputs = Map<Text, Input>()
   for input in axes.map(axis => axis.input) + facts {
@@ -38,12 +49,28 @@ pub fn Draft.new(axes: [Axis], facts: [Input] = []) -> Draft fails Mistake {
 
 // Enters one cell, which is a number, or a dash for a blank.
 pub fn Draft.cell(edit self, headings: [Str], printed: Str) fails Mistake {
+  claim every position: Position {
+    if succeeds and are_named(@axes, position, headings) {
+      not (old @cells).has(position) and @has_own_cell(position, printed)
+    } else {
+      @cells.get(position) == (old @cells).get(position)
+    }
+  }
+
   @fill([position_on(@axes, headings)], content_of(printed))
 }
 
 // Enters the cells along the last axis, in the order that its headings were given. `headings` has
 // one for each other axis. A "_" leaves its cell for another call.
 pub fn Draft.row(edit self, headings: [Str], printed: [Str]) fails Mistake {
+  claim every position: Position {
+    if succeeds and @text_in_row(position, headings, printed) is some(text) {
+      not (old @cells).has(position) and @has_own_cell(position, text)
+    } else {
+      @cells.get(position) == (old @cells).get(position)
+    }
+  }
+
   start = position_on(@axes[..@axes.size - 1], headings)
   across = @axes[@axes.size - 1]
   if printed.size != across.headings.size {
@@ -52,22 +79,69 @@ pub fn Draft.row(edit self, headings: [Str], printed: [Str]) fails Mistake {
 
   var entries = List<(Position, Cell)>()
   for column, text in printed {
+    invariant every entry in entries { @is_row_entry(entry.0, entry.1, headings, printed) }
+    invariant every other: Position {
+      if @text_in_row(other, headings, printed) is not none
+          and across.column_of(other[@axes.size - 1]) < column {
+        any entry in entries { entry.0 == other }
+      }
+    }
+
     if text.trim() == "_" { continue }
     position = start + [across.heading_in_column(column)]
+    prove position[..@axes.size - 1] == start and @is_inside(position)
+    prove @text_in_row(position, headings, printed) == text
+    prove every other: Position {
+      if @text_in_row(other, headings, printed) is not none
+          and across.column_of(other[@axes.size - 1]) == column {
+        other[..@axes.size - 1] == start and other == position
+      }
+    }
+
     @check_vacant(position)
     entries.push((position, Cell { content: content_of(text), first: position }))
   }
 
-  for (position, cell) in take entries { @cells[position] = Frozen.of(cell) }
+  spec checked = entries
+  for at, (position, cell) in take entries {
+    invariant identical(self, Draft { ..old self, cells: @cells })
+    invariant every entry in checked[..at] { @cells.has(entry.0) }
+    invariant every other: Position {
+      @cells.get(other) == (old @cells).get(other)
+        or (@cells.get(other) is some(added)
+          and (old self).is_row_entry(other, added, headings, printed))
+    }
+
+    @cells[position] = Frozen.of(cell)
+  }
 }
 
 // Enters one cell that covers a block of headings, with a span for each axis.
 pub fn Draft.merge(edit self, block: [Span], printed: Str) fails Mistake {
+  claim every position: Position {
+    if succeeds and is_in_block(@axes, position, block) {
+      not (old @cells).has(position)
+        and @cells.get(position) is some(cell)
+        and cell.content.is_entered_as(printed)
+        and @is_merged_over(block, cell)
+    } else {
+      @cells.get(position) == (old @cells).get(position)
+    }
+  }
+
   @fill(@positions_in(block), content_of(printed), block)
 }
 
 // Enters a block of forbidden cells. A refusal gives the reason.
 pub fn Draft.blank(edit self, block: [Span], reason: Str) fails Mistake {
+  claim every position: Position {
+    if succeeds and is_in_block(@axes, position, block) {
+      not (old @cells).has(position) and @cells.get(position)?.content == :blank(reason)
+    } else {
+      @cells.get(position) == (old @cells).get(position)
+    }
+  }
+
   @fill(@positions_in(block), :blank(reason))
 }
 
@@ -129,9 +203,24 @@ fn Draft.fill(
   take content: Content,
   take merged: List<Span>? = none,
 ) fails Mistake {
+  claim succeeds == every position in positions { not (old @cells).has(position) }
+  claim every position: Position {
+    if succeeds and positions.has(position) {
+      @cells.get(position) is some(cell) and cell == Cell { content, first: positions[0], merged }
+    } else {
+      @cells.get(position) == (old @cells).get(position)
+    }
+  }
+
   for position in positions { @check_vacant(position) }
   cell = Frozen.of(Cell { content, first: positions[0], merged })
-  for position in positions { @cells[position] = cell }
+  for at, position in positions {
+    invariant every other: Position {
+      @cells.get(other) == if positions[..at].has(other) { cell } else { (old @cells).get(other) }
+    }
+
+    @cells[position] = cell
+  }
 }
 
 fn Draft.check_vacant(self, position: Position) fails Mistake {
@@ -144,18 +233,43 @@ fn content_of(printed: Str) -> Content fails Mistake {
 }
 
 fn Draft.positions_in(self, block: [Span]) -> List<Position> fails Mistake {
+  claim if succeeds {
+    every position: Position { result.has(position) == is_in_block(@axes, position, block) }
+  }
+
   if block.size != @axes.size { fail :wrong_heading_count(@axes.size, block.size) }
   var positions: List<Position> = [Position()]
   for at, axis in @axes {
+    invariant every position: Position {
+      positions.has(position) == is_in_block(@axes[..at], position, block[..at])
+    }
+
     (first, last) = ends_of(block[at], axis)
-    positions =
-      positions.flat_map(start => List.filled_by(last - first + 1, n => start + [first + n]))
+    positions = with_each_heading(positions, first, last)
   }
 
   positions
 }
 
+fn with_each_heading(starts: [Position], first: Size, last: Size) -> List<Position> {
+  proved require first <= last
+  claim every position: Position {
+    result.has(position)
+      == (position.last() is some(heading)
+        and first <= heading <= last
+        and starts.has(position[..position.size - 1]))
+  }
+
+  starts.flat_map(start => List.filled_by(last - first + 1, n => start + [first + n]))
+}
+
 fn ends_of(span: Span, axis: Axis) -> (Size, Size) fails Mistake {
+  claim if succeeds {
+    every heading: Size {
+      (result.0 <= heading <= result.1) == spans(span, axis, heading)
+    }
+  }
+
   (one, other) = match span {
     :at(heading) => (axis.find_heading(heading), axis.find_heading(heading))
     :through(from, to) => (axis.find_heading(from), axis.find_heading(to))
@@ -166,9 +280,23 @@ fn ends_of(span: Span, axis: Axis) -> (Size, Size) fails Mistake {
 }
 
 fn position_on(axes: [Axis], headings: [Str]) -> Position fails Mistake {
+  claim if succeeds {
+    every other: Position { are_named(axes, other, headings) == (other == result) }
+  }
+
   if headings.size != axes.size { fail :wrong_heading_count(axes.size, headings.size) }
   var position = Position()
-  for at, axis in axes { position.push(axis.find_heading(headings[at])) }
+  for at, axis in axes {
+    invariant position.size == at
+    invariant every i in 0..at {
+      every heading: Size {
+        axes[i].names(headings[i], heading) == (heading == position[i])
+      }
+    }
+
+    position.push(axis.find_heading(headings[at]))
+  }
+
   position
 }
 
@@ -250,6 +378,61 @@ internal spec fn Draft.is_complete(self) -> Bool {
   every position: Position {
     if @is_inside(position) { @cells.has(position) }
   }
+}
+
+spec fn are_named(axes: [Axis], position: [Size], headings: [Str]) -> Bool {
+  position.size == axes.size
+    and headings.size == axes.size
+    and every at, axis in axes { axis.names(headings[at], position[at]) }
+}
+
+spec fn is_in_block(axes: [Axis], position: [Size], block: [Span]) -> Bool {
+  position.size == axes.size
+    and block.size == axes.size
+    and every at, axis in axes { spans(block[at], axis, position[at]) }
+}
+
+spec fn spans(span: Span, axis: Axis, heading: Int) -> Bool {
+  match span {
+    :at(text) => axis.names(text, heading)
+    :through(from, to) => axis.is_among(from, to, heading) or axis.is_among(to, from, heading)
+    :all => 0 <= heading < axis.headings.size
+  }
+}
+
+// What a row has for a position, unless that's in another row or is left for another call.
+spec fn Draft.text_in_row(self, position: [Size], headings: [Str], printed: [Str]) -> Str? {
+  last = @axes.size - 1
+  if last < 0 or not @is_inside(position) { return none }
+  if not are_named(@axes[..last], position[..last], headings) { return none }
+  text = try printed.get(@axes[last].column_of(position[last]))
+  if text.trim() == "_" { none } else { text }
+}
+
+spec fn Draft.is_row_entry(
+  self,
+  position: Position,
+  cell: Cell,
+  headings: [Str],
+  printed: [Str],
+) -> Bool {
+  not @cells.has(position)
+    and @text_in_row(position, headings, printed) is some(text)
+    and cell.content.is_entered_as(text)
+    and cell.first == position
+}
+
+// The whole block shares the cell, which is known by a position of its own.
+spec fn Draft.is_merged_over(self, block: [Span], cell: Cell) -> Bool {
+  is_in_block(@axes, cell.first, block) and every position: Position {
+    if is_in_block(@axes, position, block) { @cells.get(position) is some(other) and other == cell }
+  }
+}
+
+spec fn Draft.has_own_cell(self, position: Position, printed: Str) -> Bool {
+  @cells.get(position) is some(cell)
+    and cell.content.is_entered_as(printed)
+    and cell.first == position
 }
 
 // The order in which an odometer counts.

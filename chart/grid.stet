@@ -52,3 +52,10 @@ pub spec fn is_around(position: [Size], stops: [Stop]) -> Bool {
 pub spec fn are_on_headings(stops: [Stop]) -> Bool {
   every stop in stops { stop is :on(_) }
 }
+
+pub spec fn Content.is_entered_as(self, printed: Str) -> Bool {
+  match self {
+    :printed(number) => Figure.read(printed) == number
+    :blank(reason) => reason == "" and printed.trim() is "-" | "–" | "—"
+  }
+}
