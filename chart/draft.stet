@@ -154,17 +154,28 @@ pub fn Draft.footnote(edit self, places: [Place], footnote: Footnote) fails Mist
     @marked_notes.last() is some(added)
       and identical(@marked_notes, old @marked_notes + [added])
       and added.note.is_entered_as(footnote, @inputs)
+      and @is_marked_at(added, places)
   }
 
   if places.is_empty() { fail :marks_nothing(footnote.mark) }
   var marked = MarkedNote { note: @checked_note(footnote), cells: Set(), headings: [] }
-  for place in places {
+  for done, place in places {
+    invariant marked.note.is_entered_as(footnote, @inputs)
+    invariant every first: Position {
+      marked.cells.has(first) == any i in 0..done { @names_cell(places[i], first) }
+    }
+
+    invariant every mark: (Size, Size) {
+      marked.headings.has(mark) == any i in 0..done { @names_heading(places[i], mark.0, mark.1) }
+    }
+
     match place {
       :cell(headings) => {
         cell = @cells.get(position_on(@axes, headings)) else fail :left_out(headings)
 
         // The note could never apply, though its author expects that it will.
         if cell.content is :blank(_) { fail :marks_blank(footnote.mark, headings) }
+        prove every first: Position { @names_cell(place, first) == (first == cell.first) }
         marked.cells.add(cell.first)
       }
       :heading(name, heading) => {
@@ -368,6 +379,28 @@ internal spec fn Draft.notes_marked_on(self, cell: Cell, position: [Size]) -> [F
 
 spec fn MarkedNote.is_on(self, cell: Cell, position: [Size]) -> Bool {
   @cells.has(cell.first) or any mark in @headings { position.get(mark.0) == mark.1 }
+}
+
+// The note is on the cells and headings that the places name, and on no others.
+spec fn Draft.is_marked_at(self, marked: MarkedNote, places: [Place]) -> Bool {
+  (every first: Position {
+    marked.cells.has(first) == any place in places { @names_cell(place, first) }
+  })
+    and every mark: (Size, Size) {
+      marked.headings.has(mark) == any place in places { @names_heading(place, mark.0, mark.1) }
+    }
+}
+
+spec fn Draft.names_cell(self, place: Place, first: Position) -> Bool {
+  opaque
+
+  :cell(headings) = place else return false
+  any position, cell in @cells { are_named(@axes, position, headings) and cell.first == first }
+}
+
+spec fn Draft.names_heading(self, place: Place, at: Size, heading: Size) -> Bool {
+  :heading(name, text) = place else return false
+  @axes.find_where(axis => axis.input.name == name) == at and @axes[at].names(text, heading)
 }
 
 internal spec fn Draft.is_inside(self, position: [Size]) -> Bool {
