@@ -165,10 +165,13 @@ internal fn Axis.locate(self, value: Figure) -> Stop fails Refusal {
   claim if @is_under(value) { succeeds == @opens_down_to(value) }
   claim if @is_over(value) { succeeds == @opens_up_to(value) }
 
-  // The answer never reaches past the value's neighbors, or to the wrong side of it.
+  // The answer has all of the value's neighbors that the policy allows, and no other heading.
+  claim succeeds == @accepts(value)
   claim every heading: Size {
-    if succeeds and result.draws_on(heading) { @may_use(heading, value) }
+    if succeeds { result.draws_on(heading) == @may_use(heading, value) }
   }
+
+  claim if fails refusal { @explains(refusal, value) }
 
   at = count_below(@numbers, value)
   if at == @numbers.size { return @locate_above(value) }
@@ -274,6 +277,32 @@ spec fn Axis.opens_up_to(self, value: Figure) -> Bool {
 // The value is within the headings, or past an end that's open that far.
 internal spec fn Axis.reaches(self, value: Figure) -> Bool {
   (not @is_under(value) or @opens_down_to(value)) and (not @is_over(value) or @opens_up_to(value))
+}
+
+internal spec fn Axis.accepts(self, value: Figure) -> Bool {
+  @reaches(value)
+    and not (@policy == :exact and any at in 0..@numbers.size { @is_in_gap(at, value) })
+}
+
+// The refusal names this axis and value, with the end or the two headings that stop it.
+internal spec fn Axis.explains(self, refusal: Refusal, value: Figure) -> Bool {
+  match refusal {
+    :too_low(name, given, lowest) => name == @input.name
+      and given == value
+      and lowest == (@below?.limit else @numbers[0])
+      and value.is_below(lowest)
+    :too_high(name, given, highest) => name == @input.name
+      and given == value
+      and highest == (@above?.limit else @numbers[@numbers.size - 1])
+      and highest.is_below(value)
+    :between_headings(name, given, lower, higher) => name == @input.name
+      and given == value
+      and @policy == :exact
+      and any at in 0..@numbers.size - 1 {
+        @is_in_gap(at, value) and lower == @numbers[at] and higher == @numbers[at + 1]
+      }
+    else => false
+  }
 }
 
 internal spec fn Axis.is_on(self, heading: Int, value: Figure) -> Bool {

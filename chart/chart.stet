@@ -3,7 +3,7 @@ import ./axis { Axis, Stop }
 import ./draft { Draft }
 import ./figure { Figure }
 import ./footnote { Note, UsedNote, apply_notes, applying, is_working }
-import ./grid { Corner, Position, corners_around }
+import ./grid { Corner, Position, corners_around, is_around }
 import ./input { Point }
 import ./problems { Mistake, Refusal }
 import ./reading { Reading, UsedCell }
@@ -46,6 +46,10 @@ fn Chart.read_at(self, point: Point) -> Reading fails Refusal {
     }
   }
 
+  // A point is answered unless an axis, a cell that it needs or a general note stops it.
+  claim succeeds == @has_answer(point)
+  claim if fails refusal { @explains(refusal, point) }
+
   // No axis is read beyond its ends, unless it allows that.
   claim if succeeds {
     every axis in @entered.axes {
@@ -61,12 +65,26 @@ fn Chart.read_at(self, point: Point) -> Reading fails Refusal {
     }
   }
 
+  // Every cell that the axes allow is listed, once.
+  claim every position: Position {
+    if succeeds and @may_use(point, position) {
+      any used in result.cells { used.position == position }
+    }
+  }
+
+  claim if succeeds {
+    every j, used in result.cells {
+      every i in 0..j { result.cells[i].position != used.position }
+    }
+  }
+
   // The figure comes from the listed cells alone, and then has had the general notes.
   claim if succeeds {
     is_noted(point, @entered.general_notes, weighted_sum(result.cells), result.notes, result.figure)
   }
 
   stops = @stops_at(point)
+  prove every position: Position { is_around(position, stops) == @may_use(point, position) }
   corners = corners_around(stops)
   var cells = List<UsedCell>()
   for at, corner in corners {
@@ -94,6 +112,9 @@ fn Chart.stops_at(self, point: Point) -> List<Stop> fails Refusal {
     every position: Position { not @is_on_headings(point, position) }
   }
 
+  claim succeeds == @accepts(point)
+  claim if fails refusal { @is_stopped_by_axis(refusal, point) }
+
   var stops = List<Stop>()
   for at, axis in @entered.axes {
     invariant stops.size == at
@@ -106,11 +127,14 @@ fn Chart.stops_at(self, point: Point) -> List<Stop> fails Refusal {
 }
 
 fn Chart.use_cell(self, corner: Corner, point: Point) -> UsedCell fails Refusal {
+  proved require @entered.is_inside(corner.position)
   claim if succeeds {
     result.position == corner.position and result.weight == corner.weight
   }
 
   claim if succeeds { @is_true_account(point, result) }
+  claim succeeds == @can_use(point, corner.position)
+  claim if fails refusal { @is_stopped_by_cell(refusal, point, corner.position) }
   claim if @plain_figure(point, corner.position) is some(printed) {
     succeeds and result.figure == printed
   }
@@ -145,9 +169,7 @@ fn weighted_sum(cells: [UsedCell]) -> Figure {
 spec fn is_stop_for(point: Point, axis: Axis, stop: Stop) -> Bool {
   point.get(axis.input.name) is some(value)
     and axis.reaches(value)
-    and (every heading: Size {
-      if stop.draws_on(heading) { axis.may_use(heading, value) }
-    })
+    and (every heading: Size { stop.draws_on(heading) == axis.may_use(heading, value) })
     and (every heading: Size {
       if axis.is_on(heading, value) { stop == :on(heading) }
     })
@@ -162,6 +184,57 @@ spec fn Chart.is_on_headings(self, point: Point, position: [Size]) -> Bool {
 spec fn Chart.may_use(self, point: Point, position: [Size]) -> Bool {
   position.size == @entered.axes.size and every at, axis in @entered.axes {
     point.get(axis.input.name) is some(value) and axis.may_use(position[at], value)
+  }
+}
+
+spec fn Chart.has_answer(self, point: Point) -> Bool {
+  @accepts(point)
+    and (every position: Position {
+      if @may_use(point, position) { @can_use(point, position) }
+    })
+    and every note in @entered.general_notes { note.lets_through(point) }
+}
+
+spec fn Chart.accepts(self, point: Point) -> Bool {
+  every axis in @entered.axes {
+    point.get(axis.input.name) is some(value) and axis.accepts(value)
+  }
+}
+
+spec fn Chart.can_use(self, point: Point, position: Position) -> Bool {
+  @entered.cells.get(position) is some(cell)
+    and cell.content is :printed(_)
+    and every note in @entered.notes_marked_on(cell, position) { note.lets_through(point) }
+}
+
+// The refusal names something that really is in this point's way.
+spec fn Chart.explains(self, refusal: Refusal, point: Point) -> Bool {
+  @is_stopped_by_axis(refusal, point)
+    or (any position: Position {
+      @may_use(point, position) and @is_stopped_by_cell(refusal, point, position)
+    })
+    or any note in @entered.general_notes { note.explains(refusal, point, []) }
+}
+
+spec fn Chart.is_stopped_by_axis(self, refusal: Refusal, point: Point) -> Bool {
+  any axis in @entered.axes {
+    if point.get(axis.input.name) is some(value) {
+      axis.explains(refusal, value)
+    } else {
+      refusal == :missing_axis(axis.input.name)
+    }
+  }
+}
+
+spec fn Chart.is_stopped_by_cell(self, refusal: Refusal, point: Point, position: Position) -> Bool {
+  cell = @entered.cells.get(position) else return false
+  if not @entered.is_inside(position) { return false }
+  headings = @entered.name_of(position)
+  match cell.content {
+    :blank(reason) => refusal is :blank(named, why) and named == headings and why == reason
+    :printed(_) => any note in @entered.notes_marked_on(cell, position) {
+      note.explains(refusal, point, headings)
+    }
   }
 }
 
@@ -181,6 +254,9 @@ spec fn are_ruled_out(notes: [Frozen<Note>], point: Point) -> Bool {
 spec fn Chart.is_true_account(self, point: Point, used: UsedCell) -> Bool {
   @entered.cells.get(used.position) is some(cell)
     and cell.content is :printed(figure)
+    and @entered.is_inside(used.position)
+    and used.headings == @entered.name_of(used.position)
+    and used.merged == cell.merged
     and used.printed == figure
     and is_noted(
       point,

@@ -322,6 +322,8 @@ fn MarkedNote.covers(self, cell: Cell, position: Position) -> Bool {
 }
 
 internal fn Draft.headings_at(self, position: Position) -> List<Text> {
+  claim if @is_inside(position) { result == @name_of(position) }
+
   List.filled_by(@axes.size, at => @axes[at].headings[position[at]])
 }
 
@@ -405,6 +407,12 @@ spec fn Draft.names_heading(self, place: Place, at: Size, heading: Size) -> Bool
 
 internal spec fn Draft.is_inside(self, position: [Size]) -> Bool {
   position.size == @axes.size and every at, axis in @axes { position[at] < axis.headings.size }
+}
+
+internal spec fn Draft.name_of(self, position: [Size]) -> [Text] {
+  require @is_inside(position)
+
+  range_list(0, @axes.size).map(at => @axes[at].headings[position[at]])
 }
 
 internal spec fn Draft.is_complete(self) -> Bool {

@@ -20,16 +20,56 @@ pub data Corner { position: Position, weight: Figure }
 pub fn corners_around(stops: [Stop]) -> List<Corner> {
   claim result.size >= 1
   claim every corner in result { is_around(corner.position, stops) }
+  claim every position: Position {
+    if is_around(position, stops) {
+      any corner in result { corner.position == position }
+    }
+  }
+
+  claim are_distinct(result)
   claim if are_on_headings(stops) { result.size == 1 and result[0].weight.is_ratio(1, 1) }
 
   var corners: List<Corner> = [Corner { position: [], weight: Figure.of(1) }]
   for at, stop in stops {
     invariant every corner in corners { is_around(corner.position, stops[..at]) }
+    invariant every position: Position {
+      if is_around(position, stops[..at]) {
+        any corner in corners { corner.position == position }
+      }
+    }
 
-    corners = corners.flat_map(corner => corner.extended(stop))
+    invariant are_distinct(corners)
+
+    prove every position: Position {
+      if is_around(position, stops[..at + 1]) {
+        is_around(position[..at], stops[..at]) and position == position[..at] + [position[at]]
+      }
+    }
+
+    corners = all_extended(corners, stop)
   }
 
   corners
+}
+
+fn all_extended(corners: [Corner], stop: Stop) -> List<Corner> {
+  claim every corner in result {
+    corner.position.last() is some(heading)
+      and stop.draws_on(heading)
+      and any start in corners { corner.position == start.position + [heading] }
+  }
+
+  claim every start in corners {
+    every heading: Size {
+      if stop.draws_on(heading) {
+        any corner in result { corner.position == start.position + [heading] }
+      }
+    }
+  }
+
+  claim if are_distinct(corners) { are_distinct(result) }
+
+  corners.flat_map(corner => corner.extended(stop))
 }
 
 fn Corner.extended(self, stop: Stop) -> List<Corner> {
@@ -57,5 +97,11 @@ pub spec fn Content.is_entered_as(self, printed: Str) -> Bool {
   match self {
     :printed(number) => Figure.read(printed) == number
     :blank(reason) => reason == "" and printed.trim() is "-" | "–" | "—"
+  }
+}
+
+spec fn are_distinct(corners: [Corner]) -> Bool {
+  every j in 0..corners.size {
+    every i in 0..j { corners[i].position != corners[j].position }
   }
 }
