@@ -2,6 +2,7 @@
 import ./figure { Figure }
 import ./input { Input }
 import ./problems { Mistake, Refusal, entered_number }
+import ./ratio { Ratio, equals_chain, exact, same_difference, same_quotient, whole }
 
 // What an axis does with a value between two headings. Higher and lower are about the numbers, and
 // not where they're printed.
@@ -171,6 +172,7 @@ internal fn Axis.locate(self, value: Figure) -> Stop fails Refusal {
     if succeeds { result.draws_on(heading) == @may_use(heading, value) }
   }
 
+  claim if succeeds { @weighs_as(result, value) }
   claim if fails refusal { @explains(refusal, value) }
 
   at = count_below(@numbers, value)
@@ -210,8 +212,25 @@ fn Axis.locate_above(self, value: Figure) -> Stop fails Refusal {
 }
 
 fn Axis.along(self, lower: Size, value: Figure) -> Stop {
+  proved require lower + 1 < @numbers.size
+  claim result is :between(from, share)
+    and from == lower
+    and exact(share).equals(@progress(lower, value))
+    and whole(1).minus(exact(share)).equals(whole(1).minus(@progress(lower, value)))
+
   gap = @numbers[lower + 1].sub(@numbers[lower])
-  :between(lower, value.sub(@numbers[lower]).div(gap) else panic("no two headings are equal"))
+  distance = value.sub(@numbers[lower])
+  share = distance.div(gap) else panic("no two headings are equal")
+  spec start = exact(@numbers[lower])
+  proof same_quotient(
+    exact(distance),
+    exact(gap),
+    exact(value).minus(start),
+    exact(@numbers[lower + 1]).minus(start),
+  )
+  proof equals_chain(exact(share), exact(distance).over(exact(gap)), @progress(lower, value))
+  proof same_difference(whole(1), exact(share), whole(1), @progress(lower, value))
+  :between(lower, share)
 }
 
 fn count_below(numbers: [Figure], value: Figure) -> Size {
@@ -319,6 +338,31 @@ internal spec fn Axis.may_use(self, heading: Int, value: Figure) -> Bool {
     or (@is_over(value) and (heading == last or (heading == last - 1 and extrapolates(@above))))
 }
 
+// A heading that's used alone has all the weight. Two share it in a straight line.
+internal spec fn Axis.weight_of(self, heading: Int, value: Figure) -> Ratio {
+  if not 0 <= heading < @numbers.size { return whole(0) }
+  if heading > 0 and @may_use(heading - 1, value) { return @progress(heading - 1, value) }
+  if heading + 1 < @numbers.size and @may_use(heading + 1, value) {
+    return whole(1).minus(@progress(heading, value))
+  }
+
+  whole(1)
+}
+
+internal spec fn Axis.weighs_as(self, stop: Stop, value: Figure) -> Bool {
+  every heading: Size {
+    if stop.draws_on(heading) { stop.weight_of(heading).equals(@weight_of(heading, value)) }
+  }
+}
+
+// How far a value is along the way from one heading to the next.
+spec fn Axis.progress(self, lower: Int, value: Figure) -> Ratio {
+  require 0 <= lower < @numbers.size - 1
+
+  start = exact(@numbers[lower])
+  exact(value).minus(start).over(exact(@numbers[lower + 1]).minus(start))
+}
+
 spec fn Axis.is_in_gap(self, lower: Int, value: Figure) -> Bool {
   0 <= lower < @numbers.size - 1
     and @numbers[lower].is_below(value)
@@ -330,6 +374,11 @@ pub spec fn Stop.draws_on(self, heading: Int) -> Bool {
     :on(only) => heading == only
     :between(lower, _) => heading == lower or heading == lower + 1
   }
+}
+
+pub spec fn Stop.weight_of(self, heading: Int) -> Ratio {
+  :between(lower, share) = self else return whole(1)
+  if heading == lower { whole(1).minus(exact(share)) } else { exact(share) }
 }
 
 spec fn is_as_asked(end: Opening?, beyond: Beyond, limit: Text?) -> Bool {

@@ -3,9 +3,10 @@ import ./axis { Axis, Stop }
 import ./draft { Draft }
 import ./figure { Figure }
 import ./footnote { Note, UsedNote, apply_notes, applying, is_working }
-import ./grid { Corner, Position, corners_around, is_around }
+import ./grid { Corner, Position, corners_around, is_around, weight_among }
 import ./input { Point }
 import ./problems { Mistake, Refusal }
+import ./ratio { Ratio, equals_chain, exact, same_product, same_sum, whole }
 import ./reading { Reading, UsedCell }
 
 // A chart that has every one of its cells. It never changes.
@@ -78,7 +79,17 @@ fn Chart.read_at(self, point: Point) -> Reading fails Refusal {
     }
   }
 
-  // The figure comes from the listed cells alone, and then has had the general notes.
+  // A cell's weight is the product of its heading's weight on each axis.
+  claim if succeeds {
+    every used in result.cells { exact(used.weight).equals(@weight_of(point, used.position)) }
+  }
+
+  // The figure is the sum of each listed cell times its weight, and then has had the general notes.
+  claim if succeeds {
+    start = result.notes.first()?.before else result.figure
+    exact(start).equals(weighted_total(result.cells))
+  }
+
   claim if succeeds {
     is_noted(point, @entered.general_notes, weighted_sum(result.cells), result.notes, result.figure)
   }
@@ -86,6 +97,17 @@ fn Chart.read_at(self, point: Point) -> Reading fails Refusal {
   stops = @stops_at(point)
   prove every position: Position { is_around(position, stops) == @may_use(point, position) }
   corners = corners_around(stops)
+  prove every corner in corners {
+    exact(corner.weight).equals(@weight_of(point, corner.position))
+  } by {
+    @weighs_as_stops(point, stops, corner.position)
+    equals_chain(
+      exact(corner.weight),
+      weight_among(stops, corner.position),
+      @weight_of(point, corner.position),
+    )
+  }
+
   var cells = List<UsedCell>()
   for at, corner in corners {
     invariant cells.size == at
@@ -153,17 +175,55 @@ fn Chart.use_cell(self, corner: Corner, point: Point) -> UsedCell fails Refusal 
 
 fn weighted_sum(cells: [UsedCell]) -> Figure {
   claim if cells.size == 1 and cells[0].weight.is_ratio(1, 1) { result.equals(cells[0].figure) }
+  claim exact(result).equals(weighted_total(cells))
 
   var total = Figure.of(0)
   for at, cell in cells {
     invariant if at == 0 { total.top() == 0 }
+    invariant exact(total).equals(weighted_total(cells[..at]))
 
     part = cell.figure.mul(cell.weight)
-    proof cell.figure.survives_whole_weight(cell.weight, part, total, total.add(part))
-    total = total.add(part)
+    next = total.add(part)
+    proof cell.figure.survives_whole_weight(cell.weight, part, total, next)
+    spec before = weighted_total(cells[..at])
+    spec term = exact(cell.figure).times(exact(cell.weight))
+    proof same_sum(exact(total), exact(part), before, term)
+    proof equals_chain(exact(next), exact(total).plus(exact(part)), before.plus(term))
+    total = next
   }
 
   total
+}
+
+spec fn Chart.weight_of(self, point: Point, position: [Size]) -> Ratio {
+  heading = position.last() else return whole(1)
+  axis = @entered.axes.get(position.size - 1) else return whole(0)
+  value = point.get(axis.input.name) else return whole(0)
+  @weight_of(point, position[..position.size - 1]).times(axis.weight_of(heading, value))
+}
+
+proof fn Chart.weighs_as_stops(self, point: Point, stops: [Stop], position: [Size]) {
+  require position.size <= stops.size, stops.size == @entered.axes.size
+  require every at, axis in @entered.axes { is_stop_for(point, axis, stops[at]) }
+  require every at, heading in position { stops[at].draws_on(heading) }
+  claim weight_among(stops, position).equals(@weight_of(point, position))
+
+  heading = position.last() else return
+  at = position.size - 1
+  axis = @entered.axes[at]
+  value = point.get(axis.input.name) else return
+  @weighs_as_stops(point, stops, position[..at])
+  same_product(
+    weight_among(stops, position[..at]),
+    stops[at].weight_of(heading),
+    @weight_of(point, position[..at]),
+    axis.weight_of(heading, value),
+  )
+}
+
+spec fn weighted_total(cells: [UsedCell]) -> Ratio {
+  last = cells.last() else return whole(0)
+  weighted_total(cells[..cells.size - 1]).plus(exact(last.figure).times(exact(last.weight)))
 }
 
 spec fn is_stop_for(point: Point, axis: Axis, stop: Stop) -> Bool {
@@ -173,6 +233,7 @@ spec fn is_stop_for(point: Point, axis: Axis, stop: Stop) -> Bool {
     and (every heading: Size {
       if axis.is_on(heading, value) { stop == :on(heading) }
     })
+    and axis.weighs_as(stop, value)
 }
 
 spec fn Chart.is_on_headings(self, point: Point, position: [Size]) -> Bool {

@@ -1,6 +1,7 @@
 // The cells of a chart, and which of them a reading draws on.
 import ./axis { Stop }
 import ./figure { Figure }
+import ./ratio { Ratio, equals_chain, exact, same_difference, same_product, whole }
 
 // A heading on each axis, counted from the lowest.
 pub type Position = List<Size>
@@ -27,6 +28,10 @@ pub fn corners_around(stops: [Stop]) -> List<Corner> {
   }
 
   claim are_distinct(result)
+  claim every corner in result {
+    exact(corner.weight).equals(weight_among(stops, corner.position))
+  }
+
   claim if are_on_headings(stops) { result.size == 1 and result[0].weight.is_ratio(1, 1) }
 
   var corners: List<Corner> = [Corner { position: [], weight: Figure.of(1) }]
@@ -39,6 +44,9 @@ pub fn corners_around(stops: [Stop]) -> List<Corner> {
     }
 
     invariant are_distinct(corners)
+    invariant every corner in corners {
+      exact(corner.weight).equals(weight_among(stops, corner.position))
+    }
 
     prove every position: Position {
       if is_around(position, stops[..at + 1]) {
@@ -46,7 +54,15 @@ pub fn corners_around(stops: [Stop]) -> List<Corner> {
       }
     }
 
+    spec starts = corners
     corners = all_extended(corners, stop)
+    prove every corner in corners {
+      exact(corner.weight).equals(weight_among(stops, corner.position))
+    } by {
+      if starts.first_where(start => corner.extends(start, stop)) is some(start) {
+        keeps_weight(stops, start, corner)
+      }
+    }
   }
 
   corners
@@ -54,9 +70,7 @@ pub fn corners_around(stops: [Stop]) -> List<Corner> {
 
 fn all_extended(corners: [Corner], stop: Stop) -> List<Corner> {
   claim every corner in result {
-    corner.position.last() is some(heading)
-      and stop.draws_on(heading)
-      and any start in corners { corner.position == start.position + [heading] }
+    any start in corners { corner.extends(start, stop) }
   }
 
   claim every start in corners {
@@ -73,12 +87,16 @@ fn all_extended(corners: [Corner], stop: Stop) -> List<Corner> {
 }
 
 fn Corner.extended(self, stop: Stop) -> List<Corner> {
+  claim every corner in result { corner.extends(self, stop) }
+
   match stop {
     :on(heading) => [Corner { position: @position + [heading], weight: @weight }]
     :between(lower, share) => {
       upper_weight = @weight.mul(share)
+      lower_weight = @weight.sub(upper_weight)
+      proof is_the_rest(exact(@weight), exact(share), exact(upper_weight), exact(lower_weight))
       [
-        Corner { position: @position + [lower], weight: @weight.sub(upper_weight) },
+        Corner { position: @position + [lower], weight: lower_weight },
         Corner { position: @position + [lower + 1], weight: upper_weight },
       ]
     }
@@ -104,4 +122,39 @@ spec fn are_distinct(corners: [Corner]) -> Bool {
   every j in 0..corners.size {
     every i in 0..j { corners[i].position != corners[j].position }
   }
+}
+
+// The product of each heading's weight at its own stop.
+pub spec fn weight_among(stops: [Stop], position: [Size]) -> Ratio {
+  heading = position.last() else return whole(1)
+  stop = stops.get(position.size - 1) else return whole(0)
+  weight_among(stops, position[..position.size - 1]).times(stop.weight_of(heading))
+}
+
+spec fn Corner.extends(self, start: Corner, stop: Stop) -> Bool {
+  @position.last() is some(heading)
+    and stop.draws_on(heading)
+    and @position == start.position + [heading]
+    and exact(@weight).equals(exact(start.weight).times(stop.weight_of(heading)))
+}
+
+proof fn keeps_weight(stops: [Stop], start: Corner, corner: Corner) {
+  require start.position.size < stops.size, corner.extends(start, stops[start.position.size])
+  require exact(start.weight).equals(weight_among(stops, start.position))
+  claim exact(corner.weight).equals(weight_among(stops, corner.position))
+
+  at = start.position.size
+  factor = stops[at].weight_of(corner.position[at])
+  before = weight_among(stops, start.position)
+  same_product(exact(start.weight), factor, before, factor)
+  equals_chain(exact(corner.weight), exact(start.weight).times(factor), before.times(factor))
+}
+
+proof fn is_the_rest(weight: Ratio, share: Ratio, upper: Ratio, lower: Ratio) {
+  require weight.bottom > 0, upper.equals(weight.times(share)), lower.equals(weight.minus(upper))
+  claim lower.equals(weight.times(whole(1).minus(share)))
+
+  same_difference(weight, upper, weight, weight.times(share))
+  equals_chain(lower, weight.minus(upper), weight.minus(weight.times(share)))
+  equals_chain(lower, weight.minus(weight.times(share)), weight.times(whole(1).minus(share)))
 }

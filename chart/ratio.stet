@@ -1,0 +1,57 @@
+// Schoolbook fractions for claims, so that one can give a figure's value as a formula. They're
+// never reduced, and none of this is built.
+import ./figure { Figure }
+
+pub spec data Ratio { top: Int, bottom: Int }
+
+pub spec fn whole(number: Int) -> Ratio { Ratio { top: number, bottom: 1 } }
+
+pub spec fn exact(figure: Figure) -> Ratio { Ratio { top: figure.top(), bottom: figure.bottom() } }
+
+pub spec fn Ratio.plus(self, other: Ratio) -> Ratio {
+  Ratio { top: @top * other.bottom + other.top * @bottom, bottom: @bottom * other.bottom }
+}
+
+pub spec fn Ratio.minus(self, other: Ratio) -> Ratio {
+  Ratio { top: @top * other.bottom - other.top * @bottom, bottom: @bottom * other.bottom }
+}
+
+pub spec fn Ratio.times(self, other: Ratio) -> Ratio {
+  Ratio { top: @top * other.top, bottom: @bottom * other.bottom }
+}
+
+pub spec fn Ratio.over(self, other: Ratio) -> Ratio {
+  Ratio { top: @top * other.bottom, bottom: @bottom * other.top }
+}
+
+// Both bottoms have to be positive, since 0/0 would otherwise equal everything.
+pub spec fn Ratio.equals(self, other: Ratio) -> Bool {
+  @bottom > 0 and other.bottom > 0 and @top * other.bottom == other.top * @bottom
+}
+
+pub proof fn equals_chain(a: Ratio, b: Ratio, c: Ratio) {
+  require a.equals(b), b.equals(c)
+  claim a.equals(c)
+}
+
+// Each of these says that equal parts give equal results.
+
+pub proof fn same_sum(a: Ratio, b: Ratio, x: Ratio, y: Ratio) {
+  require a.equals(x), b.equals(y)
+  claim a.plus(b).equals(x.plus(y))
+}
+
+pub proof fn same_difference(a: Ratio, b: Ratio, x: Ratio, y: Ratio) {
+  require a.equals(x), b.equals(y)
+  claim a.minus(b).equals(x.minus(y))
+}
+
+pub proof fn same_product(a: Ratio, b: Ratio, x: Ratio, y: Ratio) {
+  require a.equals(x), b.equals(y)
+  claim a.times(b).equals(x.times(y))
+}
+
+pub proof fn same_quotient(a: Ratio, b: Ratio, x: Ratio, y: Ratio) {
+  require a.equals(x), b.equals(y), y.top > 0
+  claim a.over(b).equals(x.over(y))
+}
