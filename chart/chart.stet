@@ -3,10 +3,10 @@ import ./axis { Axis, Stop }
 import ./draft { Draft }
 import ./figure { Figure }
 import ./footnote { Note, UsedNote, apply_notes, applying, is_working }
-import ./grid { Corner, Position, corners_around, is_around, weight_among }
+import ./grid { Corner, Position, corners_around, is_around, weight_among, weights_of }
 import ./input { Point }
 import ./problems { Mistake, Refusal }
-import ./ratio { Ratio, equals_chain, exact, same_product, same_sum, whole }
+import ./ratio { Ratio, equals_chain, exact, same_product, same_sum, sum_of, whole }
 import ./reading { Reading, UsedCell }
 
 // A chart that has every one of its cells. It never changes.
@@ -84,6 +84,10 @@ fn Chart.read_at(self, point: Point) -> Reading fails Refusal {
     every used in result.cells { exact(used.weight).equals(@weight_of(point, used.position)) }
   }
 
+  claim if succeeds {
+    sum_of(result.cells.map(used => used.weight)).equals(whole(1))
+  }
+
   // The figure is the sum of each listed cell times its weight, and then has had the general notes.
   claim if succeeds {
     start = result.notes.first()?.before else result.figure
@@ -120,6 +124,7 @@ fn Chart.read_at(self, point: Point) -> Reading fails Refusal {
     cells.push(@use_cell(corner, point))
   }
 
+  prove cells.map(used => used.weight) == weights_of(corners)
   (figure, notes) = apply_notes(@entered.general_notes, weighted_sum(cells), point, [])
   Reading { figure, cells, notes }
 }

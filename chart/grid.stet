@@ -1,7 +1,8 @@
 // The cells of a chart, and which of them a reading draws on.
 import ./axis { Stop }
 import ./figure { Figure }
-import ./ratio { Ratio, equals_chain, exact, same_difference, same_product, whole }
+import ./ratio { Ratio, equals_chain, exact, same_difference, same_product, same_sum, whole }
+import ./ratio { splitting_keeps_sum, sum_of }
 
 // A heading on each axis, counted from the lowest.
 pub type Position = List<Size>
@@ -28,6 +29,7 @@ pub fn corners_around(stops: [Stop]) -> List<Corner> {
   }
 
   claim are_distinct(result)
+  claim total_weight(result).equals(whole(1))
   claim every corner in result {
     exact(corner.weight).equals(weight_among(stops, corner.position))
   }
@@ -44,6 +46,7 @@ pub fn corners_around(stops: [Stop]) -> List<Corner> {
     }
 
     invariant are_distinct(corners)
+    invariant total_weight(corners).equals(whole(1))
     invariant every corner in corners {
       exact(corner.weight).equals(weight_among(stops, corner.position))
     }
@@ -56,6 +59,7 @@ pub fn corners_around(stops: [Stop]) -> List<Corner> {
 
     spec starts = corners
     corners = all_extended(corners, stop)
+    proof equals_chain(total_weight(corners), total_weight(starts), whole(1))
     prove every corner in corners {
       exact(corner.weight).equals(weight_among(stops, corner.position))
     } by {
@@ -82,12 +86,25 @@ fn all_extended(corners: [Corner], stop: Stop) -> List<Corner> {
   }
 
   claim if are_distinct(corners) { are_distinct(result) }
+  claim total_weight(result).equals(total_weight(corners))
 
-  corners.flat_map(corner => corner.extended(stop))
+  var extended = List<Corner>()
+  for at, corner in corners {
+    invariant are_extended(corners[..at], extended, stop)
+
+    extended.append(corner.extended(stop))
+  }
+
+  prove if stop is :on(_) { weights_of(extended) == weights_of(corners) }
+  prove if stop is :between(_, _) { total_weight(extended).equals(total_weight(corners)) } by {
+    splitting_keeps_sum(weights_of(corners), weights_of(extended))
+  }
+
+  extended
 }
 
 fn Corner.extended(self, stop: Stop) -> List<Corner> {
-  claim every corner in result { corner.extends(self, stop) }
+  claim are_extended([self], result, stop)
 
   match stop {
     :on(heading) => [Corner { position: @position + [heading], weight: @weight }]
@@ -131,6 +148,27 @@ pub spec fn weight_among(stops: [Stop], position: [Size]) -> Ratio {
   weight_among(stops, position[..position.size - 1]).times(stop.weight_of(heading))
 }
 
+pub spec fn weights_of(corners: [Corner]) -> [Figure] { corners.map(corner => corner.weight) }
+spec fn total_weight(corners: [Corner]) -> Ratio { sum_of(weights_of(corners)) }
+
+// Each start has become one corner, or two in a row that share its weight.
+spec fn are_extended(starts: [Corner], corners: [Corner], stop: Stop) -> Bool {
+  match stop {
+    :on(_) => corners.size == starts.size and every at, corner in corners {
+      corner.extends(starts[at], stop) and corner.weight == starts[at].weight
+    }
+    :between(lower, _) => corners.size == 2 * starts.size
+      and (every at, corner in corners {
+        corner.extends(starts[at / 2], stop) and corner.position.last() == lower + at % 2
+      })
+      and every at, start in starts {
+        exact(corners[2 * at].weight)
+          .plus(exact(corners[2 * at + 1].weight))
+          .equals(exact(start.weight))
+      }
+  }
+}
+
 spec fn Corner.extends(self, start: Corner, stop: Stop) -> Bool {
   @position.last() is some(heading)
     and stop.draws_on(heading)
@@ -153,7 +191,10 @@ proof fn keeps_weight(stops: [Stop], start: Corner, corner: Corner) {
 proof fn is_the_rest(weight: Ratio, share: Ratio, upper: Ratio, lower: Ratio) {
   require weight.bottom > 0, upper.equals(weight.times(share)), lower.equals(weight.minus(upper))
   claim lower.equals(weight.times(whole(1).minus(share)))
+  claim lower.plus(upper).equals(weight)
 
+  same_sum(lower, upper, weight.minus(upper), upper)
+  equals_chain(lower.plus(upper), weight.minus(upper).plus(upper), weight)
   same_difference(weight, upper, weight, weight.times(share))
   equals_chain(lower, weight.minus(upper), weight.minus(weight.times(share)))
   equals_chain(lower, weight.minus(weight.times(share)), weight.times(whole(1).minus(share)))

@@ -29,6 +29,31 @@ pub spec fn Ratio.equals(self, other: Ratio) -> Bool {
   @bottom > 0 and other.bottom > 0 and @top * other.bottom == other.top * @bottom
 }
 
+pub spec fn sum_of(figures: [Figure]) -> Ratio {
+  claim result.bottom > 0
+
+  last = figures.last() else return whole(0)
+  sum_of(figures[..figures.size - 1]).plus(exact(last))
+}
+
+// Splitting each figure in two doesn't change their sum.
+pub proof fn splitting_keeps_sum(wholes: [Figure], parts: [Figure]) {
+  require parts.size == 2 * wholes.size
+  require every at, figure in wholes {
+    exact(parts[2 * at]).plus(exact(parts[2 * at + 1])).equals(exact(figure))
+  }
+
+  claim sum_of(parts).equals(sum_of(wholes))
+
+  last = wholes.last() else return
+  at = wholes.size - 1
+  splitting_keeps_sum(wholes[..at], parts[..2 * at])
+  (rest, one, other) = (sum_of(parts[..2 * at]), exact(parts[2 * at]), exact(parts[2 * at + 1]))
+  prove sum_of(parts[..2 * at + 1]) == rest.plus(one)
+  prove sum_of(parts) == rest.plus(one.plus(other))
+  same_sum(rest, one.plus(other), sum_of(wholes[..at]), exact(last))
+}
+
 pub proof fn equals_chain(a: Ratio, b: Ratio, c: Ratio) {
   require a.equals(b), b.equals(c)
   claim a.equals(c)
