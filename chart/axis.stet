@@ -349,6 +349,27 @@ internal spec fn Axis.weight_of(self, heading: Int, value: Figure) -> Ratio {
   whole(1)
 }
 
+internal spec fn Axis.extrapolates_to(self, value: Figure) -> Bool {
+  (@is_under(value) and extrapolates(@below)) or (@is_over(value) and extrapolates(@above))
+}
+
+internal proof fn Axis.weighs_at_least_zero(self, heading: Int, value: Figure) {
+  require @may_use(heading, value), not @extrapolates_to(value)
+  claim @weight_of(heading, value).top >= 0
+
+  prove every lower in 0..@numbers.size - 1 {
+    if @may_use(lower, value) and @may_use(lower + 1, value) { @is_in_gap(lower, value) }
+  }
+
+  if @is_in_gap(heading - 1, value) { @progress_is_a_share(heading - 1, value) }
+  if @is_in_gap(heading, value) { @progress_is_a_share(heading, value) }
+}
+
+proof fn Axis.progress_is_a_share(self, lower: Int, value: Figure) {
+  require @is_in_gap(lower, value)
+  claim 0 <= @progress(lower, value).top <= @progress(lower, value).bottom
+}
+
 internal spec fn Axis.weighs_as(self, stop: Stop, value: Figure) -> Bool {
   every heading: Size {
     if stop.draws_on(heading) { stop.weight_of(heading).equals(@weight_of(heading, value)) }

@@ -7,6 +7,7 @@ import ./grid { Corner, Position, corners_around, is_around, weight_among, weigh
 import ./input { Point }
 import ./problems { Mistake, Refusal }
 import ./ratio { Ratio, equals_chain, exact, same_product, same_sum, sum_of, whole }
+import ./ratio { adds_within, same_order, same_sign }
 import ./reading { Reading, UsedCell }
 
 // A chart that has every one of its cells. It never changes.
@@ -90,12 +91,16 @@ fn Chart.read_at(self, point: Point) -> Reading fails Refusal {
 
   // The figure is the sum of each listed cell times its weight, and then has had the general notes.
   claim if succeeds {
-    start = result.notes.first()?.before else result.figure
-    exact(start).equals(weighted_total(result.cells))
+    exact(before_notes(result)).equals(weighted_total(result.cells))
   }
 
   claim if succeeds {
     is_noted(point, @entered.general_notes, weighted_sum(result.cells), result.notes, result.figure)
+  }
+
+  // Unless an axis extrapolates, the cells never give more than the largest or less than the least.
+  claim if succeeds and not @extrapolates_to(point) {
+    is_between_cells(before_notes(result), result.cells)
   }
 
   stops = @stops_at(point)
@@ -125,7 +130,17 @@ fn Chart.read_at(self, point: Point) -> Reading fails Refusal {
   }
 
   prove cells.map(used => used.weight) == weights_of(corners)
-  (figure, notes) = apply_notes(@entered.general_notes, weighted_sum(cells), point, [])
+  total = weighted_sum(cells)
+  prove if not @extrapolates_to(point) { is_between_cells(total, cells) } by {
+    prove every used in cells { used.weight.top() >= 0 } by {
+      @weighs_at_least_zero(point, used.position)
+      same_sign(exact(used.weight), @weight_of(point, used.position))
+    }
+
+    mean_is_between(total, cells)
+  }
+
+  (figure, notes) = apply_notes(@entered.general_notes, total, point, [])
   Reading { figure, cells, notes }
 }
 
@@ -224,6 +239,75 @@ proof fn Chart.weighs_as_stops(self, point: Point, stops: [Stop], position: [Siz
     @weight_of(point, position[..at]),
     axis.weight_of(heading, value),
   )
+}
+
+spec fn before_notes(reading: Reading) -> Figure {
+  reading.notes.first()?.before else reading.figure
+}
+
+spec fn Chart.extrapolates_to(self, point: Point) -> Bool {
+  any axis in @entered.axes {
+    point.get(axis.input.name) is some(value) and axis.extrapolates_to(value)
+  }
+}
+
+spec fn is_between_cells(figure: Figure, cells: [UsedCell]) -> Bool {
+  (every limit: Figure {
+    if (every cell in cells { not limit.is_below(cell.figure) }) { not limit.is_below(figure) }
+  })
+    and every limit: Figure {
+      if (every cell in cells { not cell.figure.is_below(limit) }) { not figure.is_below(limit) }
+    }
+}
+
+proof fn Chart.weighs_at_least_zero(self, point: Point, position: [Size]) {
+  require not @extrapolates_to(point), position.size <= @entered.axes.size
+  require every at, heading in position {
+    point.get(@entered.axes[at].input.name) is some(value)
+      and @entered.axes[at].may_use(heading, value)
+  }
+
+  claim @weight_of(point, position).top >= 0
+
+  heading = position.last() else return
+  axis = @entered.axes[position.size - 1]
+  @weighs_at_least_zero(point, position[..position.size - 1])
+  if point.get(axis.input.name) is some(value) { axis.weighs_at_least_zero(heading, value) }
+}
+
+proof fn mean_is_between(mean: Figure, cells: [UsedCell]) {
+  require every cell in cells { cell.weight.top() >= 0 }
+  require exact(mean).equals(weighted_total(cells))
+  require sum_of(cells.map(cell => cell.weight)).equals(whole(1))
+  claim is_between_cells(mean, cells)
+
+  weights = sum_of(cells.map(cell => cell.weight))
+  prove every limit: Figure {
+    every side in [1, -1] {
+      if (every cell in cells { exact(cell.figure).is_within(exact(limit), side) }) {
+        exact(mean).is_within(exact(limit), side)
+      }
+    }
+  } by {
+    total_is_within(cells, exact(limit), side)
+    same_order(exact(mean), exact(limit), weighted_total(cells), exact(limit).times(weights), side)
+  }
+}
+
+proof fn total_is_within(cells: [UsedCell], limit: Ratio, side: Int) {
+  require side == 1 or side == -1, limit.bottom > 0
+  require every cell in cells {
+    cell.weight.top() >= 0 and exact(cell.figure).is_within(limit, side)
+  }
+
+  claim weighted_total(cells).is_within(limit.times(sum_of(cells.map(cell => cell.weight))), side)
+
+  last = cells.last() else return
+  rest = cells[..cells.size - 1]
+  total_is_within(rest, limit, side)
+  prove cells.map(cell => cell.weight)[..rest.size] == rest.map(cell => cell.weight)
+  weights = sum_of(rest.map(cell => cell.weight))
+  adds_within(weighted_total(rest), weights, exact(last.figure), exact(last.weight), limit, side)
 }
 
 spec fn weighted_total(cells: [UsedCell]) -> Ratio {

@@ -29,6 +29,11 @@ pub spec fn Ratio.equals(self, other: Ratio) -> Bool {
   @bottom > 0 and other.bottom > 0 and @top * other.bottom == other.top * @bottom
 }
 
+// The side is 1 for "at most the limit", and -1 for "at least the limit".
+pub spec fn Ratio.is_within(self, limit: Ratio, side: Int) -> Bool {
+  @bottom > 0 and limit.bottom > 0 and side * @minus(limit).top <= 0
+}
+
 pub spec fn sum_of(figures: [Figure]) -> Ratio {
   claim result.bottom > 0
 
@@ -79,4 +84,39 @@ pub proof fn same_product(a: Ratio, b: Ratio, x: Ratio, y: Ratio) {
 pub proof fn same_quotient(a: Ratio, b: Ratio, x: Ratio, y: Ratio) {
   require a.equals(x), b.equals(y), y.top > 0
   claim a.over(b).equals(x.over(y))
+}
+
+pub proof fn same_order(a: Ratio, b: Ratio, x: Ratio, y: Ratio, side: Int) {
+  require a.equals(x), b.equals(y), x.is_within(y, side), side == 1 or side == -1
+  claim a.is_within(b, side)
+
+  same_difference(a, b, x, y)
+  same_sign(a.minus(b), x.minus(y))
+}
+
+pub proof fn same_sign(a: Ratio, b: Ratio) {
+  require a.equals(b)
+  claim (a.top < 0) == (b.top < 0) and (a.top > 0) == (b.top > 0)
+}
+
+// Adding a figure that's within a limit keeps a weighted total within that limit's share.
+pub proof fn adds_within(
+  total: Ratio,
+  weights: Ratio,
+  figure: Ratio,
+  weight: Ratio,
+  limit: Ratio,
+  side: Int,
+) {
+  require side == 1 or side == -1, weight.top >= 0, weight.bottom > 0, weights.bottom > 0
+  require total.is_within(limit.times(weights), side), figure.is_within(limit, side)
+  claim total.plus(figure.times(weight)).is_within(limit.times(weights.plus(weight)), side)
+
+  excess = total.plus(figure.times(weight)).minus(limit.times(weights.plus(weight)))
+  (earlier, added) = (total.minus(limit.times(weights)), figure.minus(limit).times(weight))
+  (first, second) =
+    (figure.bottom * weight.bottom * weight.bottom, total.bottom * weights.bottom * weight.bottom)
+  prove excess.top == earlier.top * first + added.top * second
+  prove side * added.top <= 0 and first > 0 and second > 0
+  prove side * excess.top <= 0
 }
