@@ -26,12 +26,26 @@ pub fn Chart.new(take draft: Draft) -> Chart fails Mistake {
 // Reads the chart at a point, which is pairs of a name and its value, in any order. An Int, a
 // Decimal or another chart's Figure goes in exactly as "{value}".
 pub fn Chart.read(self, point: [(Text, Text)]) -> Reading fails Refusal {
+  // So the claims of `read_at` are about what a caller gets.
+  claim if @parse_point(point) returns parsed {
+    succeeds == @has_answer(parsed)
+      and (if succeeds { result == @read_at(parsed) })
+      and (if fails refusal { @explains(refusal, parsed) })
+  }
+
+  claim if @parse_point(point) fails refusal { fails refusal }
+
   @read_at(@parse_point(point))
 }
 
 fn Chart.parse_point(self, pairs: [(Text, Text)]) -> Point fails Refusal {
+  claim succeeds == @is_well_given(pairs)
+  claim if succeeds { @is_given_by(result, pairs) }
+
   var point = Point()
-  for (name, text) in pairs {
+  for at, (name, text) in pairs {
+    invariant @is_well_given(pairs[..at]) and @is_given_by(point, pairs[..at])
+
     input = @entered.inputs.get(name) else fail :unknown_name(name)
     if point.has(name) { fail :given_twice(name) }
     point[name] = input.value_of(text) else fail :unknown_value(name, text)
@@ -335,6 +349,26 @@ spec fn Chart.may_use(self, point: Point, position: [Size]) -> Bool {
   position.size == @entered.axes.size and every at, axis in @entered.axes {
     point.get(axis.input.name) is some(value) and axis.may_use(position[at], value)
   }
+}
+
+// Each name is the chart's, is given once, and has a value that it can have.
+spec fn Chart.is_well_given(self, pairs: [(Text, Text)]) -> Bool {
+  every at, pair in pairs {
+    @entered.inputs.get(pair.0) is some(input)
+      and input.value_of(pair.1) is not none
+      and every earlier in 0..at { pairs[earlier].0 != pair.0 }
+  }
+}
+
+spec fn Chart.is_given_by(self, point: Point, pairs: [(Text, Text)]) -> Bool {
+  (every name, _ in point {
+    any pair in pairs { pair.0 == name }
+  })
+    and every pair in pairs {
+      @entered.inputs.get(pair.0) is some(input)
+        and point.get(pair.0) is some(value)
+        and input.value_of(pair.1) == value
+    }
 }
 
 spec fn Chart.has_answer(self, point: Point) -> Bool {

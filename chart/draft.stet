@@ -36,10 +36,17 @@ pub type Draft {
 // anything else that a footnote's condition asks about.
 pub fn Draft.new(axes: [Axis], facts: [Input] = []) -> Draft fails Mistake {
   claim if succeeds { identical(result, Draft { axes, inputs: result.inputs }) }
+  claim if succeeds {
+    (every axis in axes { result.inputs.get(axis.input.name) == axis.input })
+      and every fact in facts { result.inputs.get(fact.name) == fact }
+  }
 
   if axes.is_empty() { fail :no_axes }
   var inputs = Map<Text, Input>()
-  for input in axes.map(axis => axis.input) + facts {
+  declared = axes.map(axis => axis.input) + facts
+  for at, input in declared {
+    invariant every earlier in 0..at { inputs.get(declared[earlier].name) == declared[earlier] }
+
     if inputs.has(input.name) { fail :repeated_name(input.name) }
     inputs[input.name] = input
   }
