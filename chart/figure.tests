@@ -12,6 +12,7 @@ test reprinted {
   "4E3"      => "4000"
   "3/8"      => "0.375"
   "-14/6"    => "-7/3"
+  "+3/8"     => "0.375"
   "1 1/2"    => "1.5"
   "-1 1/2"   => "-1.5"
   "-0 1/4"   => "-0.25"
@@ -23,8 +24,35 @@ test "text that isn't plainly one number is refused" {
 }
 
 test "a short text can't ask for a huge number" {
-  expect Figure.read("1e5000") is not none
+  expect Figure.read(each("1e5000", "1e-5000")) is not none
+  expect Figure.read(each("1e9223372036854775807", "1e-9223372036854775808")) is none
   expect Figure.read(each("1e5001", "1e-5001", "1e99999999999999999999")) is none
+}
+
+test "a number of 5,000 digits keeps them all, and a longer one is refused" {
+  digits = "1234567891".repeat(500)
+  expect reprinted(digits) == digits
+  expect reprinted("1/{digits}") == "1/{digits}"
+  expect reprinted("1.{digits[1..]}") == "1.{digits[1..]}"
+  expect Figure.read(each("{digits}1", "1/{digits}1", "{digits}1/3")) is none
+}
+
+fn times_ten_to(number: Figure, exponent: Int) -> Figure {
+  tenth = Figure.of(1).div(Figure.of(10)) else panic("ten isn't zero")
+  var scaled = number
+  for _ in 0..exponent.abs() {
+    scaled = scaled.mul(if exponent < 0 { tenth } else { Figure.of(10) })
+  }
+
+  scaled
+}
+
+test "a decimal is its digits times a power of ten" (whole: u32, thousandths: u16, exponent: i8) {
+  sign = each(1, -1)
+  text =
+    "{if sign < 0 { "-" } else { "" }}{whole}.{(Int(thousandths) % 1000).zero_pad(3)}e{exponent}"
+  digits = sign * (Int(whole) * 1000 + thousandths % 1000)
+  expect Figure.read(text) == times_ten_to(Figure.of(digits), Int(exponent) - 3)
 }
 
 test "arithmetic is exact, even past 64 bits" {
@@ -47,6 +75,18 @@ test "a figure is rounded only as its caller says" {
   expect figure("1e30").to_decimal<Cents>(:ceiling) is none
   expect figure("1/8").to_float() == 0.125
   expect figure("1e400").to_float() is none
+}
+
+test "each way of rounding agrees with Int's" (top: i16, bottom: i16) {
+  number = Figure.of(top).div(Figure.of(bottom)) else return
+  (rounding, places) = (each(Round.all), each(0, 1, 2, 9))
+  units = Int(top).mul_div(10.pow(places), bottom, rounding) else panic("the bottom isn't zero")
+  text = number.to_fixed(places, rounding)
+  expect text.replace(".", "").to_int() == units
+  expect (text.cut('.').1 else "").size == places
+  if places == 2 {
+    expect number.to_decimal<Cents>(rounding) == Cents.units(units)
+  }
 }
 
 test "a figure reads back from what it prints" (top: Int, bottom: Int) {
