@@ -41,6 +41,7 @@ test "miscopied headings are refused" {
   expect Axis.numbered("x", :exact, ["3", "1", "2"]) fails :out_of_order("x", _)
   expect Axis.labeled("x", []) fails :no_choices("x")
   expect Axis.labeled("x", ["oak", "ash", "oak"]) fails :repeated_label("x", "oak")
+  expect Axis.labeled("x", ["oak", "ash", "ash"]) fails :repeated_label("x", "ash")
 }
 
 test "opening one end leaves the other closed" {
@@ -81,4 +82,10 @@ test "a limit that isn't a whole number is kept exactly" {
   expect axis.locate(figure("62/3")) == :on(2)
   expect axis.locate(figure("9.49")) fails :too_low("span", figure("9.49"), figure("9.5"))
   expect axis.locate(figure("20.67")) fails :too_high("span", figure("20.67"), figure("62/3"))
+}
+
+test "a limit may be the end heading itself" {
+  axis = span(:exact).allow_below(:end_heading, "10").allow_above(:end_heading, "20")
+  expect axis.locate(figure("9.99")) fails :too_low(_, _, _)
+  expect axis.locate(figure("20.01")) fails :too_high(_, _, _)
 }

@@ -59,3 +59,14 @@ test "a condition that could never be tested is refused" {
   expect Check(:above("ground", "firm"), inputs()) fails :not_numbered("ground")
   expect Check(:one_of("ground", []), inputs()) fails :no_choices("ground")
 }
+
+test "labels can't be put in order by any comparison" {
+  (name, label) = ("ground", "firm")
+  condition = each(
+    Condition.below(name, label),
+    Condition.at_most(name, label),
+    Condition.above(name, label),
+    Condition.at_least(name, label),
+  )
+  expect Check(condition, inputs()) fails :not_numbered("ground")
+}

@@ -1,5 +1,5 @@
 // Entering cells and reading them, as a user of the package does.
-import smallprint { Axis, Chart, Draft, Policy, Reading }
+import smallprint { Axis, Chart, Draft, Fact, Policy, Reading }
 import ./helpers { figure }
 
 fn empty_draft(load: Policy = :interpolated, span: Policy = :interpolated) -> Draft {
@@ -65,6 +65,7 @@ test "a row follows falling headings as they're printed" {
   expect chart.read([("metal", "copper"), ("gauge", "14")]).figure == figure("15")
   expect chart.read([("metal", "copper"), ("gauge", "11")]).figure == figure("25")
   expect chart.read([("metal", "Copper"), ("gauge", "11")]) fails :unknown_value("metal", "Copper")
+  expect chart.read([("metal", "copper "), ("gauge", "11")]) fails :unknown_value("metal", _)
 }
 
 test "a row follows falling headings however many there are" {
@@ -83,6 +84,21 @@ test "a badly given point is refused by name" {
   expect beams().read([("load", "10"), ("load", "20")]) fails :given_twice("load")
   expect read(beams(), "ten", "3") fails :unknown_value("load", "ten")
   expect read(beams(), "10", "10") fails :too_high("span", _, _)
+}
+
+test "a point's own text is refused first, in the order that it's given" {
+  expect beams().read([("spam", "3"), ("load", "ten")]) fails :unknown_name("spam")
+  expect beams().read([("load", "ten"), ("spam", "3")]) fails :unknown_value("load", "ten")
+  expect beams().read([("load", "99"), ("span", "3"), ("span", "3")]) fails :given_twice("span")
+  expect beams().read([("span", "99")]) fails :missing_axis("load")
+}
+
+test "only a row can leave a cell for later" {
+  var draft = empty_draft()
+  expect draft.cell(["10", "3"], "_") fails :not_a_number("_")
+  expect draft.merge([:all, :all], "_") fails :not_a_number("_")
+  draft.row(["10"], [" _ ", "2", "3"])
+  expect Chart(draft) fails :left_out(["10", "3"])
 }
 
 test "a chart can't be made until every cell is entered" {
@@ -133,6 +149,8 @@ test "a miscopied row is refused whole" {
 test "a chart needs axes with different names" {
   expect Draft([]) fails :no_axes
   expect Draft([Axis.labeled("x", ["a"]), Axis.labeled("x", ["b"])]) fails :repeated_name("x")
+  facts = [Fact.number("y"), Fact.choice("y", ["a"])]
+  expect Draft([Axis.labeled("x", ["a"])], facts) fails :repeated_name("y")
 }
 
 test "a chart of 8,000 cells gives a product exactly" {

@@ -89,3 +89,31 @@ test "a cell has to be entered before it's marked" {
   var draft = Draft([Axis.labeled("wood", ["oak"])])
   expect draft.footnote([:cell(["oak"])], note(:remark)) fails :left_out(["oak"])
 }
+
+test "a note on several places can't be entered again" {
+  var draft = joist_draft()
+  places: List<Place> = [:cell(["oak", "4"]), :heading("span", "6")]
+  draft.footnote(places, note(:add("1")))
+  expect draft.footnote(places, note(:add("1"))) fails :repeated_mark("*")
+}
+
+test "a printed reading has every cell, weight and note" {
+  var draft = Draft(["x", "y"].map(name => Axis.numbered(name, :interpolated, ["0", "1"])))
+  draft.row(["0"], ["8", "16"])
+  draft.merge([:at("1"), :all], "24")
+  draft.footnote([:cell(["0", "1"])], Footnote { mark: "a", text: "Add 4.", effect: :add("4") })
+  draft.footnote([:cell(["0", "1"])], Footnote { mark: "b", text: "Ask first.", effect: :remark })
+  draft.general_note(Footnote { mark: "1", text: "Double it.", effect: :multiply("2") })
+  draft.general_note(Footnote { mark: "2", text: "At most 30.", effect: :cap_at("30") })
+  expect "{Chart(draft).read([("x", "1/2"), ("y", "1/4")])}" == """
+    30
+      [0, 0] is 8, with weight 0.375
+      [0, 1] is 16, with weight 0.125
+        note a: Add 4. (16 becomes 20)
+        note b: Ask first.
+      [1, 0] is 24 (merged), with weight 0.375
+      [1, 1] is 24 (merged), with weight 0.125
+      note 1: Double it. (17.5 becomes 35)
+      note 2: At most 30. (35 becomes 30)
+    """
+}
