@@ -1,4 +1,6 @@
 // The cells of a chart, and which of them a reading draws on.
+part proofs/grid
+
 import ./axis { Stop }
 import ./figure { Figure }
 import ./ratio { Ratio, equals_chain, exact, same_difference, same_product, same_sum, whole }
@@ -174,28 +176,4 @@ spec fn Corner.extends(self, start: Corner, stop: Stop) -> Bool {
     and stop.draws_on(heading)
     and @position == start.position + [heading]
     and exact(@weight).equals(exact(start.weight).times(stop.weight_of(heading)))
-}
-
-proof fn keeps_weight(stops: [Stop], start: Corner, corner: Corner) {
-  require start.position.size < stops.size, corner.extends(start, stops[start.position.size])
-  require exact(start.weight).equals(weight_among(stops, start.position))
-  claim exact(corner.weight).equals(weight_among(stops, corner.position))
-
-  at = start.position.size
-  factor = stops[at].weight_of(corner.position[at])
-  before = weight_among(stops, start.position)
-  same_product(exact(start.weight), factor, before, factor)
-  equals_chain(exact(corner.weight), exact(start.weight).times(factor), before.times(factor))
-}
-
-proof fn is_the_rest(weight: Ratio, share: Ratio, upper: Ratio, lower: Ratio) {
-  require weight.bottom > 0, upper.equals(weight.times(share)), lower.equals(weight.minus(upper))
-  claim lower.equals(weight.times(whole(1).minus(share)))
-  claim lower.plus(upper).equals(weight)
-
-  same_sum(lower, upper, weight.minus(upper), upper)
-  equals_chain(lower.plus(upper), weight.minus(upper).plus(upper), weight)
-  same_difference(weight, upper, weight, weight.times(share))
-  equals_chain(lower, weight.minus(upper), weight.minus(weight.times(share)))
-  equals_chain(lower, weight.minus(weight.times(share)), weight.times(whole(1).minus(share)))
 }

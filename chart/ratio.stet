@@ -64,7 +64,7 @@ pub proof fn equals_chain(a: Ratio, b: Ratio, c: Ratio) {
   claim a.equals(c)
 }
 
-// Each of these says that equal parts give equal results.
+// The `same_` lemmas say that equal parts give equal results.
 
 pub proof fn same_sum(a: Ratio, b: Ratio, x: Ratio, y: Ratio) {
   require a.equals(x), b.equals(y)

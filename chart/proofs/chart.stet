@@ -1,0 +1,71 @@
+// Lemmas for the claims on a reading's weights and figure.
+part of chart
+
+proof fn Chart.weighs_as_stops(self, point: Point, stops: [Stop], position: [Size]) {
+  require position.size <= stops.size, stops.size == @entered.axes.size
+  require every at, axis in @entered.axes { is_stop_for(point, axis, stops[at]) }
+  require every at, heading in position { stops[at].draws_on(heading) }
+  claim weight_among(stops, position).equals(@weight_of(point, position))
+
+  heading = position.last() else return
+  at = position.size - 1
+  axis = @entered.axes[at]
+  value = point.get(axis.input.name) else return
+  @weighs_as_stops(point, stops, position[..at])
+  same_product(
+    weight_among(stops, position[..at]),
+    stops[at].weight_of(heading),
+    @weight_of(point, position[..at]),
+    axis.weight_of(heading, value),
+  )
+}
+
+proof fn Chart.weighs_at_least_zero(self, point: Point, position: [Size]) {
+  require not @extrapolates_to(point), position.size <= @entered.axes.size
+  require every at, heading in position {
+    point.get(@entered.axes[at].input.name) is some(value)
+      and @entered.axes[at].may_use(heading, value)
+  }
+
+  claim @weight_of(point, position).top >= 0
+
+  heading = position.last() else return
+  axis = @entered.axes[position.size - 1]
+  @weighs_at_least_zero(point, position[..position.size - 1])
+  if point.get(axis.input.name) is some(value) { axis.weighs_at_least_zero(heading, value) }
+}
+
+proof fn mean_is_between(mean: Figure, cells: [UsedCell]) {
+  require every cell in cells { cell.weight.top() >= 0 }
+  require exact(mean).equals(weighted_total(cells))
+  require sum_of(cells.map(cell => cell.weight)).equals(whole(1))
+  claim is_between_cells(mean, cells)
+
+  weights = sum_of(cells.map(cell => cell.weight))
+  prove every limit: Figure {
+    every side in [1, -1] {
+      if (every cell in cells { exact(cell.figure).is_within(exact(limit), side) }) {
+        exact(mean).is_within(exact(limit), side)
+      }
+    }
+  } by {
+    total_is_within(cells, exact(limit), side)
+    same_order(exact(mean), exact(limit), weighted_total(cells), exact(limit).times(weights), side)
+  }
+}
+
+proof fn total_is_within(cells: [UsedCell], limit: Ratio, side: Int) {
+  require side == 1 or side == -1, limit.bottom > 0
+  require every cell in cells {
+    cell.weight.top() >= 0 and exact(cell.figure).is_within(limit, side)
+  }
+
+  claim weighted_total(cells).is_within(limit.times(sum_of(cells.map(cell => cell.weight))), side)
+
+  last = cells.last() else return
+  rest = cells[..cells.size - 1]
+  total_is_within(rest, limit, side)
+  prove cells.map(cell => cell.weight)[..rest.size] == rest.map(cell => cell.weight)
+  weights = sum_of(rest.map(cell => cell.weight))
+  adds_within(weighted_total(rest), weights, exact(last.figure), exact(last.weight), limit, side)
+}
