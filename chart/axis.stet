@@ -2,7 +2,7 @@
 import ./figure { Figure }
 import ./input { Input }
 import ./problems { Mistake, Refusal, entered_number }
-import ./ratio { Ratio, equals_chain, exact, same_difference, same_quotient, whole }
+import ./ratio { Ratio, equals_chain, exact, same_quotient, whole }
 
 // What an axis does with a value between two headings. Higher and lower are about the numbers, and
 // not where they're printed.
@@ -229,7 +229,6 @@ fn Axis.along(self, lower: Size, value: Figure) -> Stop {
     exact(@numbers[lower + 1]).minus(start),
   )
   proof equals_chain(exact(share), exact(distance).over(exact(gap)), @progress(lower, value))
-  proof same_difference(whole(1), exact(share), whole(1), @progress(lower, value))
   :between(lower, share)
 }
 

@@ -342,6 +342,7 @@ internal fn Draft.first_gap(self) -> Position? {
 
   var position: Position = List.filled(@axes.size, 0)
   for passed in 0..@cells.size {
+    // The position stays in the chart, and all that it has passed are cells.
     invariant @is_inside(position)
     invariant @cells.keys().count(key => is_before(key, position)) >= passed
     invariant every other: Position {

@@ -3,8 +3,7 @@ part proofs/grid
 
 import ./axis { Stop }
 import ./figure { Figure }
-import ./ratio { Ratio, equals_chain, exact, same_difference, same_product, same_sum, whole }
-import ./ratio { splitting_keeps_sum, sum_of }
+import ./ratio { Ratio, equals_chain, exact, splitting_keeps_sum, sum_of, whole }
 
 // A heading on each axis, counted from the lowest.
 pub type Position = List<Size>

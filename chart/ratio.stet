@@ -91,7 +91,6 @@ pub proof fn same_order(a: Ratio, b: Ratio, x: Ratio, y: Ratio, side: Int) {
   claim a.is_within(b, side)
 
   same_difference(a, b, x, y)
-  same_sign(a.minus(b), x.minus(y))
 }
 
 pub proof fn same_sign(a: Ratio, b: Ratio) {
@@ -118,5 +117,4 @@ pub proof fn adds_within(
     (figure.bottom * weight.bottom * weight.bottom, total.bottom * weights.bottom * weight.bottom)
   prove excess.top == earlier.top * first + added.top * second
   prove side * added.top <= 0 and first > 0 and second > 0
-  prove side * excess.top <= 0
 }

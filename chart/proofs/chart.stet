@@ -65,7 +65,6 @@ proof fn total_is_within(cells: [UsedCell], limit: Ratio, side: Int) {
   last = cells.last() else return
   rest = cells[..cells.size - 1]
   total_is_within(rest, limit, side)
-  prove cells.map(cell => cell.weight)[..rest.size] == rest.map(cell => cell.weight)
   weights = sum_of(rest.map(cell => cell.weight))
   adds_within(weighted_total(rest), weights, exact(last.figure), exact(last.weight), limit, side)
 }

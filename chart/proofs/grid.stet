@@ -9,7 +9,6 @@ proof fn keeps_weight(stops: [Stop], start: Corner, corner: Corner) {
   at = start.position.size
   factor = stops[at].weight_of(corner.position[at])
   before = weight_among(stops, start.position)
-  same_product(exact(start.weight), factor, before, factor)
   equals_chain(exact(corner.weight), exact(start.weight).times(factor), before.times(factor))
 }
 
@@ -18,10 +17,4 @@ proof fn is_the_rest(weight: Ratio, share: Ratio, upper: Ratio, lower: Ratio) {
   require weight.bottom > 0, upper.equals(weight.times(share)), lower.equals(weight.minus(upper))
   claim lower.equals(weight.times(whole(1).minus(share)))
   claim lower.plus(upper).equals(weight)
-
-  same_sum(lower, upper, weight.minus(upper), upper)
-  equals_chain(lower.plus(upper), weight.minus(upper).plus(upper), weight)
-  same_difference(weight, upper, weight, weight.times(share))
-  equals_chain(lower, weight.minus(upper), weight.minus(weight.times(share)))
-  equals_chain(lower, weight.minus(weight.times(share)), weight.times(whole(1).minus(share)))
 }
