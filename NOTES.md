@@ -19,11 +19,12 @@
 - Higher, lower, above and below are about the numbers, even if the headings are printed falling.
 - Headings that are repeated or out of order are a mistake, and aren't sorted.
 - Numbers match by value, so 6 finds the heading 6.0. Names and labels match exactly, case included.
-- The limit of an open end is itself allowed.
+- The limit of an open end is itself allowed. It can be the end heading, but not short of it.
 - An exact axis refuses a value between headings even inside a merged cell.
 - A mark on any part of a merged cell covers all of it. A mark on a heading covers only the part under that heading.
 - A cell that one note marks in several ways is changed once.
 - Two notes can't share a mark. A cell has to be entered before it's marked, and can't be a blank.
 - An en or em dash is a blank too. An empty cell is a mistake.
 - A point with an unknown or repeated name, or a value that its axis or fact can't have, is refused even if that fact isn't needed.
+- Each condition is judged by itself, so a missing fact is asked for even if the conditions on it could never all hold, or between them cover all of its values. It isn't asked for on behalf of a `when_any` that already holds.
 - If several things prevent an answer, the refusal names the first: the point's own text, then the axes in order, then each cell with its notes from the lowest headings up, then the general notes.

@@ -74,12 +74,30 @@ A footnote's `effect` is `:add(n)`, `:multiply(n)`, `:replace(n)`, `:raise_to(n)
 - `notes` has each general note that applied, with its `mark`, `text`, and the figure `before` and `after`.
 
 ## What's proved
-These hold for every chart and point, once their text has been read into numbers and stored.
-- A point on the headings gives that cell exactly, if the point rules out the notes on that cell and the general ones.
-- A reading is worked out from the cells that it lists. None is blank, or forbidden by a footnote.
-- A value beyond either end of an axis is refused, unless that end was opened that far. An axis starts with both ends closed, and opening one leaves the other alone.
-- Each cell that's used is under a heading that its axis's policy allows. An exact axis refuses a value between headings.
-- The notes on each used cell, and the general notes, apply in order exactly when their conditions hold, and are listed. If a missing fact leaves one in doubt, there's no answer.
-- Adding, subtracting, multiplying, dividing and comparing figures is exact. That reducing a fraction leaves no remainder is checked on every call.
+The proofs take the number or label that a text is read as for granted, since that reading is only tested. From there they hold for every chart and point.
 
-The rest is only tested: reading, printing and rounding numbers; storing cells, limits and notes as you entered them; catching cells that are left out or entered twice; interpolation's weights and their sum; that a point off the headings is answered whenever it should be; and which names a reading or a refusal gives. Besides examples, the tests compare random charts of up to three axes with a separate plain reader.
+Entering a chart:
+- An axis keeps its headings, their printed order, and each limit exactly. It starts with both ends closed, and opening one leaves the other alone.
+- `cell`, `row`, `merge` and `blank` enter what you gave at just the cells that you named. No call overwrites a cell, and a call that fails changes nothing.
+- A note keeps its mark, text, effect and every condition, goes after the earlier notes, and is marked on just the places that you named.
+- `Chart(draft)` succeeds exactly when no cell is left out.
+
+Reading it:
+- A point on the headings gives that cell exactly, if the point rules out the notes on that cell and the general ones.
+- A value beyond either end of an axis is refused, unless that end was opened that far. An exact axis refuses a value between headings.
+- A reading lists every cell that the axes' policies call for, once, and no other. None is blank, or forbidden by a footnote.
+- Each cell's weight is the product of its straight-line shares on each axis, and the weights add up to 1. Before the general notes, the figure is exactly the sum of each cell's figure times its weight.
+- Unless an axis extrapolates, that sum is never above the largest of those figures or below the smallest.
+- The notes on each used cell, and the general notes, apply in order exactly when their conditions hold, and are listed with their own marks and texts. If a missing fact leaves one in doubt, there's no answer.
+- A point is refused only if it's badly given, or an axis, a blank or a note stops it. In those last three cases the refusal names one that really does. A fact that it asks for is missing, and is in a condition that's still open.
+- Adding, subtracting, multiplying, dividing and comparing figures is exact.
+
+These are about calls that return or fail. It isn't proved that a call never panics. That reducing a fraction leaves no remainder is checked on every call.
+
+## What's only tested
+- Reading numbers and labels from text, printing and rounding figures, and that equal figures are `==`.
+- That a well-entered axis, cell or note is accepted, that a miscopied one is refused, and which `Mistake` it gets. That includes a mark that's used twice.
+- Which refusal a badly given point gets, and which comes first if several apply.
+- The order of a reading's cells, the block that a merged cell reports, and all printed text.
+
+Besides examples, the tests compare random charts with a separate plain reader, on whole readings and refusals. Those charts have up to four axes, fractions, labels, three facts and every kind of condition, and are entered by every call. Another test enters cells with overlaps and gaps, and compares the draft with a plain Map.
