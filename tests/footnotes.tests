@@ -50,6 +50,15 @@ test "interpolation doesn't draw on a cell that a footnote forbids" {
   expect read(places, note(:forbid), "oak", "4").figure == figure("80")
 }
 
+test "interpolation doesn't draw on a cell that's forbidden only at its own headings" {
+  too_long = Footnote { ..note(:forbid), when: [:at_least("span", "6")] }
+  places: List<Place> = [:heading("wood", "oak")]
+  span = each("6", "5.999", "4.001")
+  expect read(places, too_long, "oak", span) fails :forbidden("*", "see terms", ["oak", "6"])
+  expect read(places, too_long, "oak", "4").figure == figure("80")
+  expect read(places, too_long, "oak", "3").figure == figure("90")
+}
+
 test "a fact is only needed for the cells that are used" {
   if_wet = Footnote { ..note(:add("1")), when: [:equals("service", "wet")] }
   expect read([:heading("span", "6")], if_wet, "oak", "4").figure == figure("80")
