@@ -83,6 +83,11 @@ fn Chart.read_at(self, point: Point) -> Reading fails Refusal {
     }
   }
 
+  // Interpolation can't get at a cell that would be forbidden to someone who asked for it.
+  claim if succeeds {
+    every used in result.cells { @is_permitted_itself(point, used.position) }
+  }
+
   // Every cell that the axes allow is listed, once.
   claim every position: Position {
     if succeeds and @may_use(point, position) {
@@ -323,6 +328,30 @@ spec fn Chart.can_use(self, point: Point, position: Position) -> Bool {
   @entered.cells.get(position) is some(cell)
     and cell.content is :printed(_)
     and every note in @entered.notes_marked_on(cell, position) { note.lets_through(point) }
+}
+
+// At the cell's own headings, every note that could forbid it is ruled out.
+spec fn Chart.is_permitted_itself(self, point: Point, position: Position) -> Bool {
+  cell = @entered.cells.get(position) else return false
+  every moved: Point {
+    if @is_moved_to_cell(moved, point, position) {
+      every note in @entered.notes_marked_on(cell, position) {
+        if note.change is :forbid { note.trigger.is_ruled_out(moved) }
+      }
+    }
+  }
+}
+
+// `moved` is on the cell's heading of each interpolated axis, and is otherwise the same point.
+spec fn Chart.is_moved_to_cell(self, moved: Point, point: Point, position: [Size]) -> Bool {
+  @entered.is_inside(position)
+    and (every at, axis in @entered.axes {
+      if axis.policy == :interpolated { moved.get(axis.input.name) == axis.numbers[position[at]] }
+    })
+    and every name: Text {
+      moved.get(name) == point.get(name)
+        or any axis in @entered.axes { axis.policy == :interpolated and axis.input.name == name }
+    }
 }
 
 // The refusal names something that really is in this point's way.

@@ -173,6 +173,20 @@ fn expect_working_adds_up(reading: Reading) {
   expect reading.figure == after_notes(total, reading.notes)
 }
 
+// Asks for the cell itself in place of interpolating. This doesn't rely on the model's answers.
+fn Sample.is_forbidden(self, chart: Chart, pairs: [(Text, Text)], headings: [Text]) -> Bool {
+  var moved = Map.of_pairs(pairs)
+  for at, ruler in @model.rulers {
+    if ruler.policy == :interpolated { moved[ruler.name] = headings[at] }
+  }
+
+  _ = chart.read(moved.map((name, value) => (name, value))) catch refusal {
+    return refusal is :forbidden(_, _, cell) and cell == headings
+  }
+
+  false
+}
+
 fn refusal_at(chart: Chart, pairs: [(Text, Text)]) -> Refusal {
   reading = chart.read(pairs) catch refusal { return refusal }
   panic("{pairs} should be refused, but reads as {reading}")
@@ -202,6 +216,7 @@ fn Sample.compare_at_random(self, edit rng: Rng, chart: Chart) -> Reading? {
   }
 
   expect_working_adds_up(reading)
+  expect not reading.cells.any(cell => @is_forbidden(chart, pairs, cell.headings))
   reading
 }
 
