@@ -3,7 +3,8 @@
 ## Open questions about the spec
 - **Is a value before the first heading "beyond the last heading"?** It's taken to be, since charts run in both directions. So both ends refuse until they're opened, each by itself, even under the lowest heading of a next-higher axis.
 - **Are a blank and a forbidden cell the same thing?** They're taken to be. No footnote can fill a blank. Enter "not permitted unless…" as a figure with a footnote that forbids it.
-- **Does a footnote come before interpolation or after?** One on a cell or a heading changes the cell before, and a general note changes the figure after. Either way its conditions are about the point that was asked for, and not the headings that it was moved to.
+- **Does a footnote come before interpolation or after?** One on a cell or a heading changes the cell before, and a general note changes the figure after. Either way its conditions are about the point that was asked for, and not the headings that it was moved to. So "add 1 when span is 24" does nothing at 23.9. To change a cell wherever it's used, mark it and leave out that condition.
+- **When does a note with a condition on an axis make a "forbidden cell"?** When it's marked on the cell, and forbids either the point or the cell's own headings on the interpolated axes. A general note forbids only points. So does a condition on a next-higher or next-lower axis, where "not over 20 kg" still lets 10 kg use the cell for 30. The stricter choice would refuse those too.
 - **What if several footnotes apply?** They all do, in the order that they were entered, so a replacement discards what came before it. The answer lists every one.
 
 ## Rules that must always hold

@@ -67,6 +67,8 @@ Both ends of an axis refuse until you open them. For rates "up to 1 kg" and "up 
 
 A footnote's `effect` is `:add(n)`, `:multiply(n)`, `:replace(n)`, `:raise_to(n)`, `:cap_at(n)`, `:forbid` or `:remark`. It applies if all of `when` hold, and one of `when_any` too if that's given. A condition names an axis or a fact, as in `:above("wind", "10")`. The others are `:at_least`, `:below`, `:at_most`, `:equals`, `:other_than` and `:one_of(name, values)`. Notes apply in the order that you entered them.
 
+Conditions are about the point that you ask for. But interpolation also won't draw on a cell that a footnote forbids at that cell's own heading: if "not over 20" is marked on the cells under 16 and 24, then 18 is refused. To forbid just the points that meet its conditions, make it a general note.
+
 ## Reading it
 `chart.read(point)` takes pairs of a name and a value. It needs every axis, and any fact that decides a note on this reading. It fails with a `Refusal`, which you can print or match (chart/problems.stet lists the cases), or returns a `Reading`:
 - `figure` is an exact fraction, which prints as `2.125` or `7/3`. Round it by `to_fixed(2, :floor)` or `to_decimal<Usd>(:half_up)`, or use `to_float()`. It also has `add`, `sub`, `mul`, `div` and `compare`.
@@ -85,7 +87,7 @@ Entering a chart:
 Reading it:
 - A point on the headings gives that cell exactly, if the point rules out the notes on that cell and the general ones.
 - A value beyond either end of an axis is refused, unless that end was opened that far. An exact axis refuses a value between headings.
-- A reading lists every cell that the axes' policies call for, once, and no other. None is blank, or forbidden by a footnote.
+- A reading lists every cell that the axes' policies call for, once, and no other. None is blank. None is forbidden by a note that's marked on it, either at your point or with the interpolated axes moved to that cell's headings.
 - Each cell's weight is the product of its straight-line shares on each axis, and the weights add up to 1. Before the general notes, the figure is exactly the sum of each cell's figure times its weight.
 - Unless an axis extrapolates, that sum is never above the largest of those figures or below the smallest.
 - The notes on each used cell, and the general notes, apply in order exactly when their conditions hold, and are listed with their own marks and texts. If a missing fact leaves one in doubt, there's no answer.

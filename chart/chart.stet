@@ -199,7 +199,8 @@ fn Chart.use_cell(self, corner: Corner, point: Point) -> UsedCell fails Refusal 
   claim if succeeds { @is_true_account(point, result) }
   claim succeeds == @can_use(point, corner.position)
   claim if fails refusal { @is_stopped_by_cell(refusal, point, corner.position) }
-  claim if @plain_figure(point, corner.position) is some(printed) {
+  claim if @is_on_headings(point, corner.position)
+      and @plain_figure(point, corner.position) is some(printed) {
     succeeds and result.figure == printed
   }
 
@@ -211,8 +212,31 @@ fn Chart.use_cell(self, corner: Corner, point: Point) -> UsedCell fails Refusal 
     :printed(number) => number
   }
 
-  (figure, notes) = apply_notes(@entered.notes_on(cell, position), printed, point, headings)
+  marked = @entered.notes_on(cell, position)
+  (figure, notes) = apply_notes(marked, printed, point, headings)
+
+  // Interpolation takes a cell for the figure at its headings, so it has to be permitted there too.
+  for note in marked {
+    if note.change is not :forbid { continue }
+    moved = @moved_to_cell(point, position)
+    proof note.trigger.stays_ruled_out(point, moved)
+    note.check_ruled_out(moved, headings)
+  }
+
   UsedCell { position, headings, merged: cell.merged, printed, notes, figure, weight }
+}
+
+// The other axes keep their values, since there a cell stands for every value that's taken to it.
+fn Chart.moved_to_cell(self, point: Point, position: Position) -> Point {
+  proved require @entered.is_inside(position)
+  claim @is_moved_to_cell(result, point, position)
+
+  var moved = copy point
+  for at, axis in @entered.axes {
+    if axis.policy == :interpolated { moved[axis.input.name] = axis.numbers[position[at]] }
+  }
+
+  moved
 }
 
 fn weighted_sum(cells: [UsedCell]) -> Figure {
@@ -327,7 +351,8 @@ spec fn Chart.accepts(self, point: Point) -> Bool {
 spec fn Chart.can_use(self, point: Point, position: Position) -> Bool {
   @entered.cells.get(position) is some(cell)
     and cell.content is :printed(_)
-    and every note in @entered.notes_marked_on(cell, position) { note.lets_through(point) }
+    and (every note in @entered.notes_marked_on(cell, position) { note.lets_through(point) })
+    and @is_permitted_itself(point, position)
 }
 
 // At the cell's own headings, every note that could forbid it is ruled out.
@@ -381,6 +406,9 @@ spec fn Chart.is_stopped_by_cell(self, refusal: Refusal, point: Point, position:
     :blank(reason) => refusal is :blank(named, why) and named == headings and why == reason
     :printed(_) => any note in @entered.notes_marked_on(cell, position) {
       note.explains(refusal, point, headings)
+        or (note.change is :forbid and any moved: Point {
+          @is_moved_to_cell(moved, point, position) and note.explains(refusal, moved, headings)
+        })
     }
   }
 }

@@ -111,6 +111,15 @@ pub spec fn Trigger.waits_for(self, name: Str, point: Point) -> Bool {
     or (is_any_open and any check in @any { check.name == name })
 }
 
+// Conditions look only at values, however they're written.
+pub proof fn Trigger.stays_ruled_out(self, point: Point, other: Point) {
+  claim if @is_ruled_out(point) and has_values_of(other, point) { @is_ruled_out(other) }
+}
+
+spec fn has_values_of(other: Point, point: Point) -> Bool {
+  every name, value in point { other.get(name) is some(same) and same.equals(value) }
+}
+
 spec fn Check.is_true(self, point: Point) -> Bool {
   point.get(@name) is some(value) and @test.is_true_of(value)
 }

@@ -19,6 +19,10 @@ pub type Draft {
   internal readonly general_notes: List<Frozen<Note>> = [],
   marks: Set<Text> = Set(),
 }
+  claim every j, axis in @axes {
+    every i in 0..j { @axes[i].input.name != axis.input.name }
+  }
+
   // No call overwrites a cell, and one that fails changes nothing.
   claim every method {
     every position, cell in old @cells { @cells.get(position) == cell }

@@ -94,6 +94,19 @@ pub fn apply_notes(
   (figure, used)
 }
 
+// Fails unless the point rules out this note, which is one that forbids.
+pub fn Note.check_ruled_out(self, point: Point, headings: [Text]) fails Refusal {
+  proved require @change is :forbid
+  claim succeeds == @trigger.is_ruled_out(point)
+  claim if fails refusal { @explains(refusal, point, headings) }
+
+  match @trigger.verdict(point) {
+    :does_not_apply => {}
+    :depends_on(fact) => fail :missing_fact(fact, @mark)
+    :applies => fail :forbidden(@mark, @text, headings)
+  }
+}
+
 // Returns none if the figure is forbidden.
 fn Change.applied_to(self, figure: Figure) -> Figure? {
   claim (result is none) == (self is :forbid)

@@ -59,6 +59,31 @@ test "interpolation doesn't draw on a cell that's forbidden only at its own head
   expect read(places, too_long, "oak", "3").figure == figure("90")
 }
 
+test "a fact is asked for if it decides whether a cell is forbidden at its own headings" {
+  var draft = joist_draft()
+  draft.footnote([:cell(["oak", "6"])], Footnote {
+    ..note(:forbid),
+    when: [:equals("span", "6"), :equals("service", "wet")],
+  })
+
+  chart = Chart(draft)
+  point: List<(Text, Text)> = [("wood", "oak"), ("span", "5")]
+  expect chart.read(point) fails :missing_fact("service", "*")
+  expect chart.read(point + [("service", "wet")]) fails :forbidden("*", _, ["oak", "6"])
+  expect chart.read(point + [("service", "dry")]).figure == figure("60")
+}
+
+test "a general note, or one on a next-higher axis, forbids only the points that meet it" {
+  too_long = Footnote { ..note(:forbid), when: [:above("span", "5")] }
+  var general = joist_draft(), stepped = joist_draft(:next_higher)
+  general.general_note(too_long)
+  stepped.footnote([:heading("wood", "oak")], too_long)
+  expect Chart(general).read([("wood", "oak"), ("span", "5")]).figure == figure("60")
+  expect Chart(stepped).read([("wood", "oak"), ("span", "5")]).figure == figure("40")
+  chart = Chart(each(general, stepped))
+  expect chart.read([("wood", "oak"), ("span", "5.1")]) fails :forbidden("*", _, _)
+}
+
 test "a fact is only needed for the cells that are used" {
   if_wet = Footnote { ..note(:add("1")), when: [:equals("service", "wet")] }
   expect read([:heading("span", "6")], if_wet, "oak", "4").figure == figure("80")

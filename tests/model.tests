@@ -121,6 +121,12 @@ fn Model.cell_answer(self, headings: [Int], point: Map<Text, Int>) -> Answer fai
   })
 
   (figure, steps) = follow(rules, printed, point, headings)
+  var on_cell = copy point
+  for axis, ruler in @rulers {
+    if ruler.policy == :interpolated { on_cell[ruler.name] = headings[axis] }
+  }
+
+  _ = follow(rules.filter(rule => rule.action == :forbid), printed, on_cell, headings)
   Answer { figure, sources: [Source { headings, printed, merged: block.merged, steps }] }
 }
 
