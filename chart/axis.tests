@@ -44,6 +44,13 @@ test "miscopied headings are refused" {
   expect Axis.labeled("x", ["oak", "ash", "ash"]) fails :repeated_label("x", "ash")
 }
 
+test "a slip among the first headings isn't blamed on one at the other end" {
+  expect Axis.numbered("x", :exact, ["10", "2", "30", "40", "50", "60"]) fails :out_of_order(
+    "x",
+    "30",
+  )
+}
+
 test "opening one end leaves the other closed" {
   axis = span(each(Policy.all))
   expect axis.allow_above(:end_heading).locate(figure("1e9")) == :on(2)
