@@ -38,7 +38,7 @@ test "miscopied headings are refused" {
   expect Axis.numbered("x", :exact, ["1", "2", "3O"]) fails :not_a_number("3O")
   expect Axis.numbered("x", :exact, ["1", "3", "2"]) fails :out_of_order("x", "2")
   expect Axis.numbered("x", :exact, ["1", "1.0"]) fails :out_of_order("x", "1.0")
-  expect Axis.numbered("x", :exact, ["3", "1", "2"]) fails :out_of_order("x", _)
+  expect Axis.numbered("x", :exact, ["3", "1", "2"]) fails :out_of_order("x", "2")
   expect Axis.labeled("x", []) fails :no_choices("x")
   expect Axis.labeled("x", ["oak", "ash", "oak"]) fails :repeated_label("x", "oak")
   expect Axis.labeled("x", ["oak", "ash", "ash"]) fails :repeated_label("x", "ash")
@@ -49,6 +49,26 @@ test "a slip among the first headings isn't blamed on one at the other end" {
     "x",
     "30",
   )
+}
+
+fn is_in_order(numbers: [Int]) -> Bool {
+  Set.of(numbers).size == numbers.size and (numbers.is_sorted() or numbers.reversed().is_sorted())
+}
+
+test "headings are accepted if they're in order, or else the first that isn't is named" {
+  var numbers = List<Int>()
+  for _ in 0..each(1..=5) { numbers.push(each(0..5)) }
+
+  // Leading zeros tell repeated headings apart.
+  printed = List.filled_by(numbers.size, at => numbers[at].zero_pad(at + 1))
+  for at, heading in printed {
+    if not is_in_order(numbers[..at + 1]) {
+      expect Axis.numbered("x", :exact, printed) fails :out_of_order("x", heading)
+      return
+    }
+  }
+
+  expect Axis.numbered("x", :exact, printed).numbers == numbers.sorted().map(Figure.of)
 }
 
 test "opening one end leaves the other closed" {
