@@ -18,7 +18,7 @@
 
 ## Other rules
 - Higher, lower, above and below are about the numbers, even if the headings are printed falling.
-- Headings that are repeated or out of order are a mistake, and aren't sorted.
+- Headings that are repeated or out of order are a mistake, and aren't sorted. The first two set the direction, and the mistake names the first that doesn't follow it.
 - Numbers match by value, so 6 finds the heading 6.0. Names and labels match exactly, case included.
 - The limit of an open end is itself allowed. It can be the end heading, but not short of it.
 - An exact axis refuses a value between headings even inside a merged cell.

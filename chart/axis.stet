@@ -45,9 +45,7 @@ pub fn Axis.numbered(name: Str, policy: Policy, printed: [Str]) -> Axis fails Mi
 
   is_descending =
     printed.size >= 2 and entered_number(printed[0]).compare(entered_number(printed[1])) > 0
-  var headings: List<Text> = printed.map(heading => Text(heading))
-  if is_descending { headings.reverse() }
-  axis_of(Input.number(name), policy, headings, is_descending)
+  axis_of(Input.number(name), policy, printed, is_descending)
 }
 
 // An axis whose headings are words. Nothing lies between them, so it's always exact.
@@ -55,30 +53,34 @@ pub fn Axis.labeled(name: Str, labels: [Str]) -> Axis fails Mistake {
   claim if succeeds { result.policy == :exact and result.is_closed() }
   claim if succeeds { result.input.name == name and result.is_printed_as(labels) }
 
-  axis_of(Input.choice(name, labels), :exact, labels.map(label => Text(label)), false)
+  axis_of(Input.choice(name, labels), :exact, labels, false)
 }
 
-fn axis_of(
-  take input: Input,
-  policy: Policy,
-  take headings: List<Text>,
-  is_descending: Bool,
-) -> Axis fails Mistake {
-  if headings.is_empty() { fail :no_choices(input.name) }
+fn axis_of(take input: Input, policy: Policy, printed: [Str], is_descending: Bool) -> Axis
+    fails Mistake {
+  if printed.is_empty() { fail :no_choices(input.name) }
+  direction = if is_descending { -1 } else { 1 }
   var numbers = List<Figure>()
-  for at, heading in headings {
+  for at, heading in printed {
     invariant numbers.size == at
-    invariant every i, number in numbers { input.value_of(headings[i]) == number }
+    invariant every i, number in numbers { input.value_of(printed[i]) == number }
+    invariant if is_descending { is_falling(numbers) } else { is_rising(numbers) }
 
     number = input.value_of(heading) else fail :not_a_number(heading)
 
     // Headings that are out of order were probably miscopied, so they aren't sorted.
-    if numbers.last() is some(previous) and previous.compare(number) >= 0 {
+    if numbers.last() is some(previous) and number.compare(previous) != direction {
       fail :out_of_order(input.name, heading)
     }
 
-    proof all_below(numbers, numbers.size, number)
+    proof follows_all(numbers, number)
     numbers.push(number)
+  }
+
+  var headings = printed.map(heading => Text(heading))
+  if is_descending {
+    headings.reverse()
+    numbers.reverse()
   }
 
   Axis { input, policy, headings, numbers, is_descending }
@@ -417,9 +419,19 @@ spec fn is_rising(numbers: [Figure]) -> Bool {
   }
 }
 
-// If the last of the first `count` numbers is below a value, they all are.
-proof fn all_below(numbers: [Figure], count: Int, value: Figure) {
-  require is_rising(numbers), 0 <= count <= numbers.size
-  require count == 0 or numbers[count - 1].is_below(value)
-  claim every at in 0..count { numbers[at].is_below(value) }
+spec fn is_falling(numbers: [Figure]) -> Bool {
+  every j in 0..numbers.size {
+    every i in 0..j { numbers[j].is_below(numbers[i]) }
+  }
+}
+
+// A value that's past the last of some ordered numbers is past them all.
+proof fn follows_all(numbers: [Figure], value: Figure) {
+  claim if is_rising(numbers) and numbers.last() is some(last) and last.is_below(value) {
+    every number in numbers { number.is_below(value) }
+  }
+
+  claim if is_falling(numbers) and numbers.last() is some(last) and value.is_below(last) {
+    every number in numbers { value.is_below(number) }
+  }
 }
