@@ -79,8 +79,8 @@ Conditions are about the point that you ask for. But interpolation also won't dr
 The proofs take the number or label that a text is read as for granted, since that reading is only tested. From there they hold for every chart and point.
 
 Entering a chart:
-- An axis keeps its headings, their printed order, and each limit exactly. It starts with both ends closed, and opening one leaves the other alone.
-- `cell`, `row`, `merge` and `blank` enter what you gave at just the cells that you named. No call overwrites a cell, and a call that fails changes nothing.
+- An axis keeps its headings, their printed order, and each limit exactly. Each heading, whether it's a number or a label, stands for the value that its text has in a point. An axis starts with both ends closed, and opening one leaves the other alone.
+- `cell`, `row`, `merge` and `blank` enter what you gave at just the cells that you named. A merged cell keeps its block, and a figure from `cell` or `row` has none. No call overwrites a cell, and a call that fails changes nothing.
 - A note keeps its mark, text, effect and every condition, goes after the earlier notes, and is marked on just the places that you named.
 - `Chart(draft)` succeeds exactly when no cell is left out.
 
@@ -100,6 +100,6 @@ These are about calls that return or fail. It isn't proved that a call never pan
 - Reading numbers and labels from text, printing and rounding figures, and that equal figures are `==`.
 - That a well-entered axis, cell or note is accepted, that a miscopied one is refused, and which `Mistake` it gets. That includes a mark that's used twice.
 - Which refusal a badly given point gets, and which comes first if several apply.
-- The order of a reading's cells, the block that a merged cell reports, and all printed text.
+- The order of a reading's cells, and all printed text.
 
 Besides examples, the tests compare random charts with a separate plain reader, on whole readings and refusals. Those charts have up to four axes, fractions, labels, three facts and every kind of condition, and are entered by every call. Another test enters cells with overlaps and gaps, and compares the draft with a plain Map.

@@ -31,6 +31,7 @@ pub type Axis {
 }
   claim @headings.size == @numbers.size and @numbers.size >= 1
   claim is_rising(@numbers)
+  claim every at, heading in @headings { @input.value_of(heading) == @numbers[at] }
   claim if extrapolates(@below) or extrapolates(@above) {
     @policy == :interpolated and @numbers.size >= 2
   }

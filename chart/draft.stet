@@ -134,6 +134,7 @@ pub fn Draft.merge(edit self, block: [Span], printed: Str) fails Mistake {
       not (old @cells).has(position)
         and @cells.get(position) is some(cell)
         and cell.content.is_entered_as(printed)
+        and cell.merged == block
         and @is_merged_over(block, cell)
     } else {
       @cells.get(position) == (old @cells).get(position)
@@ -472,6 +473,7 @@ spec fn Draft.is_row_entry(
   not @cells.has(position)
     and @text_in_row(position, headings, printed) is some(text)
     and cell.content.is_entered_as(text)
+    and cell.merged is none
     and cell.first == position
 }
 
@@ -485,6 +487,7 @@ spec fn Draft.is_merged_over(self, block: [Span], cell: Cell) -> Bool {
 spec fn Draft.has_own_cell(self, position: Position, printed: Str) -> Bool {
   @cells.get(position) is some(cell)
     and cell.content.is_entered_as(printed)
+    and cell.merged is none
     and cell.first == position
 }
 
