@@ -94,7 +94,7 @@ Reading it:
 - A point is refused only if it's badly given, or an axis, a blank or a note stops it. In those last three cases the refusal names one that really does. A fact that it asks for is missing, and is in a condition that's still open.
 - Adding, subtracting, multiplying, dividing and comparing figures is exact.
 
-These are about calls that return or fail. It isn't proved that a call never panics. That reducing a fraction leaves no remainder is checked on every call.
+These are about calls that return or fail. No index in this package's own code can be out of range, but it isn't proved that a call never panics: that leaves its calls of `panic`, the libraries that it uses, and running out of memory. That reducing a fraction leaves no remainder is checked on every call.
 
 ## What's only tested
 - Reading numbers and labels from text, printing and rounding figures, and that equal figures are `==`.

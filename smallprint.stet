@@ -3,6 +3,8 @@
 
 pub module
 
+must only panic explicitly
+
 import ./chart/axis
 import ./chart/chart
 import ./chart/condition

@@ -16,7 +16,10 @@ type Opening { beyond: Beyond, limit: Figure? }
 
 // Where a value falls. `between` is `share` of the way from the heading `lower` to the next one. An
 // extrapolated value has a share below 0 or above 1.
-pub type Stop = on(heading: Size) | between(lower: Size, share: Figure)
+pub type Stop = on(heading: Size) | between(lower: LowerHeading, share: Figure)
+
+// There's a heading after this one, so it's never the largest Size.
+pub type LowerHeading = Size where it < 1 << 56
 
 // `headings` is the text of each heading, and `numbers` its value. Both are kept lowest first, even
 // if they're printed the other way.

@@ -19,6 +19,7 @@ pub type Draft {
   internal readonly general_notes: List<Frozen<Note>> = [],
   marks: Set<Text> = Set(),
 }
+  claim @axes.size >= 1
   claim every j, axis in @axes {
     every i in 0..j { @axes[i].input.name != axis.input.name }
   }
@@ -226,6 +227,7 @@ fn Draft.fill(
   take content: Content,
   take merged: List<Span>? = none,
 ) fails Mistake {
+  proved require positions.size >= 1, every position in positions { @is_inside(position) }
   claim succeeds == every position in positions { not (old @cells).has(position) }
   claim every position: Position {
     if succeeds and positions.has(position) {
@@ -247,6 +249,8 @@ fn Draft.fill(
 }
 
 fn Draft.check_vacant(self, position: Position) fails Mistake {
+  proved require @is_inside(position)
+
   if @cells.has(position) { fail :entered_twice(@headings_at(position)) }
 }
 
@@ -256,6 +260,7 @@ fn content_of(printed: Str) -> Content fails Mistake {
 }
 
 fn Draft.positions_in(self, block: [Span]) -> List<Position> fails Mistake {
+  claim if succeeds { result.size >= 1 }
   claim if succeeds {
     every position: Position { result.has(position) == is_in_block(@axes, position, block) }
   }
@@ -263,12 +268,15 @@ fn Draft.positions_in(self, block: [Span]) -> List<Position> fails Mistake {
   if block.size != @axes.size { fail :wrong_heading_count(@axes.size, block.size) }
   var positions: List<Position> = [Position()]
   for at, axis in @axes {
+    invariant positions.size >= 1
     invariant every position: Position {
       positions.has(position) == is_in_block(@axes[..at], position, block[..at])
     }
 
     (first, last) = ends_of(block[at], axis)
+    spec start = positions[0]
     positions = with_each_heading(positions, first, last)
+    prove positions.has(start + [first])
   }
 
   positions
@@ -334,7 +342,8 @@ fn MarkedNote.covers(self, cell: Cell, position: Position) -> Bool {
 }
 
 internal fn Draft.headings_at(self, position: Position) -> List<Text> {
-  claim if @is_inside(position) { result == @name_of(position) }
+  proved require @is_inside(position)
+  claim result == @name_of(position)
 
   List.filled_by(@axes.size, at => @axes[at].headings[position[at]])
 }
