@@ -366,6 +366,7 @@ internal proof fn Axis.weighs_at_least_zero(self, heading: Int, value: Figure) {
     if @may_use(lower, value) and @may_use(lower + 1, value) { @is_in_gap(lower, value) }
   }
 
+  // The value can be in the gap on either side of the heading.
   if @is_in_gap(heading - 1, value) { @progress_is_a_share(heading - 1, value) }
   if @is_in_gap(heading, value) { @progress_is_a_share(heading, value) }
 }

@@ -215,6 +215,9 @@ fn Chart.use_cell(self, corner: Corner, point: Point) -> UsedCell fails Refusal 
   marked = @entered.notes_on(cell, position)
   (figure, notes) = apply_notes(marked, printed, point, headings)
 
+  // This step spares the prover a long search.
+  prove if are_ruled_out(marked, point) { notes.is_empty() and figure == printed }
+
   // Interpolation takes a cell for the figure at its headings, so it has to be permitted there too.
   for note in marked {
     if note.change is not :forbid { continue }

@@ -268,15 +268,12 @@ fn Draft.positions_in(self, block: [Span]) -> List<Position> fails Mistake {
   if block.size != @axes.size { fail :wrong_heading_count(@axes.size, block.size) }
   var positions: List<Position> = [Position()]
   for at, axis in @axes {
-    invariant positions.size >= 1
     invariant every position: Position {
       positions.has(position) == is_in_block(@axes[..at], position, block[..at])
     }
 
     (first, last) = ends_of(block[at], axis)
-    spec start = positions[0]
     positions = with_each_heading(positions, first, last)
-    prove positions.has(start + [first])
   }
 
   positions

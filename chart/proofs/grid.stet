@@ -5,11 +5,6 @@ proof fn keeps_weight(stops: [Stop], start: Corner, corner: Corner) {
   require start.position.size < stops.size, corner.extends(start, stops[start.position.size])
   require exact(start.weight).equals(weight_among(stops, start.position))
   claim exact(corner.weight).equals(weight_among(stops, corner.position))
-
-  at = start.position.size
-  factor = stops[at].weight_of(corner.position[at])
-  before = weight_among(stops, start.position)
-  equals_chain(exact(corner.weight), exact(start.weight).times(factor), before.times(factor))
 }
 
 // Taking a share from a weight leaves the other share of it.
