@@ -57,7 +57,7 @@ Write numbers as they're printed: `"12"`, `"-0.75"`, `"1.2e-5"`, `"3/8"` or `"1 
 | `Draft(axes, facts)` | Starts a chart. The facts are optional. |
 | `draft.row(headings, cells)` | The cells along the last axis. `"-"` is a blank, and `"_"` leaves a cell for another call. |
 | `draft.cell(headings, cell)` | One cell. |
-| `draft.merge(block, cell)` | A merged cell. A block has `:at(heading)`, `:through(first, last)` or `:all` for each axis. |
+| `draft.merge(block, cell)` | A merged cell. A block has `:at(heading)`, `:through(first, last)` or `:all` for each axis, and takes memory for each cell that it covers. |
 | `draft.blank(block, reason)` | Forbidden cells, with the reason that a refusal gives. |
 | `draft.footnote(places, footnote)` | A note that's marked on each `:cell(headings)` or `:heading(axis, heading)`. It changes those cells before interpolation. |
 | `draft.general_note(footnote)` | A note on the whole chart. It changes the figure after interpolation. |

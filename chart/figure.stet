@@ -112,7 +112,7 @@ fn ratio(top: Integer, bottom: Integer) -> Figure? {
 fn power_of_ten(exponent: Size) -> Integer { Integer.from_int(10).pow(exponent) }
 
 // A figure prints as a decimal if it has one, such as 2.125, and otherwise as a fraction, such as
-// 7/3. `read` accepts both.
+// 7/3. `read` accepts both, up to its limit on digits.
 pub Figure is Shown {
   fn text(self) -> Text {
     // A denominator of 2^a * 5^b needs max(a, b) places, which is less than its length in bits.
