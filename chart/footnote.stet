@@ -94,8 +94,9 @@ pub fn apply_notes(
   (figure, used)
 }
 
-// Fails unless the point rules out this note, which is one that forbids.
-pub fn Note.check_ruled_out(self, point: Point, headings: [Text]) fails Refusal {
+// Fails unless the point rules out this note, which is one that forbids. If this were `pub`, its
+// `proved require` would make each importer prove much of the package again.
+internal fn Note.check_ruled_out(self, point: Point, headings: [Text]) fails Refusal {
   proved require @change is :forbid
   claim succeeds == @trigger.is_ruled_out(point)
   claim if fails refusal { @explains(refusal, point, headings) }
