@@ -131,6 +131,7 @@ fn Axis.highest(self) -> Figure { @numbers[@numbers.size - 1] }
 
 // A number is matched by its value, so "6" finds the heading "6.0".
 internal fn Axis.find_heading(self, text: Str) -> Size fails Mistake {
+  claim if fails mistake { mistake is :unknown_heading(_, _) }
   claim if succeeds { @names(text, result) }
   claim if succeeds {
     every heading: Size { @names(text, heading) == (heading == result) }

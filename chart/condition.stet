@@ -1,6 +1,6 @@
 // The conditions under which a footnote applies.
 import ./figure { Figure }
-import ./input { Input, Point }
+import ./input { Input, Point, is_possible }
 import ./problems { Mistake }
 
 // Each names an axis or a fact, and then what it's compared with. Only numbers are in an order.
@@ -32,6 +32,7 @@ pub type Verdict = applies | does_not_apply | depends_on(name: Text)
 // A misspelled name or label is refused here, since its footnote would otherwise never apply.
 pub fn Check.new(condition: Condition, inputs: Map<Text, Input>) -> Check fails Mistake {
   claim if succeeds { result.is_entered_as(condition, inputs) }
+  claim if fails mistake { mistake is not :never_applies(_) }
 
   (name, test) = match condition {
     :equals(name, text) => (name, Test.one_of([value_for(inputs, name, text)]))
@@ -95,6 +96,12 @@ fn Test.accepts(self, value: Figure) -> Bool {
 pub spec fn Trigger.is_met(self, point: Point) -> Bool {
   (every check in @all { check.is_true(point) })
     and (@any.size == 0 or any check in @any { check.is_true(point) })
+}
+
+pub spec fn Trigger.can_be_met(self, inputs: Map<Text, Input>) -> Bool {
+  opaque
+
+  any point: Point { is_possible(point, inputs) and @is_met(point) }
 }
 
 pub spec fn Trigger.is_ruled_out(self, point: Point) -> Bool {

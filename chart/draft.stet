@@ -24,6 +24,10 @@ pub type Draft {
     every i in 0..j { @axes[i].input.name != axis.input.name }
   }
 
+  // Every note applies at some point.
+  claim every marked in @marked_notes { marked.note.trigger.can_be_met(@inputs) }
+  claim every note in @general_notes { note.trigger.can_be_met(@inputs) }
+
   // No call overwrites a cell, and one that fails changes nothing.
   claim every method {
     every position, cell in old @cells { @cells.get(position) == cell }
@@ -170,6 +174,8 @@ pub fn Draft.footnote(edit self, places: [Place], footnote: Footnote) fails Mist
       and @is_marked_at(added, places)
   }
 
+  claim if fails :never_applies(mark) { mark == footnote.mark and @is_impossible(footnote) }
+
   if places.is_empty() { fail :marks_nothing(footnote.mark) }
   var marked = MarkedNote { note: @checked_note(footnote), cells: Set(), headings: [] }
   for done, place in places {
@@ -210,6 +216,8 @@ pub fn Draft.general_note(edit self, footnote: Footnote) fails Mistake {
       and @general_notes == old @general_notes + [note]
       and note.is_entered_as(footnote, @inputs)
   }
+
+  claim if fails :never_applies(mark) { mark == footnote.mark and @is_impossible(footnote) }
 
   @general_notes.push(@checked_note(footnote))
   @marks.add(footnote.mark)
@@ -308,6 +316,10 @@ fn ends_of(span: Span, axis: Axis) -> (Size, Size) fails Mistake {
 }
 
 fn position_on(axes: [Axis], headings: [Str]) -> Position fails Mistake {
+  claim if fails mistake {
+    mistake is :wrong_heading_count(_, _) | :unknown_heading(_, _)
+  }
+
   claim if succeeds {
     every other: Position { are_named(axes, other, headings) == (other == result) }
   }
@@ -400,6 +412,13 @@ internal spec fn Draft.notes_marked_on(self, cell: Cell, position: [Size]) -> [F
 
 spec fn MarkedNote.is_on(self, cell: Cell, position: [Size]) -> Bool {
   @cells.has(cell.first) or any mark in @headings { position.get(mark.0) == mark.1 }
+}
+
+// The footnote is well entered, but no point meets its conditions.
+spec fn Draft.is_impossible(self, footnote: Footnote) -> Bool {
+  any note: Note {
+    note.is_entered_as(footnote, @inputs) and not note.trigger.can_be_met(@inputs)
+  }
 }
 
 // The note is on the cells and headings that the places name, and on no others.

@@ -40,6 +40,7 @@ pub data Note { mark: Text, text: Text, change: Change, trigger: Trigger }
 
 pub fn Note.new(footnote: Footnote, inputs: Map<Text, Input>) -> Note fails Mistake {
   claim if succeeds { result.is_entered_as(footnote, inputs) }
+  claim if fails mistake { mistake is not :never_applies(_) }
 
   change: Change = match footnote.effect {
     :add(text) => :add(entered_number(text))

@@ -27,3 +27,12 @@ internal fn Input.is_number(self) -> Bool { @labels.is_empty() }
 internal fn Input.value_of(self, text: Str) -> Figure? {
   if @is_number() { Figure.read(text) } else { Figure.of(try @labels.get(text)) }
 }
+
+internal spec fn Input.can_be(self, value: Figure) -> Bool {
+  @labels.is_empty() or (value.bottom() == 1 and any _, place in @labels { value.top() == place })
+}
+
+// Each value is one that its axis or fact can have, whatever the chart's headings.
+pub spec fn is_possible(point: Point, inputs: Map<Text, Input>) -> Bool {
+  every name, value in point { inputs.get(name) is some(input) and input.can_be(value) }
+}

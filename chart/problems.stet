@@ -23,6 +23,7 @@ pub type Mistake =
   | not_an_axis(name: Text)
   | marks_nothing(mark: Text)
   | marks_blank(mark: Text, headings: List<Text>)
+  | never_applies(mark: Text)
 
 pub Mistake is Shown {
   fn text(self) -> Text {
@@ -49,6 +50,7 @@ pub Mistake is Shown {
       :not_an_axis(name) => "the chart has no axis named \"{name}\""
       :marks_nothing(mark) => "note {mark} isn't on any cell or heading"
       :marks_blank(mark, headings) => "note {mark} is on the blank {cell_name(headings)}"
+      :never_applies(mark) => "note {mark} can never apply: no point meets its conditions"
     }
   }
 }

@@ -37,4 +37,5 @@ test mistake_text {
   :repeated_mark("a")                       => "there's already a note a"
   :not_an_axis("wind")                      => `the chart has no axis named "wind"`
   :marks_nothing("a")                       => "note a isn't on any cell or heading"
+  :never_applies("a")                       => "note a can never apply: no point meets its conditions"
 }

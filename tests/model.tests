@@ -136,6 +136,17 @@ fn Rule.holds(self, point: Map<Text, Int>, if_unknown: Bool) -> Bool {
     and (@any.is_empty() or @any.any(comparison => comparison.holds(point) else if_unknown))
 }
 
+// Tries every way to give each name one of its values.
+pub fn Rule.holds_somewhere(self, values: [(Text, List<Int>)], point: Map<Text, Int>) -> Bool {
+  if not @holds(point, true) { return false }
+  (name, choices) = values.first() else return true
+  choices.any(value => {
+    var next = copy point
+    next[name] = value
+    @holds_somewhere(values[1..], next)
+  })
+}
+
 fn Comparison.holds(self, point: Map<Text, Int>) -> Bool? {
   value = try point.get(@name)
   match @relation {

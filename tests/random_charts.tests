@@ -108,7 +108,15 @@ fn Sample.chart(self, edit rng: Rng) -> Chart {
   axes = @model.rulers.map(ruler => axis_for(edit rng, ruler, @scales[ruler.name]))
   var draft = Draft(axes, facts.map(name => fact_for(name, @scales[name])))
   @enter_blocks(edit rng, edit draft)
-  for rule in @model.rules { @enter_rule(edit rng, edit draft, rule) }
+  for rule in @model.rules {
+    if @can_apply(rule) {
+      @enter_rule(edit rng, edit draft, rule)
+    } else {
+      expect @enter_rule(edit rng, edit draft, rule) fails :never_applies(mark)
+        and mark == rule.mark
+    }
+  }
+
   Chart(draft)
 }
 
@@ -222,8 +230,9 @@ fn Sample.compare_at_random(self, edit rng: Rng, chart: Chart) -> Reading? {
 
 fn compare_chart(seed: u64) -> List<Reading> {
   var rng = random.new(seed)
-  sample = random_sample(edit rng)
+  var sample = random_sample(edit rng)
   chart = sample.chart(edit rng)
+  sample.model.rules = sample.model.rules.filter(rule => sample.can_apply(rule))
   List.filled_by(25, _ => sample.compare_at_random(edit rng, chart)).filter_map(reading => reading)
 }
 

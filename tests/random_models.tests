@@ -125,6 +125,25 @@ fn Sample.random_rule(self, edit rng: Rng, mark: Str) -> Rule {
   }
 }
 
+// The model has only whole numbers, so a rule's are doubled to leave one in each gap.
+pub fn Sample.can_apply(self, rule: Rule) -> Bool {
+  var names = List<Text>()
+  for comparison in rule.all + rule.any { names.push_unique(comparison.name) }
+  values = names.map(name => (name, @scales[name].doubled_values()))
+  Rule { ..rule, all: rule.all.map(doubled), any: rule.any.map(doubled) }.holds_somewhere(
+    values,
+    Map(),
+  )
+}
+
+fn doubled(comparison: Comparison) -> Comparison {
+  Comparison {
+    ..comparison,
+    number: 2 * comparison.number,
+    others: comparison.others.map(other => 2 * other),
+  }
+}
+
 pub fn Sample.random_point(self, edit rng: Rng) -> Map<Text, Int> {
   var point = Map.of(@model.rulers, ruler => {
     is_labeled = @scales[ruler.name] is :labels(_)

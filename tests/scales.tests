@@ -27,6 +27,14 @@ pub fn Scale.random_value(self, edit rng: Rng) -> Int {
   if self is :labels(labels) { rng.below(labels.size) } else { rng.below(5) - 1 }
 }
 
+// Twice each value that `random_value` gives, and for numbers, one on either side of each.
+pub fn Scale.doubled_values(self) -> List<Int> {
+  match self {
+    :labels(labels) => List.filled_by(labels.size, at => 2 * at)
+    :parts(_) => List.filled_by(11, at => at - 3)
+  }
+}
+
 pub fn Scale.text(self, value: Int, style: Style = :decimal) -> Text {
   match self {
     :parts(parts) => spelled(value, parts, style)
