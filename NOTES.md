@@ -6,7 +6,6 @@
 - **Does a footnote come before interpolation or after?** One on a cell or a heading changes the cell before, and a general note changes the figure after. Either way its conditions are about the point that was asked for, and not the headings that it was moved to. So "add 1 when span is 24" does nothing at 23.9. To change a cell wherever it's used, mark it and leave out that condition.
 - **When does a note with a condition on an axis make a "forbidden cell"?** When it's marked on the cell, and forbids either the point or the cell's own headings on the interpolated axes. A general note forbids only points. So does a condition on a next-higher or next-lower axis, where "not over 20 kg" still lets 10 kg use the cell for 30. The stricter choice would refuse those too.
 - **What if several footnotes apply?** They all do, in the order that they were entered, so a replacement discards what came before it. The answer lists every one.
-- **Should a note that can never apply be a mistake?** It's accepted, since each condition is judged by itself. So "not below 0 or above 40" forbids nothing if it's entered under `when` in place of `when_any`. Its fact is still asked for, as is one whose conditions cover all of its values. The other choice is to refuse such a note as it's entered.
 - **Does a merged cell answer between its headings on an exact axis?** It doesn't: the axis refuses, though both headings have the same figure.
 - **Is "1 3/2" a number?** It's read as 2.5, so "1 250/3" is 253/3, even if its space was meant to group thousands. The other choice is to refuse a mixed number whose fraction is 1 or more.
 
@@ -18,6 +17,7 @@
 5. A footnote applies exactly when its conditions hold. If my point doesn't say whether they do, I'm refused, and never given the figure without it.
 6. An answer lists the cells and notes that it used, and they add up to its figure. A refusal names what stopped it.
 7. I can't read from a chart in which I left a cell out or entered one twice.
+8. A note is refused as one that can never apply exactly when no values meet its conditions.
 
 ## Other rules
 - Higher, lower, above and below are about the numbers, even if the headings are printed falling.
@@ -27,6 +27,7 @@
 - A mark on any part of a merged cell covers all of it. A mark on a heading covers only the part under that heading.
 - A cell that one note marks in several ways is changed once.
 - Two notes can't share a mark. A cell has to be entered before it's marked, and can't be a blank.
+- A note that can never apply and is also miscopied or misplaced gets that other mistake.
 - An en or em dash is a blank too. An empty cell is a mistake.
 - A point with an unknown or repeated name, or a value that its axis or fact can't have, is refused even if that fact isn't needed.
 - A missing fact isn't asked for on behalf of a `when_any` that already holds.

@@ -67,6 +67,8 @@ Both ends of an axis refuse until you open them. For rates "up to 1 kg" and "up 
 
 A footnote's `effect` is `:add(n)`, `:multiply(n)`, `:replace(n)`, `:raise_to(n)`, `:cap_at(n)`, `:forbid` or `:remark`. It applies if all of `when` hold, and one of `when_any` too if that's given. A condition names an axis or a fact, as in `:above("wind", "10")`. The others are `:at_least`, `:below`, `:at_most`, `:equals`, `:other_than` and `:one_of(name, values)`. Notes apply in the order that you entered them.
 
+A note is a mistake if no values meet its conditions, as when "below 0 or above 40" is entered under `when` in place of `when_any`. One impossible choice in `when_any` is fine if another is possible. This goes by the conditions alone: a numbered axis or fact may be any number, a labeled axis or a choice may be any of its labels, and where the note is marked doesn't count. So "radius above 100" is accepted even if that axis stops at 6.
+
 Conditions are about the point that you ask for. But interpolation also won't draw on a cell that a footnote forbids at that cell's own heading: if "not over 20" is marked on the cells under 16 and 24, then 18 is refused. To forbid just the points that meet its conditions, make it a general note.
 
 ## Reading it
@@ -82,6 +84,7 @@ Entering a chart:
 - An axis keeps its headings, their printed order, and each limit exactly. Each heading, whether it's a number or a label, stands for the value that its text has in a point. An axis starts with both ends closed, and opening one leaves the other alone.
 - `cell`, `row`, `merge` and `blank` enter what you gave at just the cells that you named. A merged cell keeps its block, and a figure from `cell` or `row` has none. No call overwrites a cell, and a call that fails changes nothing.
 - A note keeps its mark, text, effect and every condition, goes after the earlier notes, and is marked on just the places that you named.
+- Some values meet the conditions of every note that's accepted, and none meet those of a note that's refused as one that can never apply.
 - `Chart(draft)` succeeds exactly when no cell is left out.
 
 Reading it:
@@ -98,8 +101,8 @@ These are about calls that return or fail. No index in this package's own code c
 
 ## What's only tested
 - Reading numbers and labels from text, printing and rounding figures, and that equal figures are `==`.
-- That a well-entered axis, cell or note is accepted, that a miscopied one is refused, and which `Mistake` it gets. That includes a mark that's used twice.
+- That a well-entered axis, cell or note is accepted, that a miscopied one is refused, and which `Mistake` it gets. That includes a mark that's used twice, and that any other mistake in a note comes before "can never apply".
 - Which refusal a badly given point gets, and which comes first if several apply.
 - The order of a reading's cells, and all printed text.
 
-Besides examples, the tests compare random charts with a separate plain reader, on whole readings and refusals. Those charts have up to four axes, fractions, labels, three facts and every kind of condition, and are entered by every call. Another test enters cells with overlaps and gaps, and compares the draft with a plain Map.
+Besides examples, the tests compare random charts with a separate plain reader, on whole readings and refusals. Those charts have up to four axes, fractions, labels, three facts and every kind of condition, and are entered by every call. The plain reader also says which of their notes can never apply, by trying values. Another test enters cells with overlaps and gaps, and compares the draft with a plain Map.

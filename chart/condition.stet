@@ -31,7 +31,10 @@ pub type Verdict = applies | does_not_apply | depends_on(name: Text)
 
 // A misspelled name or label is refused here, since its footnote would otherwise never apply.
 pub fn Check.new(condition: Condition, inputs: Map<Text, Input>) -> Check fails Mistake {
-  claim if succeeds { result.is_entered_as(condition, inputs) }
+  claim if succeeds {
+    result.is_entered_as(condition, inputs) and result.fits(inputs)
+  }
+
   claim if fails mistake { mistake is not :never_applies(_) }
 
   (name, test) = match condition {
@@ -80,7 +83,7 @@ fn Check.outcome(self, point: Point) -> Bool? {
   @test.accepts(value)
 }
 
-fn Test.accepts(self, value: Figure) -> Bool {
+internal fn Test.accepts(self, value: Figure) -> Bool {
   claim result == @is_true_of(value)
 
   match self {
@@ -93,6 +96,17 @@ fn Test.accepts(self, value: Figure) -> Bool {
   }
 }
 
+internal fn Test.values(self) -> List<Figure> {
+  claim every value: Figure { result.has(value) == @names(value) }
+
+  match self {
+    :one_of(choices) => choices
+    :other_than(value) | :below(value) | :at_most(value) | :above(value) | :at_least(value) => [
+      value,
+    ]
+  }
+}
+
 pub spec fn Trigger.is_met(self, point: Point) -> Bool {
   (every check in @all { check.is_true(point) })
     and (@any.size == 0 or any check in @any { check.is_true(point) })
@@ -102,6 +116,28 @@ pub spec fn Trigger.can_be_met(self, inputs: Map<Text, Input>) -> Bool {
   opaque
 
   any point: Point { is_possible(point, inputs) and @is_met(point) }
+}
+
+// Each check names one of the inputs, and only values that it can have.
+pub spec fn Trigger.fits(self, inputs: Map<Text, Input>) -> Bool {
+  (every check in @all { check.fits(inputs) }) and every check in @any { check.fits(inputs) }
+}
+
+spec fn Check.fits(self, inputs: Map<Text, Input>) -> Bool {
+  inputs.get(@name) is some(input) and @test.fits(input)
+}
+
+internal spec fn Test.fits(self, input: Input) -> Bool {
+  every value: Figure {
+    if @names(value) { input.can_be(value) }
+  }
+}
+
+internal spec fn Test.names(self, value: Figure) -> Bool {
+  match self {
+    :one_of(choices) => choices.has(value)
+    :other_than(own) | :below(own) | :at_most(own) | :above(own) | :at_least(own) => own == value
+  }
 }
 
 pub spec fn Trigger.is_ruled_out(self, point: Point) -> Bool {
@@ -127,7 +163,7 @@ spec fn has_values_of(other: Point, point: Point) -> Bool {
   every name, value in point { other.get(name) is some(same) and same.equals(value) }
 }
 
-spec fn Check.is_true(self, point: Point) -> Bool {
+internal spec fn Check.is_true(self, point: Point) -> Bool {
   point.get(@name) is some(value) and @test.is_true_of(value)
 }
 
@@ -135,7 +171,7 @@ spec fn Check.is_false(self, point: Point) -> Bool {
   point.get(@name) is some(value) and not @test.is_true_of(value)
 }
 
-spec fn Test.is_true_of(self, value: Figure) -> Bool {
+internal spec fn Test.is_true_of(self, value: Figure) -> Bool {
   match self {
     :one_of(choices) => any choice in choices { value.equals(choice) }
     :other_than(choice) => not value.equals(choice)

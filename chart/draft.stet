@@ -4,6 +4,7 @@ import ./footnote { Footnote, Note }
 import ./grid { Cell, Content, Position, Span }
 import ./input { Input }
 import ./problems { Mistake, entered_number }
+import ./search { point_meeting }
 
 // Where a footnote's mark is printed. A cell is named by a heading from each axis.
 pub type Place = cell(headings: List<Text>) | heading(axis: Text, heading: Text)
@@ -204,6 +205,7 @@ pub fn Draft.footnote(edit self, places: [Place], footnote: Footnote) fails Mist
     }
   }
 
+  @check_can_apply(marked.note)
   @marked_notes.push(marked)
   @marks.add(footnote.mark)
 }
@@ -219,7 +221,9 @@ pub fn Draft.general_note(edit self, footnote: Footnote) fails Mistake {
 
   claim if fails :never_applies(mark) { mark == footnote.mark and @is_impossible(footnote) }
 
-  @general_notes.push(@checked_note(footnote))
+  note = @checked_note(footnote)
+  @check_can_apply(note)
+  @general_notes.push(note)
   @marks.add(footnote.mark)
 }
 
@@ -227,6 +231,13 @@ pub fn Draft.general_note(edit self, footnote: Footnote) fails Mistake {
 fn Draft.checked_note(self, footnote: Footnote) -> Frozen<Note> fails Mistake {
   if @marks.has(footnote.mark) { fail :repeated_mark(footnote.mark) }
   Frozen.of(Note(footnote, @inputs))
+}
+
+// This is checked last, since any other mistake says more about what was miscopied.
+fn Draft.check_can_apply(self, note: Note) fails Mistake {
+  proved require note.trigger.fits(@inputs)
+
+  if point_meeting(note.trigger, @inputs) is none { fail :never_applies(note.mark) }
 }
 
 fn Draft.fill(

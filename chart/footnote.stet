@@ -39,7 +39,10 @@ pub type Change =
 pub data Note { mark: Text, text: Text, change: Change, trigger: Trigger }
 
 pub fn Note.new(footnote: Footnote, inputs: Map<Text, Input>) -> Note fails Mistake {
-  claim if succeeds { result.is_entered_as(footnote, inputs) }
+  claim if succeeds {
+    result.is_entered_as(footnote, inputs) and result.trigger.fits(inputs)
+  }
+
   claim if fails mistake { mistake is not :never_applies(_) }
 
   change: Change = match footnote.effect {

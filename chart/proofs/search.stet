@@ -1,0 +1,116 @@
+// Lemmas for the claims on the search for a point.
+part of search
+
+// Figures are in one order, however each of them is written.
+proof fn are_in_order(a: Figure, b: Figure, c: Figure) {
+  claim if a.is_below(b) and not c.is_below(b) { a.is_below(c) }
+  claim if not b.is_below(a) and b.is_below(c) { a.is_below(c) }
+}
+
+proof fn Gap.holds_equal(self, value: Figure, other: Figure) {
+  require @holds(value), value.equals(other)
+  claim @holds(other)
+
+  if @low is some(low) { are_in_order(low, value, other) }
+  if @high is some(high) { are_in_order(other, value, high) }
+}
+
+proof fn Gap.splits(self, middle: Figure, lower: Gap, upper: Gap) {
+  require @holds(middle)
+  require lower == Gap { ..self, high: middle }, upper == Gap { ..self, low: middle }
+  claim every value: Figure {
+    @holds(value) == (lower.holds(value) or value.equals(middle) or upper.holds(value))
+  } by {
+    if @low is some(low) { are_in_order(low, middle, value) }
+    if @high is some(high) { are_in_order(value, middle, high) }
+  }
+}
+
+// A test can't tell apart two values that are on the same side of each one that it names.
+proof fn are_alike_to(test: Test, a: Figure, b: Figure) {
+  require every mark: Figure {
+    if test.names(mark) {
+      a.is_below(mark) == b.is_below(mark) and mark.is_below(a) == mark.is_below(b)
+    }
+  }
+
+  claim test.is_true_of(a) == test.is_true_of(b)
+
+  match test {
+    :one_of(choices) => {
+      prove every choice in choices { test.names(choice) }
+    }
+    :other_than(mark) | :below(mark) | :at_most(mark) | :above(mark) | :at_least(mark) => {
+      prove test.names(mark)
+    }
+  }
+}
+
+proof fn Gap.has_one_answer(self, test: Test, a: Figure, b: Figure) {
+  require @is_clear_of(test), @holds(a), @holds(b)
+  claim test.is_true_of(a) == test.is_true_of(b)
+
+  prove every mark: Figure {
+    if test.names(mark) {
+      a.is_below(mark) == b.is_below(mark) and mark.is_below(a) == mark.is_below(b)
+    }
+  } by {
+    if @low is some(low) {
+      are_in_order(mark, low, a)
+      are_in_order(mark, low, b)
+    }
+
+    if @high is some(high) {
+      are_in_order(a, high, mark)
+      are_in_order(b, high, mark)
+    }
+  }
+
+  are_alike_to(test, a, b)
+}
+
+proof fn Tests.ignore_spelling(self, a: Figure, b: Figure) {
+  require a.equals(b)
+  claim @are_true_of(a) == @are_true_of(b)
+
+  prove every mark: Figure {
+    a.is_below(mark) == b.is_below(mark) and mark.is_below(a) == mark.is_below(b)
+  }
+
+  prove every test: Test { test.is_true_of(a) == test.is_true_of(b) } by {
+    are_alike_to(test, a, b)
+  }
+}
+
+proof fn Gap.starts_with_label(self, input: Input, next: Figure) {
+  require @fits(input), not input.labels.is_empty()
+  require if @low is some(low) {
+    next.is_ratio(low.top() + low.bottom(), low.bottom())
+  } else {
+    next.top() == 0
+  }
+
+  claim if next.top() < input.labels.size * next.bottom() { input.can_be(next) }
+  claim every value: Figure {
+    if input.can_be(value) and @holds(value) {
+      @holds(next) and next.top() < input.labels.size * next.bottom()
+    }
+  } by {
+    prove not value.is_below(next)
+    if @high is some(high) { are_in_order(next, value, high) }
+  }
+
+  if @low is some(low) {
+    prove every place in 0..input.labels.size {
+      if low.is_ratio(place, 1) { next.is_ratio(place + 1, 1) }
+    }
+  }
+}
+
+proof fn mean_is_inside(low: Figure, high: Figure, sum: Figure, half: Figure) {
+  require sum.is_sum(low, high), half.is_ratio(sum.top(), 2 * sum.bottom())
+  claim if low.is_below(high) { low.is_below(half) and half.is_below(high) }
+
+  prove if low.is_below(high) { 2 * low.top() * sum.bottom() < sum.top() * low.bottom() }
+  prove if low.is_below(high) { sum.top() * high.bottom() < 2 * high.top() * sum.bottom() }
+}
