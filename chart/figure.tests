@@ -23,6 +23,11 @@ test "text that isn't plainly one number is refused" {
   expect Figure.read(text) is none
 }
 
+test "a miscopied fraction isn't read as a mixed number" {
+  text = each("1 250/3", "1 000/3", "1 001/3", "1 3/2", "1 2/2", "2 0/4")
+  expect Figure.read(text) is none
+}
+
 test "a short text can't ask for a huge number" {
   expect Figure.read(each("1e5000", "1e-5000")) is not none
   expect Figure.read(each("1e9223372036854775807", "1e-9223372036854775808")) is none
