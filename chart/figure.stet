@@ -82,6 +82,8 @@ fn without_factor(number: Integer, factor: Integer) -> Integer {
 // different things in different countries. So is a number that needs more digits or a larger power
 // of ten than `big.max_decimal_digits`, since a short text could otherwise fill the memory.
 pub fn Figure.read(text: Str) -> Figure? {
+  claim if result is some(figure) { figure.is_right_if_mixed(text.trim()) }
+
   (before, after) = text.trim().cut('/')
   if after is some(bottom) { read_fraction(before, bottom) } else { read_decimal(before) }
 }
@@ -177,6 +179,21 @@ pub spec fn Figure.is_product(self, a: Figure, b: Figure) -> Bool {
 
 pub spec fn Figure.is_below(self, other: Figure) -> Bool {
   @top() * other.bottom() < other.top() * @bottom()
+}
+
+// A text with a space before its slash is a whole part plus a fraction between 0 and 1, and its
+// sign covers both.
+spec fn Figure.is_right_if_mixed(self, text: Str) -> Bool {
+  opaque
+
+  (before, some(after)) = text.cut('/') else return true
+  is_negative = before.starts_with("-")
+  unsigned = if is_negative { before.trim_prefix("-") } else { before.trim_prefix("+") }
+  (first, some(second)) = unsigned.cut(' ') else return true
+  (whole, top, bottom) =
+    (value_of_digits(first, 10), value_of_digits(second, 10), value_of_digits(after, 10))
+  size = whole * bottom + top
+  0 < top < bottom and @is_ratio(if is_negative { -size } else { size }, bottom)
 }
 
 // 0 + self * 1 is self, however each of them is written.

@@ -60,6 +60,21 @@ test "a decimal is its digits times a power of ten" (whole: u32, thousandths: u1
   expect Figure.read(text) == times_ten_to(Figure.of(digits), Int(exponent) - 3)
 }
 
+test "a mixed number is read only if its fraction is plainly below 1" (
+  whole: u16,
+  top: u8,
+  bottom: u8,
+) {
+  (sign, zeros) = (each("", "+", "-"), each("", "0", "00"))
+  number = Figure.read("{sign}{whole} {zeros}{top}/{each("", "0")}{bottom}")
+  if zeros == "" and 0 < top < bottom {
+    size = Int(whole) * bottom + top
+    expect number == Figure.of(if sign == "-" { -size } else { size }).div(Figure.of(bottom))
+  } else {
+    expect number is none
+  }
+}
+
 test "arithmetic is exact, even past 64 bits" {
   expect figure("0.1").add(figure("0.2")) == figure("0.3")
   expect figure("1/3").sub(figure("1/2")) == figure("-1/6")
