@@ -7,7 +7,6 @@
 - **When does a note with a condition on an axis make a "forbidden cell"?** When it's marked on the cell, and forbids either the point or the cell's own headings on the interpolated axes. A general note forbids only points. So does a condition on a next-higher or next-lower axis, where "not over 20 kg" still lets 10 kg use the cell for 30. The stricter choice would refuse those too.
 - **What if several footnotes apply?** They all do, in the order that they were entered, so a replacement discards what came before it. The answer lists every one.
 - **Does a merged cell answer between its headings on an exact axis?** It doesn't: the axis refuses, though both headings have the same figure.
-- **Is "1 3/2" a number?** It's read as 2.5, so "1 250/3" is 253/3, even if its space was meant to group thousands. The other choice is to refuse a mixed number whose fraction is 1 or more.
 
 ## Rules that must always hold
 1. A point on the headings gives me that cell exactly, unless a footnote applies.
@@ -18,6 +17,7 @@
 6. An answer lists the cells and notes that it used, and they add up to its figure. A refusal names what stopped it.
 7. I can't read from a chart in which I left a cell out or entered one twice.
 8. A note is refused as one that can never apply exactly when no values meet its conditions.
+9. A mixed number that I enter is read as its whole part plus a fraction between 0 and 1, with its sign covering both, or else it's refused.
 
 ## Other rules
 - Higher, lower, above and below are about the numbers, even if the headings are printed falling.

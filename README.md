@@ -46,7 +46,9 @@ No answer: the cell [60, 24] is blank
 demo/main.stet is a longer example: a crane chart with a merged cell and general notes.
 
 ## Entering a chart
-Write numbers as they're printed: `"12"`, `"-0.75"`, `"1.2e-5"`, `"3/8"` or `"1 1/2"`. Commas are refused, and so is a number with more than 5,000 digits or a power of ten beyond ±5,000. A call that's given something miscopied fails with a `Mistake`, and changes nothing.
+Write numbers as they're printed: `"12"`, `"-0.75"`, `"1.2e-5"`, `"3/8"` or `"1 1/2"`. Commas are refused, and so is a number with more than 5,000 digits or a power of ten beyond ±5,000. In a mixed number, the fraction's top must be less than its bottom, and must not begin with 0. A space never groups thousands, so `"1 250/3"` is refused: write `"1250/3"`.
+
+A call that's given something miscopied fails with a `Mistake`, and changes nothing.
 
 | Call | What it does |
 |-|-|
@@ -78,9 +80,10 @@ Conditions are about the point that you ask for. But interpolation also won't dr
 - `notes` has each general note that applied, with its `mark`, `text`, and the figure `before` and `after`.
 
 ## What's proved
-The proofs take the number or label that a text is read as for granted, since that reading is only tested. From there they hold for every chart and point.
+The proofs take the number or label that a text is read as for granted, since that reading is only tested, apart from the first rule below. From there they hold for every chart and point.
 
 Entering a chart:
+- A mixed number, here or in a point, is read as its whole part plus a fraction between 0 and 1, with its sign covering both, or else it's refused.
 - An axis keeps its headings, their printed order, and each limit exactly. Each heading, whether it's a number or a label, stands for the value that its text has in a point. An axis starts with both ends closed, and opening one leaves the other alone.
 - `cell`, `row`, `merge` and `blank` enter what you gave at just the cells that you named. A merged cell keeps its block, and a figure from `cell` or `row` has none. No call overwrites a cell, and a call that fails changes nothing.
 - A note keeps its mark, text, effect and every condition, goes after the earlier notes, and is marked on just the places that you named.
@@ -100,7 +103,8 @@ Reading it:
 These are about calls that return or fail. No index in this package's own code can be out of range, but it isn't proved that a call never panics: that leaves its calls of `panic`, the libraries that it uses, and running out of memory. That reducing a fraction leaves no remainder is checked on every call.
 
 ## What's only tested
-- Reading numbers and labels from text, printing and rounding figures, and that equal figures are `==`.
+- The rest of reading numbers and labels from text, including that a well-written mixed number is accepted and that one whose top begins with 0 isn't.
+- Printing and rounding figures, and that equal figures are `==`.
 - That a well-entered axis, cell or note is accepted, that a miscopied one is refused, and which `Mistake` it gets. That includes a mark that's used twice, and that any other mistake in a note comes before "can never apply".
 - Which refusal a badly given point gets, and which comes first if several apply.
 - The order of a reading's cells, and all printed text.

@@ -103,7 +103,14 @@ fn read_fraction(before_slash: Str, after_slash: Str) -> Figure? {
   (first, second) = unsigned.cut(' ')
   bottom = try big.Nat.parse_decimal(after_slash)
   var top = try big.Nat.parse_decimal(first)
-  if second is some(part) { top = top.mul(bottom).add(try big.Nat.parse_decimal(part)) }
+  if second is some(digits) {
+    // "1 250/3" and "1 001/3" are likelier to be grouped thousands than mixed numbers.
+    part = try big.Nat.parse_decimal(digits)
+    if part.compare(bottom) >= 0 or digits.starts_with("0") { return none }
+    proof is_above_zero(digits)
+    top = top.mul(bottom).add(part)
+  }
+
   ratio(Integer.from_sign_and_magnitude(before_slash.starts_with("-"), top), bottom.to_integer())
 }
 
@@ -194,6 +201,14 @@ spec fn Figure.is_right_if_mixed(self, text: Str) -> Bool {
     (value_of_digits(first, 10), value_of_digits(second, 10), value_of_digits(after, 10))
   size = whole * bottom + top
   0 < top < bottom and @is_ratio(if is_negative { -size } else { size }, bottom)
+}
+
+proof fn is_above_zero(digits: [u8]) {
+  require digits.size > 0, '1' <= digits[0] <= '9'
+  require every digit in digits { '0' <= digit <= '9' }
+  claim value_of_digits(digits, 10) > 0
+
+  if digits.size > 1 { is_above_zero(digits[..digits.size - 1]) }
 }
 
 // 0 + self * 1 is self, however each of them is written.

@@ -3,19 +3,22 @@ import ../tests/helpers { figure }
 fn reprinted(text: Str) -> Text? { Figure.read(text).map(number => "{number}") }
 
 test reprinted {
-  "12"       => "12"
-  "1200"     => "1200"
-  " +12.50 " => "12.5"
-  "-0.0"     => "0"
-  ".5"       => "0.5"
-  "1.2e-5"   => "0.000012"
-  "4E3"      => "4000"
-  "3/8"      => "0.375"
-  "-14/6"    => "-7/3"
-  "+3/8"     => "0.375"
-  "1 1/2"    => "1.5"
-  "-1 1/2"   => "-1.5"
-  "-0 1/4"   => "-0.25"
+  "12"         => "12"
+  "1200"       => "1200"
+  " +12.50 "   => "12.5"
+  "-0.0"       => "0"
+  ".5"         => "0.5"
+  "1.2e-5"     => "0.000012"
+  "4E3"        => "4000"
+  "3/8"        => "0.375"
+  "-14/6"      => "-7/3"
+  "+3/8"       => "0.375"
+  "1 1/2"      => "1.5"
+  "-1 1/2"     => "-1.5"
+  "-0 1/4"     => "-0.25"
+  "3/2"        => "1.5"
+  "10 15/16"   => "10.9375"
+  "1 125/1000" => "1.125"
 }
 
 test "text that isn't plainly one number is refused" {

@@ -1,5 +1,5 @@
 // Entering cells and reading them, as a user of the package does.
-import smallprint { Axis, Chart, Draft, Fact, Policy, Reading }
+import smallprint { Axis, Chart, Draft, Fact, Footnote, Policy, Reading }
 import ./helpers { figure }
 
 fn empty_draft(load: Policy = :interpolated, span: Policy = :interpolated) -> Draft {
@@ -166,4 +166,23 @@ test "a chart of 8,000 cells gives a product exactly" {
   // A product is linear along each axis, so interpolation has no error.
   reading = Chart(draft).read([("x", "55/3"), ("y", "1e-30"), ("z", "3 1/7")])
   expect reading.figure == figure("1210/21").mul(figure("1e-30"))
+}
+
+test "a miscopied fraction is refused wherever a number is read, but can be a label" {
+  radius = Axis.numbered("radius", :next_higher, ["3", "6"])
+  expect Axis.numbered("radius", :exact, ["1 3/2"]) fails :not_a_number("1 3/2")
+  expect radius.allow_above(:end_heading, "6 3/2") fails :not_a_number("6 3/2")
+  var draft = Draft([radius], [Fact.choice("size", ["1 3/2"])])
+  expect draft.cell(["3"], "1 3/2") fails :not_a_number("1 3/2")
+  expect draft.cell(["2 2/2"], "12") fails :unknown_heading("radius", "2 2/2")
+  draft.row([], ["12", "7"])
+  note = Footnote { mark: "1", text: "see terms", effect: :remark }
+  expect draft.general_note(Footnote { ..note, effect: :add("1 3/2") }) fails :not_a_number("1 3/2")
+  expect draft.general_note(Footnote {
+    ..note,
+    when: [:above("radius", "1 3/2")],
+  }) fails :impossible_value("radius", "1 3/2")
+
+  expect Chart(draft).read([("radius", "3 3/2")]) fails :unknown_value("radius", "3 3/2")
+  expect Chart(draft).read([("radius", "3 1/2"), ("size", "1 3/2")]).figure == figure("7")
 }

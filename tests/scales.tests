@@ -54,7 +54,7 @@ pub fn spelled(top: Int, bottom: Int, style: Style) -> Text {
     :decimal if rest == 0 => "{sign}{whole}"
     :decimal if 1000 % bottom == 0 => "{sign}{whole}.{(rest * 1000 / bottom).zero_pad(3)}"
     :exponent if 1000 % bottom == 0 => "{top * 1000 / bottom}e-3"
-    :mixed => "{sign}{whole} {rest}/{bottom}"
+    :mixed if rest > 0 => "{sign}{whole} {rest}/{bottom}"
     else => "{top}/{bottom}"
   }
 }
