@@ -3,8 +3,6 @@
 
 pub module
 
-must only panic explicitly
-
 import ./chart/axis
 import ./chart/chart
 import ./chart/condition
