@@ -1,12 +1,7 @@
 # Notes
 
 ## Open questions about the spec
-- **Is a value before the first heading "beyond the last heading"?** It's taken to be, since charts run in both directions. So both ends refuse until they're opened, each by itself, even under the lowest heading of a next-higher axis.
-- **Are a blank and a forbidden cell the same thing?** They're taken to be. No footnote can fill a blank. Enter "not permitted unless…" as a figure with a footnote that forbids it.
-- **Does a footnote come before interpolation or after?** One on a cell or a heading changes the cell before, and a general note changes the figure after. Either way its conditions are about the point that was asked for, and not the headings that it was moved to. So "add 1 when span is 24" does nothing at 23.9. To change a cell wherever it's used, mark it and leave out that condition.
-- **When does a note with a condition on an axis make a "forbidden cell"?** When it's marked on the cell, and forbids either the point or the cell's own headings on the interpolated axes. A general note forbids only points. So does a condition on a next-higher or next-lower axis, where "not over 20 kg" still lets 10 kg use the cell for 30. The stricter choice would refuse those too.
-- **What if several footnotes apply?** They all do, in the order that they were entered, so a replacement discards what came before it. The answer lists every one.
-- **Does a merged cell answer between its headings on an exact axis?** It doesn't: the axis refuses, though both headings have the same figure.
+None.
 
 ## Rules that must always hold
 1. A point on the headings gives me that cell exactly, unless a footnote applies.
@@ -20,6 +15,13 @@
 9. A mixed number that I enter is read as its whole part plus a fraction between 0 and 1, with its sign covering both, or else it's refused.
 
 ## Other rules
+- A value before the first heading counts as "beyond the last heading" too. Both ends refuse until they're opened, each by itself, even under the lowest heading of a next-higher axis.
+- A blank and a forbidden cell are the same thing, and no footnote can fill one. Enter "not permitted unless…" as a figure with a footnote that forbids it.
+- A note on a cell or a heading changes the cell before interpolation, and a general note changes the figure after. Either way its conditions are about the point that was asked for, so "add 1 when span is 24" does nothing at 23.9. To change a cell wherever it's used, mark it and leave out that condition.
+- A marked note forbids a cell if it forbids either the point or the cell's own headings on the interpolated axes. So "not over 20" on the cells for 16 and 24 refuses 18. A general note forbids only points. So does a condition on a next-higher or next-lower axis, where "not over 20 kg" still lets 10 kg use the cell for 30.
+- If several footnotes apply, they all do, in the order that they were entered, so a replacement discards what came before it. The answer lists every one.
+- An exact axis refuses a value between the headings of a merged cell, though both have the same figure.
+- A note asks for a missing fact even if its conditions cover all of that fact's values, or the fact is only in a choice of `when_any` that's impossible.
 - Higher, lower, above and below are about the numbers, even if the headings are printed falling.
 - Headings that are repeated or out of order are a mistake, and aren't sorted. The first two set the direction, and the mistake names the first that doesn't follow it.
 - Numbers match by value, so 6 finds the heading 6.0. Names and labels match exactly, case included.
