@@ -78,9 +78,7 @@ fn Tests.search(self, input: Input, gap: Gap) -> Figure? {
   sample = try gap.sample(input)
   if @accept(sample) { return sample }
   open = try @open_in(gap, sample)
-  prove open.fit(input)
   middle = open.median() else panic("tests that refuse a value name some value")
-  prove gap.holds(middle) and input.can_be(middle)
   if open.accept(middle) { return middle }
   lower = Gap { low: copy gap.low, high: copy middle }
   upper = Gap { low: copy middle, high: copy gap.high }

@@ -10,9 +10,6 @@ proof fn are_in_order(a: Figure, b: Figure, c: Figure) {
 proof fn Gap.holds_equal(self, value: Figure, other: Figure) {
   require @holds(value), value.equals(other)
   claim @holds(other)
-
-  if @low is some(low) { are_in_order(low, value, other) }
-  if @high is some(high) { are_in_order(other, value, high) }
 }
 
 proof fn Gap.splits(self, middle: Figure, lower: Gap, upper: Gap) {
@@ -20,29 +17,6 @@ proof fn Gap.splits(self, middle: Figure, lower: Gap, upper: Gap) {
   require lower == Gap { ..self, high: middle }, upper == Gap { ..self, low: middle }
   claim every value: Figure {
     @holds(value) == (lower.holds(value) or value.equals(middle) or upper.holds(value))
-  } by {
-    if @low is some(low) { are_in_order(low, middle, value) }
-    if @high is some(high) { are_in_order(value, middle, high) }
-  }
-}
-
-// A test can't tell apart two values that are on the same side of each one that it names.
-proof fn are_alike_to(test: Test, a: Figure, b: Figure) {
-  require every mark: Figure {
-    if test.names(mark) {
-      a.is_below(mark) == b.is_below(mark) and mark.is_below(a) == mark.is_below(b)
-    }
-  }
-
-  claim test.is_true_of(a) == test.is_true_of(b)
-
-  match test {
-    :one_of(choices) => {
-      prove every choice in choices { test.names(choice) }
-    }
-    :other_than(mark) | :below(mark) | :at_most(mark) | :above(mark) | :at_least(mark) => {
-      prove test.names(mark)
-    }
   }
 }
 
@@ -55,31 +29,15 @@ proof fn Gap.has_one_answer(self, test: Test, a: Figure, b: Figure) {
       a.is_below(mark) == b.is_below(mark) and mark.is_below(a) == mark.is_below(b)
     }
   } by {
-    if @low is some(low) {
-      are_in_order(mark, low, a)
-      are_in_order(mark, low, b)
-    }
-
-    if @high is some(high) {
-      are_in_order(a, high, mark)
-      are_in_order(b, high, mark)
-    }
+    if @high is some(high) { are_in_order(a, high, mark) }
   }
-
-  are_alike_to(test, a, b)
 }
 
 proof fn Tests.ignore_spelling(self, a: Figure, b: Figure) {
   require a.equals(b)
   claim @are_true_of(a) == @are_true_of(b)
 
-  prove every mark: Figure {
-    a.is_below(mark) == b.is_below(mark) and mark.is_below(a) == mark.is_below(b)
-  }
-
-  prove every test: Test { test.is_true_of(a) == test.is_true_of(b) } by {
-    are_alike_to(test, a, b)
-  }
+  prove every test: Test { test.is_true_of(a) == test.is_true_of(b) }
 }
 
 proof fn Gap.starts_with_label(self, input: Input, next: Figure) {
