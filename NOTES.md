@@ -21,7 +21,7 @@ None.
 - A marked note forbids a cell if it forbids either the point or the cell's own headings on the interpolated axes. So "not over 20" on the cells for 16 and 24 refuses 18. A general note forbids only points. So does a condition on a next-higher or next-lower axis, where "not over 20 kg" still lets 10 kg use the cell for 30.
 - If several footnotes apply, they all do, in the order that they were entered, so a replacement discards what came before it. The answer lists every one.
 - An exact axis refuses a value between the headings of a merged cell, though both have the same figure.
-- A note asks for a missing fact even if its conditions cover all of that fact's values, or the fact is only in a choice of `when_any` that's impossible.
+- A note asks for a missing fact even if its conditions cover all of that fact's values.
 - Higher, lower, above and below are about the numbers, even if the headings are printed falling.
 - Headings that are repeated or out of order are a mistake, and aren't sorted. The first two set the direction, and the mistake names the first that doesn't follow it.
 - Numbers match by value, so 6 finds the heading 6.0. Names and labels match exactly, case included.

@@ -102,7 +102,7 @@ Reading it:
 
 These are about calls that return or fail. No index in this package's own code can be out of range, but it isn't proved that a call never panics: that leaves its calls of `panic`, the libraries that it uses, and running out of memory. That reducing a fraction leaves no remainder is checked on every call.
 
-This package's own `stet prove` makes these proofs, and `stet add` doesn't repeat them. So it reports some "unproved guards", which are ones that proved.stet rules out.
+This package's own `stet prove` makes these proofs, and `stet add` doesn't repeat them. The "unproved guards" that `stet add` counts are among those that proved.stet has proved.
 
 ## What's only tested
 - The rest of reading numbers and labels from text, including that a well-written mixed number is accepted and that one whose top begins with 0 isn't.
