@@ -7,12 +7,15 @@ None.
 1. A point on the headings gives me that cell exactly, unless a footnote applies.
 2. No figure that I get draws on a blank or forbidden cell.
 3. A value beyond an axis's headings is refused, unless I allowed it for that end of that axis.
-4. A value between headings is treated as its own axis says, and nothing is ever rounded.
+4. A value between headings is treated as its own axis says, and nothing is ever rounded, apart from a part of a step that I said to count as a whole step or as nothing.
 5. A footnote applies exactly when its conditions hold. If my point doesn't say whether they do, I'm refused, and never given the figure without it.
 6. An answer lists the cells and notes that it used, and they add up to its figure. A refusal names what stopped it.
 7. I can't read from a chart in which I left a cell out or entered one twice.
 8. A note is refused as one that can never apply exactly when no values meet its conditions.
 9. A mixed number that I enter is read as its whole part plus a fraction between 0 and 1, with its sign covering both, or else it's refused.
+10. A counted amount is exactly its start plus its rate times the count of my own value, and the reading shows both count and amount.
+11. A count is never negative, and never falls as the value goes further past the threshold. A whole number of steps counts as just that number, however parts are treated.
+12. If a note applies and my point lacks what it counts, I'm refused, and never given a figure without it.
 
 ## Other rules
 - A value before the first heading counts as "beyond the last heading" too. Both ends refuse until they're opened, each by itself, even under the lowest heading of a next-higher axis.
@@ -33,4 +36,6 @@ None.
 - An en or em dash is a blank too. An empty cell is a mistake.
 - A point with an unknown or repeated name, or a value that its axis or fact can't have, is refused even if that fact isn't needed.
 - A missing fact isn't asked for on behalf of a `when_any` that already holds.
+- A note that applies asks for the fact that it counts even if its rate is 0, or a later note replaces the figure.
+- A counted amount's own mistakes come before any in its note's conditions: first what it counts, then a bad number, then the step, then the end.
 - If several things prevent an answer, the refusal names the first: the point's own text, then the axes in order, then each cell with its notes from the lowest headings up, then the general notes.
