@@ -26,14 +26,9 @@ pub data Footnote {
 // A footnote that applied, with the figure that it was given and the one that it left.
 pub data UsedNote { mark: Text, text: Text, before: Figure, after: Figure }
 
-pub type Change =
-  | add(Figure)
-  | multiply(Figure)
-  | replace(Figure)
-  | raise_to(Figure)
-  | cap_at(Figure)
-  | forbid
-  | remark
+pub type Operation = add | multiply | replace | raise_to | cap_at
+
+pub type Change = fixed(Operation, Figure) | forbid | remark
 
 // A footnote whose numbers and conditions have been checked.
 pub data Note { mark: Text, text: Text, change: Change, trigger: Trigger }
@@ -46,11 +41,11 @@ pub fn Note.new(footnote: Footnote, inputs: Map<Text, Input>) -> Note fails Mist
   claim if fails mistake { mistake is not :never_applies(_) }
 
   change: Change = match footnote.effect {
-    :add(text) => :add(entered_number(text))
-    :multiply(text) => :multiply(entered_number(text))
-    :replace(text) => :replace(entered_number(text))
-    :raise_to(text) => :raise_to(entered_number(text))
-    :cap_at(text) => :cap_at(entered_number(text))
+    :add(text) => :fixed(:add, entered_number(text))
+    :multiply(text) => :fixed(:multiply, entered_number(text))
+    :replace(text) => :fixed(:replace, entered_number(text))
+    :raise_to(text) => :fixed(:raise_to, entered_number(text))
+    :cap_at(text) => :fixed(:cap_at, entered_number(text))
     :forbid => :forbid
     :remark => :remark
   }
@@ -88,9 +83,9 @@ pub fn apply_notes(
       :does_not_apply => {}
       :depends_on(fact) => fail :missing_fact(fact, note.mark)
       :applies => {
-        after = note.change.applied_to(figure) else fail :forbidden(note.mark, note.text, headings)
-        used.push(UsedNote { mark: note.mark, text: note.text, before: figure, after })
-        figure = after
+        step = note.applied_to(figure, headings)
+        figure = step.after
+        used.push(step)
       }
     }
   }
@@ -112,19 +107,25 @@ internal fn Note.check_ruled_out(self, point: Point, headings: [Text]) fails Ref
   }
 }
 
-// Returns none if the figure is forbidden.
-fn Change.applied_to(self, figure: Figure) -> Figure? {
-  claim (result is none) == (self is :forbid)
-  claim if result is some(after) { @turns(figure, after) }
+fn Note.applied_to(self, before: Figure, headings: [Text]) -> UsedNote fails Refusal {
+  after = match @change {
+    :fixed(operation, amount) => operation.applied_to(before, amount)
+    :forbid => fail :forbidden(@mark, @text, headings)
+    :remark => before
+  }
+
+  UsedNote { mark: @mark, text: @text, before, after }
+}
+
+fn Operation.applied_to(self, figure: Figure, amount: Figure) -> Figure {
+  claim @turns(figure, amount, result)
 
   match self {
-    :add(amount) => figure.add(amount)
-    :multiply(factor) => figure.mul(factor)
-    :replace(other) => other
-    :raise_to(least) => if figure.compare(least) < 0 { least } else { figure }
-    :cap_at(most) => if figure.compare(most) > 0 { most } else { figure }
-    :forbid => none
-    :remark => figure
+    :add => figure.add(amount)
+    :multiply => figure.mul(amount)
+    :replace => amount
+    :raise_to => if figure.compare(amount) < 0 { amount } else { figure }
+    :cap_at => if figure.compare(amount) > 0 { amount } else { figure }
   }
 }
 
@@ -169,13 +170,19 @@ pub spec fn is_working(
 
 spec fn Change.turns(self, before: Figure, after: Figure) -> Bool {
   match self {
-    :add(amount) => after.is_sum(before, amount)
-    :multiply(factor) => after.is_product(before, factor)
-    :replace(other) => after == other
-    :raise_to(least) => after == if before.is_below(least) { least } else { before }
-    :cap_at(most) => after == if most.is_below(before) { most } else { before }
+    :fixed(operation, amount) => operation.turns(before, amount, after)
     :forbid => false
     :remark => after == before
+  }
+}
+
+spec fn Operation.turns(self, before: Figure, amount: Figure, after: Figure) -> Bool {
+  match self {
+    :add => after.is_sum(before, amount)
+    :multiply => after.is_product(before, amount)
+    :replace => after == amount
+    :raise_to => after == if before.is_below(amount) { amount } else { before }
+    :cap_at => after == if amount.is_below(before) { amount } else { before }
   }
 }
 
@@ -189,11 +196,11 @@ pub spec fn Note.is_entered_as(self, footnote: Footnote, inputs: Map<Text, Input
 
 spec fn Change.is_entered_as(self, effect: Effect) -> Bool {
   match (effect, self) {
-    (:add(text), :add(number))
-      | (:multiply(text), :multiply(number))
-      | (:replace(text), :replace(number))
-      | (:raise_to(text), :raise_to(number))
-      | (:cap_at(text), :cap_at(number)) => Figure.read(text) == number
+    (:add(text), :fixed(:add, number))
+      | (:multiply(text), :fixed(:multiply, number))
+      | (:replace(text), :fixed(:replace, number))
+      | (:raise_to(text), :fixed(:raise_to, number))
+      | (:cap_at(text), :fixed(:cap_at, number)) => Figure.read(text) == number
     (:forbid, :forbid) | (:remark, :remark) => true
     else => false
   }
