@@ -61,6 +61,16 @@ pub fn Figure.compare(self, other: Figure) -> Int {
   @numerator.mul(other.denominator).compare(other.numerator.mul(@denominator))
 }
 
+// The largest whole number that isn't above this figure.
+internal fn Figure.floor(self) -> Figure {
+  Figure { numerator: @units(0, :floor), denominator: Integer.from_int(1) }
+}
+
+// The smallest whole number that isn't below this figure.
+internal fn Figure.ceiling(self) -> Figure {
+  Figure { numerator: @units(0, :ceiling), denominator: Integer.from_int(1) }
+}
+
 fn reduced(top: Integer, bottom: Integer) -> Figure {
   proved require bottom.value() > 0
   claim result.is_ratio(top.value(), bottom.value())

@@ -23,6 +23,8 @@ pub type Mistake =
   | not_an_axis(name: Text)
   | marks_nothing(mark: Text)
   | marks_blank(mark: Text, headings: List<Text>)
+  | step_not_above_zero(mark: Text)
+  | end_not_past_threshold(mark: Text)
   | never_applies(mark: Text)
 
 pub Mistake is Shown {
@@ -50,6 +52,8 @@ pub Mistake is Shown {
       :not_an_axis(name) => "the chart has no axis named \"{name}\""
       :marks_nothing(mark) => "note {mark} isn't on any cell or heading"
       :marks_blank(mark, headings) => "note {mark} is on the blank {cell_name(headings)}"
+      :step_not_above_zero(mark) => "the step of note {mark} has to be above 0"
+      :end_not_past_threshold(mark) => "the count of note {mark} has to end past its threshold"
       :never_applies(mark) => "note {mark} can never apply: no point meets its conditions"
     }
   }
