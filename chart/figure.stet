@@ -63,11 +63,15 @@ pub fn Figure.compare(self, other: Figure) -> Int {
 
 // The largest whole number that isn't above this figure.
 internal fn Figure.floor(self) -> Figure {
+  claim result.bottom() == 1 and result.top() * @bottom() <= @top() < (result.top() + 1) * @bottom()
+
   Figure { numerator: @units(0, :floor), denominator: Integer.from_int(1) }
 }
 
 // The smallest whole number that isn't below this figure.
 internal fn Figure.ceiling(self) -> Figure {
+  claim result.bottom() == 1 and (result.top() - 1) * @bottom() < @top() <= result.top() * @bottom()
+
   Figure { numerator: @units(0, :ceiling), denominator: Integer.from_int(1) }
 }
 
