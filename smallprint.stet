@@ -6,6 +6,7 @@ pub module
 import ./chart/axis
 import ./chart/chart
 import ./chart/condition
+import ./chart/counter
 import ./chart/draft
 import ./chart/figure
 import ./chart/footnote
@@ -24,10 +25,15 @@ pub type Fact = input.Input
 pub type Footnote = footnote.Footnote
 pub type Place = draft.Place
 pub type Effect = footnote.Effect
+pub type Operation = footnote.Operation
+pub type CountedAmount = counter.CountedAmount
+pub type Threshold = counter.Threshold
+pub type PartStep = counter.PartStep
 pub type Condition = condition.Condition
 pub type Chart = chart.Chart
 pub type Reading = reading.Reading
 pub type UsedCell = reading.UsedCell
 pub type UsedNote = footnote.UsedNote
+pub type Tally = counter.Tally
 pub type Mistake = problems.Mistake
 pub type Refusal = problems.Refusal

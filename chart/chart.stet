@@ -454,5 +454,5 @@ spec fn is_noted(
   end: Figure,
 ) -> Bool {
   (every note in notes { note.lets_through(point) })
-    and is_working(used, applying(notes, point), start, end)
+    and is_working(used, applying(notes, point), point, start, end)
 }

@@ -43,7 +43,7 @@ pub type Draft {
   }
 
 // Cells are named by a heading from each axis, in the order that the axes have here. A fact is
-// anything else that a footnote's condition asks about.
+// anything else that a footnote counts, or that its condition asks about.
 pub fn Draft.new(axes: [Axis], facts: [Input] = []) -> Draft fails Mistake {
   claim if succeeds { identical(result, Draft { axes, inputs: result.inputs }) }
   claim if succeeds {

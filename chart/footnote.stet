@@ -1,5 +1,6 @@
 // Footnotes, and what they do to a figure.
 import ./condition { Check, Condition, Trigger, are_entered_as }
+import ./counter { CountedAmount, Counter, Tally }
 import ./figure { Figure }
 import ./input { Input, Point }
 import ./problems { Mistake, Refusal, entered_number }
@@ -11,8 +12,12 @@ pub type Effect =
   | replace(Text)
   | raise_to(Text)
   | cap_at(Text)
+  | counted(Operation, CountedAmount)
   | forbid
   | remark
+
+// What a note does with its amount.
+pub type Operation = add | multiply | replace | raise_to | cap_at
 
 // It applies if all of `when` hold, and one of `when_any` too, unless that's empty.
 pub data Footnote {
@@ -23,12 +28,11 @@ pub data Footnote {
   when_any: List<Condition> = [],
 }
 
-// A footnote that applied, with the figure that it was given and the one that it left.
-pub data UsedNote { mark: Text, text: Text, before: Figure, after: Figure }
+// A footnote that applied, with the figure that it was given and the one that it left. Only a note
+// with a counted amount has a tally.
+pub data UsedNote { mark: Text, text: Text, before: Figure, after: Figure, tally: Tally? = none }
 
-pub type Operation = add | multiply | replace | raise_to | cap_at
-
-pub type Change = fixed(Operation, Figure) | forbid | remark
+pub type Change = fixed(Operation, Figure) | counted(Operation, Counter) | forbid | remark
 
 // A footnote whose numbers and conditions have been checked.
 pub data Note { mark: Text, text: Text, change: Change, trigger: Trigger }
@@ -46,6 +50,7 @@ pub fn Note.new(footnote: Footnote, inputs: Map<Text, Input>) -> Note fails Mist
     :replace(text) => :fixed(:replace, entered_number(text))
     :raise_to(text) => :fixed(:raise_to, entered_number(text))
     :cap_at(text) => :fixed(:cap_at, entered_number(text))
+    :counted(operation, amount) => :counted(operation, Counter(amount, footnote.mark, inputs))
     :forbid => :forbid
     :remark => :remark
   }
@@ -68,7 +73,7 @@ pub fn apply_notes(
 ) -> (Figure, List<UsedNote>) fails Refusal {
   claim succeeds == every note in notes { note.lets_through(point) }
   claim if succeeds {
-    is_working(result.1, applying(notes, point), start, result.0)
+    is_working(result.1, applying(notes, point), point, start, result.0)
   }
 
   claim if fails refusal {
@@ -77,13 +82,13 @@ pub fn apply_notes(
 
   var figure = start, used = List<UsedNote>()
   for at, note in notes {
-    invariant is_working(used, applying(notes[..at], point), start, figure)
+    invariant is_working(used, applying(notes[..at], point), point, start, figure)
 
     match note.trigger.verdict(point) {
       :does_not_apply => {}
       :depends_on(fact) => fail :missing_fact(fact, note.mark)
       :applies => {
-        step = note.applied_to(figure, headings)
+        step = note.applied_to(figure, point, headings)
         figure = step.after
         used.push(step)
       }
@@ -107,14 +112,21 @@ internal fn Note.check_ruled_out(self, point: Point, headings: [Text]) fails Ref
   }
 }
 
-fn Note.applied_to(self, before: Figure, headings: [Text]) -> UsedNote fails Refusal {
+fn Note.applied_to(self, before: Figure, point: Point, headings: [Text]) -> UsedNote fails Refusal {
+  var tally: Tally? = none
   after = match @change {
     :fixed(operation, amount) => operation.applied_to(before, amount)
+    :counted(operation, counter) => {
+      value = point.get(counter.name) else fail :missing_fact(counter.name, @mark)
+      counted = counter.tally(value)
+      tally = counted
+      operation.applied_to(before, counted.amount)
+    }
     :forbid => fail :forbidden(@mark, @text, headings)
     :remark => before
   }
 
-  UsedNote { mark: @mark, text: @text, before, after }
+  UsedNote { mark: @mark, text: @text, before, after, tally }
 }
 
 fn Operation.applied_to(self, figure: Figure, amount: Figure) -> Figure {
@@ -129,15 +141,24 @@ fn Operation.applied_to(self, figure: Figure, amount: Figure) -> Figure {
   }
 }
 
-// The point settles whether the note applies, and if it does, it isn't one that forbids.
+// The point settles whether the note applies, and if it does, it isn't one that forbids, and
+// the point has anything that it counts.
 pub spec fn Note.lets_through(self, point: Point) -> Bool {
-  @trigger.is_ruled_out(point) or (@trigger.is_met(point) and @change is not :forbid)
+  @trigger.is_ruled_out(point)
+    or (@trigger.is_met(point) and @change is not :forbid and @change.lacks(point) is none)
+}
+
+// The name that's counted, if the point has no value for it.
+spec fn Change.lacks(self, point: Point) -> Text? {
+  if self is :counted(_, counter) and not point.has(counter.name) { counter.name } else { none }
 }
 
 // The refusal names this note, and says truly why it stops a reading.
 pub spec fn Note.explains(self, refusal: Refusal, point: Point, headings: [Text]) -> Bool {
   match refusal {
-    :missing_fact(fact, mark) => mark == @mark and @trigger.waits_for(fact, point)
+    :missing_fact(fact, mark) => mark == @mark
+      and (@trigger.waits_for(fact, point)
+        or (@trigger.is_met(point) and @change.lacks(point) == fact))
     :forbidden(mark, text, cell) => mark == @mark
       and text == @text
       and cell == headings
@@ -155,6 +176,7 @@ pub spec fn applying(notes: [Frozen<Note>], point: Point) -> [Frozen<Note>] {
 pub spec fn is_working(
   used: [UsedNote],
   notes: [Frozen<Note>],
+  point: Point,
   start: Figure,
   end: Figure,
 ) -> Bool {
@@ -164,15 +186,20 @@ pub spec fn is_working(
       step.mark == notes[at].mark
         and step.text == notes[at].text
         and step.before == (if at == 0 { start } else { used[at - 1].after })
-        and notes[at].change.turns(step.before, step.after)
+        and notes[at].change.is_shown_by(step, point)
     }
 }
 
-spec fn Change.turns(self, before: Figure, after: Figure) -> Bool {
+spec fn Change.is_shown_by(self, step: UsedNote, point: Point) -> Bool {
   match self {
-    :fixed(operation, amount) => operation.turns(before, amount, after)
+    :fixed(operation, amount) =>
+      step.tally is none and operation.turns(step.before, amount, step.after)
+    :counted(operation, counter) => point.get(counter.name) is some(value)
+      and step.tally is some(tally)
+      and counter.gives(tally, value)
+      and operation.turns(step.before, tally.amount, step.after)
     :forbid => false
-    :remark => after == before
+    :remark => step.tally is none and step.after == step.before
   }
 }
 
@@ -189,18 +216,20 @@ spec fn Operation.turns(self, before: Figure, amount: Figure, after: Figure) -> 
 pub spec fn Note.is_entered_as(self, footnote: Footnote, inputs: Map<Text, Input>) -> Bool {
   @mark == footnote.mark
     and @text == footnote.text
-    and @change.is_entered_as(footnote.effect)
+    and @change.is_entered_as(footnote.effect, inputs)
     and are_entered_as(@trigger.all, footnote.when, inputs)
     and are_entered_as(@trigger.any, footnote.when_any, inputs)
 }
 
-spec fn Change.is_entered_as(self, effect: Effect) -> Bool {
+spec fn Change.is_entered_as(self, effect: Effect, inputs: Map<Text, Input>) -> Bool {
   match (effect, self) {
     (:add(text), :fixed(:add, number))
       | (:multiply(text), :fixed(:multiply, number))
       | (:replace(text), :fixed(:replace, number))
       | (:raise_to(text), :fixed(:raise_to, number))
       | (:cap_at(text), :fixed(:cap_at, number)) => Figure.read(text) == number
+    (:counted(asked, amount), :counted(operation, counter)) =>
+      operation == asked and counter.is_entered_as(amount, inputs)
     (:forbid, :forbid) | (:remark, :remark) => true
     else => false
   }

@@ -37,6 +37,9 @@ pub Reading is Shown {
 }
 
 fn note_line(note: UsedNote) -> Text {
-  change = if note.before == note.after { "" } else { " ({note.before} becomes {note.after})" }
-  "note {note.mark}: {note.text}{change}"
+  var working = List<Text>()
+  if note.tally is some(tally) { working.push("count {tally.count}, amount {tally.amount}") }
+  if note.before != note.after { working.push("{note.before} becomes {note.after}") }
+  ending = if working.is_empty() { "" } else { " ({working.join(", ")})" }
+  "note {note.mark}: {note.text}{ending}"
 }
