@@ -1,6 +1,6 @@
 // A slow, plain reader of charts, written from SPEC.md and NOTES.md. It has its own fractions, and
 // calls nothing of the package's. It interpolates one axis at a time, and has no weights.
-import smallprint { Beyond, Policy, Span }
+import smallprint { Beyond, PartStep, Policy, Span }
 
 pub data Fraction { top: Int, bottom: Int = 1 }
 
@@ -32,12 +32,24 @@ pub data Comparison { name: Text, relation: Relation, number: Int, others: List<
 
 pub type Action = add | multiply | replace | raise_to | cap_at | forbid | remark
 
-// A general note is on no blocks and no headings.
+// `direction` is 1 to count over the threshold, and -1 to count under it.
+pub data Meter {
+  name: Text,
+  direction: Int,
+  threshold: Int,
+  end: Int?,
+  step: Fraction,
+  part: PartStep,
+  rate: Fraction,
+}
+
+// A general note is on no blocks and no headings. With a meter, `number` is the amount's start.
 pub data Rule {
   mark: Text,
   text: Text,
   action: Action,
   number: Fraction,
+  meter: Meter?,
   all: List<Comparison>,
   any: List<Comparison>,
   blocks: List<Block>,
@@ -48,7 +60,8 @@ pub fn Rule.is_general(self) -> Bool { @blocks.is_empty() and @headings.is_empty
 
 pub data Model { rulers: List<Ruler>, blocks: List<Block>, rules: List<Rule> }
 
-pub data Step { mark: Text, text: Text, before: Fraction, after: Fraction }
+pub data Metered { count: Fraction, amount: Fraction }
+pub data Step { mark: Text, text: Text, before: Fraction, after: Fraction, metered: Metered? }
 pub data Source { headings: List<Int>, printed: Fraction, merged: List<Span>?, steps: List<Step> }
 pub data Answer { figure: Fraction, sources: List<Source>, steps: List<Step> = [] }
 
@@ -167,6 +180,32 @@ fn Rule.open_facts(self, point: Map<Text, Int>) -> List<Text> {
   open.map(comparison => comparison.name).filter(name => not point.has(name))
 }
 
+// Walks from the threshold to the value or the end, and then takes off one step at a time.
+fn Meter.count(self, value: Int) -> Fraction {
+  var at = @threshold, left = Fraction { top: 0 }, steps = 0
+  while (value - at) * @direction > 0 and @end != at {
+    at += @direction
+    left = left.plus(Fraction { top: 1 })
+  }
+
+  while left.top * @step.bottom >= @step.top * left.bottom {
+    left = left.plus(@step.times(-1, 1))
+    steps += 1
+  }
+
+  Fraction { top: steps }.plus(match @part {
+    :whole_step => Fraction { top: left.top.sign() }
+    :nothing => Fraction { top: 0 }
+    :in_proportion => left.times(@step.bottom, @step.top)
+  })
+}
+
+fn Rule.metered(self, point: Map<Text, Int>) -> Metered? fails Refused {
+  meter = try @meter
+  count = meter.count(point.get(meter.name) else fail :needs_one_of([meter.name], @mark))
+  Metered { count, amount: @number.plus(meter.rate.times(count.top, count.bottom)) }
+}
+
 fn follow(
   rules: [Rule],
   start: Fraction,
@@ -177,7 +216,8 @@ fn follow(
   for rule in rules {
     if not rule.holds(point, true) { continue }
     if not rule.holds(point, false) { fail :needs_one_of(rule.open_facts(point), rule.mark) }
-    own = rule.number
+    metered = rule.metered(point)
+    own = metered?.amount else rule.number
     is_less = figure.top * own.bottom < own.top * figure.bottom
     after = match rule.action {
       :add => figure.plus(own)
@@ -189,7 +229,7 @@ fn follow(
       :remark => figure
     }
 
-    steps.push(Step { mark: rule.mark, text: rule.text, before: figure, after })
+    steps.push(Step { mark: rule.mark, text: rule.text, before: figure, after, metered })
     figure = after
   }
 

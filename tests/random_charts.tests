@@ -1,8 +1,8 @@
 // Enters random charts in both the package and the model, and compares what they answer.
 import random { Rng }
 import smallprint { Axis, Chart, Condition, Draft, Effect, Fact, Figure, Footnote, Place }
-import smallprint { Reading, Refusal, UsedNote }
-import ./model { Comparison, Fraction, Refused, Rule, Ruler, Step }
+import smallprint { CountedAmount, Operation, Reading, Refusal, Tally, UsedNote }
+import ./model { Comparison, Fraction, Meter, Refused, Rule, Ruler, Step }
 import ./random_models { Sample, facts, random_sample }
 import ./scales { Scale, Style, one_of, spelled }
 
@@ -44,9 +44,28 @@ fn Sample.condition_for(self, edit rng: Rng, comparison: Comparison) -> Conditio
   }
 }
 
+fn Sample.amount_for(self, edit rng: Rng, start: Str, meter: Meter) -> CountedAmount {
+  scale = @scales[meter.name]
+  :parts(parts) = scale else panic("only a number is counted")
+  threshold = scale.random_text(edit rng, meter.threshold)
+  CountedAmount {
+    start,
+    rate: number_for(edit rng, meter.rate),
+    counting: meter.name,
+    threshold: if meter.direction > 0 { :over(threshold) } else { :under(threshold) },
+    step: number_for(edit rng, Fraction { ..meter.step, bottom: meter.step.bottom * parts }),
+    part: meter.part,
+    end: meter.end.map(end => scale.random_text(edit rng, end)),
+  }
+}
+
 fn Sample.footnote_for(self, edit rng: Rng, rule: Rule) -> Footnote {
   number = number_for(edit rng, rule.number)
   effect: Effect = match rule.action {
+    _ if rule.meter is some(meter) => {
+      operation = Operation.from_name(rule.action.name) else panic("a metered action has an amount")
+      :counted(operation, @amount_for(edit rng, number, meter))
+    }
     :add => :add(number)
     :multiply => :multiply(number)
     :replace => :replace(number)
@@ -136,7 +155,9 @@ fn Sample.headings_for(self, headings: [Int]) -> List<Text> {
 
 fn note_for(step: Step) -> UsedNote {
   (before, after) = (figure_for(step.before), figure_for(step.after))
-  UsedNote { mark: step.mark, text: step.text, before, after }
+  tally =
+    step.metered.map(own => Tally { count: figure_for(own.count), amount: figure_for(own.amount) })
+  UsedNote { mark: step.mark, text: step.text, before, after, tally }
 }
 
 // There's just one, unless several missing facts could each decide a note.
@@ -238,7 +259,7 @@ fn compare_chart(seed: u64) -> List<Reading> {
 
 test "a random chart reads as the model says" (seed: u64) { _ = compare_chart(seed) }
 
-test "the random charts reach four-way interpolation and stacked notes" {
+test "the random charts reach four-way interpolation, stacked notes and counts" {
   readings = List.filled_by(1000, seed => u64(seed)).flat_map(compare_chart)
   expect readings.size > 7000
   expect readings.any(reading => reading.cells.size == 8)
@@ -246,4 +267,9 @@ test "the random charts reach four-way interpolation and stacked notes" {
   expect readings.any(reading => reading.cells.any(cell => cell.notes.size > 2))
   expect readings.any(reading => reading.notes.size > 2)
   expect readings.any(reading => reading.cells.any(cell => cell.weight.numerator.negative))
+  notes = readings.flat_map(reading => reading.cells.flat_map(cell => cell.notes) + reading.notes)
+  counts = notes.filter_map(note => note.tally?.count)
+  expect counts.count(count => count == Figure.of(0)) > 100
+  expect counts.count(count => count.compare(Figure.of(1)) > 0) > 100
+  expect counts.count(count => "{count}".contains("/")) > 10
 }

@@ -1,7 +1,8 @@
 // Makes up charts and points for the model.
 import random { Rng }
-import smallprint { Beyond, Policy, Span }
-import ./model { Action, Block, Comparison, End, Fraction, Model, Relation, Rule, Ruler, fraction }
+import smallprint { Beyond, PartStep, Policy, Span }
+import ./model { Action, Block, Comparison, End, Fraction, Meter, Model, Relation, Rule, Ruler }
+import ./model { fraction }
 import ./scales { Scale, one_of, random_parts, random_scale }
 
 pub const facts: List<Text> = ["wind", "heat", "soil"]
@@ -104,6 +105,23 @@ fn Sample.random_comparisons(self, edit rng: Rng) -> List<Comparison> {
   List.filled_by(one_of(edit rng, [0, 0, 0, 1, 1, 2, 3, 4]), _ => @random_comparison(edit rng))
 }
 
+// Only an action that has an amount can count it, and only from a number.
+fn Sample.random_meter(self, edit rng: Rng, action: Action) -> Meter? {
+  name = one_of(edit rng, @scales.keys())
+  if action is :forbid | :remark or @scales[name] is :labels(_) or rng.below(2) == 0 { return none }
+  direction = one_of(edit rng, [1, -1])
+  threshold = @scales[name].random_value(edit rng)
+  Meter {
+    name,
+    direction,
+    threshold,
+    end: if rng.below(2) == 0 { threshold + direction * (1 + rng.below(4)) } else { none },
+    step: fraction(1 + rng.below(3), 1 + rng.below(2)),
+    part: one_of(edit rng, PartStep.all),
+    rate: fraction(rng.below(7) - 3, 1 + rng.below(2)),
+  }
+}
+
 fn Sample.random_rule(self, edit rng: Rng, mark: Str) -> Rule {
   is_general = rng.below(3) == 0
   headings = List.filled_by(if is_general { 0 } else { rng.below(4) }, _ => {
@@ -111,11 +129,13 @@ fn Sample.random_rule(self, edit rng: Rng, mark: Str) -> Rule {
     (Int(axis), one_of(edit rng, @model.rulers[axis].headings))
   })
 
+  action = one_of(edit rng, Action.all)
   Rule {
     mark,
     text: "the text of {mark}",
-    action: one_of(edit rng, Action.all),
+    action,
     number: random_number(edit rng),
+    meter: @random_meter(edit rng, action),
     all: @random_comparisons(edit rng),
     any: @random_comparisons(edit rng),
     blocks: @model.blocks.filter(
