@@ -32,7 +32,8 @@ pub data Footnote {
 // with a counted amount has a tally.
 pub data UsedNote { mark: Text, text: Text, before: Figure, after: Figure, tally: Tally? = none }
 
-pub type Change = fixed(Operation, Figure) | counted(Operation, Counter) | forbid | remark
+// A Counter is kept behind a pointer, or its size would slow the entering of every fixed note.
+pub type Change = fixed(Operation, Figure) | counted(Operation, Frozen<Counter>) | forbid | remark
 
 // A footnote whose numbers and conditions have been checked.
 pub data Note { mark: Text, text: Text, change: Change, trigger: Trigger }
@@ -50,7 +51,8 @@ pub fn Note.new(footnote: Footnote, inputs: Map<Text, Input>) -> Note fails Mist
     :replace(text) => :fixed(:replace, entered_number(text))
     :raise_to(text) => :fixed(:raise_to, entered_number(text))
     :cap_at(text) => :fixed(:cap_at, entered_number(text))
-    :counted(operation, amount) => :counted(operation, Counter(amount, footnote.mark, inputs))
+    :counted(operation, amount) =>
+      :counted(operation, Frozen.of(Counter(amount, footnote.mark, inputs)))
     :forbid => :forbid
     :remark => :remark
   }

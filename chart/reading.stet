@@ -37,9 +37,13 @@ pub Reading is Shown {
 }
 
 fn note_line(note: UsedNote) -> Text {
-  var working = List<Text>()
-  if note.tally is some(tally) { working.push("count {tally.count}, amount {tally.amount}") }
-  if note.before != note.after { working.push("{note.before} becomes {note.after}") }
-  ending = if working.is_empty() { "" } else { " ({working.join(", ")})" }
+  ending = match (note.tally, note.before == note.after) {
+    (none, true) => ""
+    (none, false) => " ({note.before} becomes {note.after})"
+    (some(tally), true) => " (count {tally.count}, amount {tally.amount})"
+    (some(tally), false) =>
+      " (count {tally.count}, amount {tally.amount}, {note.before} becomes {note.after})"
+  }
+
   "note {note.mark}: {note.text}{ending}"
 }
