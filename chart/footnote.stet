@@ -29,8 +29,14 @@ pub data Footnote {
 }
 
 // A footnote that applied, with the figure that it was given and the one that it left. Only a note
-// with a counted amount has a tally.
-pub data UsedNote { mark: Text, text: Text, before: Figure, after: Figure, tally: Tally? = none }
+// with a counted amount has a tally, which is kept behind a pointer so that other notes stay small.
+pub data UsedNote {
+  mark: Text,
+  text: Text,
+  before: Figure,
+  after: Figure,
+  tally: Frozen<Tally>? = none,
+}
 
 // A Counter is kept behind a pointer, or its size would slow the entering of every fixed note.
 pub type Change = fixed(Operation, Figure) | counted(Operation, Frozen<Counter>) | forbid | remark
@@ -115,12 +121,12 @@ internal fn Note.check_ruled_out(self, point: Point, headings: [Text]) fails Ref
 }
 
 fn Note.applied_to(self, before: Figure, point: Point, headings: [Text]) -> UsedNote fails Refusal {
-  var tally: Tally? = none
+  var tally: Frozen<Tally>? = none
   after = match @change {
     :fixed(operation, amount) => operation.applied_to(before, amount)
     :counted(operation, counter) => {
       value = point.get(counter.name) else fail :missing_fact(counter.name, @mark)
-      counted = counter.tally(value)
+      counted = Frozen.of(counter.tally(value))
       tally = counted
       operation.applied_to(before, counted.amount)
     }

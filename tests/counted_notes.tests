@@ -7,8 +7,8 @@ fn note(mark: Str, operation: Operation, amount: CountedAmount) -> Footnote {
   Footnote { mark, text: "see terms", effect: :counted(operation, amount) }
 }
 
-fn tally(count: Str, amount: Str) -> Tally {
-  Tally { count: figure(count), amount: figure(amount) }
+fn tally(count: Str, amount: Str) -> Frozen<Tally> {
+  Frozen.of(Tally { count: figure(count), amount: figure(amount) })
 }
 
 // Returns the reading or the refusal, as it's printed.

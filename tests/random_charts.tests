@@ -155,8 +155,10 @@ fn Sample.headings_for(self, headings: [Int]) -> List<Text> {
 
 fn note_for(step: Step) -> UsedNote {
   (before, after) = (figure_for(step.before), figure_for(step.after))
-  tally =
-    step.metered.map(own => Tally { count: figure_for(own.count), amount: figure_for(own.amount) })
+  tally = step.metered.map(own => {
+    Frozen.of(Tally { count: figure_for(own.count), amount: figure_for(own.amount) })
+  })
+
   UsedNote { mark: step.mark, text: step.text, before, after, tally }
 }
 
