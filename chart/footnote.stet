@@ -51,24 +51,29 @@ pub fn Note.new(footnote: Footnote, inputs: Map<Text, Input>) -> Note fails Mist
 
   claim if fails mistake { mistake is not :never_applies(_) }
 
-  change: Change = match footnote.effect {
-    :add(text) => :fixed(:add, entered_number(text))
-    :multiply(text) => :fixed(:multiply, entered_number(text))
-    :replace(text) => :fixed(:replace, entered_number(text))
-    :raise_to(text) => :fixed(:raise_to, entered_number(text))
-    :cap_at(text) => :fixed(:cap_at, entered_number(text))
-    :counted(operation, amount) =>
-      :counted(operation, Frozen.of(Counter(amount, footnote.mark, inputs)))
-    :forbid => :forbid
-    :remark => :remark
-  }
-
+  change = Change(footnote.effect, footnote.mark, inputs)
   trigger = Trigger {
     all: footnote.when.map(condition => Check(condition, inputs)),
     any: footnote.when_any.map(condition => Check(condition, inputs)),
   }
 
   Note { mark: footnote.mark, text: footnote.text, change, trigger }
+}
+
+fn Change.new(effect: Effect, mark: Str, inputs: Map<Text, Input>) -> Change fails Mistake {
+  claim if succeeds { result.is_entered_as(effect, inputs) }
+  claim if fails mistake { mistake is not :never_applies(_) }
+
+  match effect {
+    :add(text) => :fixed(:add, entered_number(text))
+    :multiply(text) => :fixed(:multiply, entered_number(text))
+    :replace(text) => :fixed(:replace, entered_number(text))
+    :raise_to(text) => :fixed(:raise_to, entered_number(text))
+    :cap_at(text) => :fixed(:cap_at, entered_number(text))
+    :counted(operation, amount) => :counted(operation, Frozen.of(Counter(amount, mark, inputs)))
+    :forbid => :forbid
+    :remark => :remark
+  }
 }
 
 // Applies the notes in order, and returns the figure with those that applied. `headings` names the
@@ -82,6 +87,15 @@ pub fn apply_notes(
   claim succeeds == every note in notes { note.lets_through(point) }
   claim if succeeds {
     is_working(result.1, applying(notes, point), point, start, result.0)
+  }
+
+  // No figure is given without a note that applies, for want of what it counts.
+  claim every note in notes {
+    if note.trigger.is_met(point)
+        and note.change is :counted(_, counter)
+        and not point.has(counter.name) {
+      fails
+    }
   }
 
   claim if fails refusal {
