@@ -55,7 +55,7 @@ A call that's given something miscopied fails with a `Mistake`, and changes noth
 | `Axis.numbered(name, policy, headings)` | An axis that's `:exact`, `:next_higher`, `:next_lower` or `:interpolated` (in a straight line). Its headings may rise or fall. |
 | `Axis.labeled(name, labels)` | An exact axis of words. |
 | `axis.allow_above(how, up_to)`, `axis.allow_below(how, down_to)` | Returns the axis with that end open. `how` is `:end_heading`, or `:extrapolated` if it interpolates. The limit is optional. |
-| `Fact.number(name)`, `Fact.choice(name, labels)` | Something besides the axes that a footnote asks about. |
+| `Fact.number(name)`, `Fact.choice(name, labels)` | Something besides the axes that a footnote asks about or counts. |
 | `Draft(axes, facts)` | Starts a chart. The facts are optional. |
 | `draft.row(headings, cells)` | The cells along the last axis. `"-"` is a blank, and `"_"` leaves a cell for another call. |
 | `draft.cell(headings, cell)` | One cell. |
@@ -67,17 +67,79 @@ A call that's given something miscopied fails with a `Mistake`, and changes noth
 
 Both ends of an axis refuse until you open them. For rates "up to 1 kg" and "up to 5 kg", write `Axis.numbered("kg", :next_higher, ["1", "5"]).allow_below(:end_heading, "0")`.
 
-A footnote's `effect` is `:add(n)`, `:multiply(n)`, `:replace(n)`, `:raise_to(n)`, `:cap_at(n)`, `:forbid` or `:remark`. It applies if all of `when` hold, and one of `when_any` too if that's given. A condition names an axis or a fact, as in `:above("wind", "10")`. The others are `:at_least`, `:below`, `:at_most`, `:equals`, `:other_than` and `:one_of(name, values)`. Notes apply in the order that you entered them.
+A footnote's `effect` is `:add(n)`, `:multiply(n)`, `:replace(n)`, `:raise_to(n)`, `:cap_at(n)`, `:counted(operation, amount)` (below), `:forbid` or `:remark`. It applies if all of `when` hold, and one of `when_any` too if that's given. A condition names an axis or a fact, as in `:above("wind", "10")`. The others are `:at_least`, `:below`, `:at_most`, `:equals`, `:other_than` and `:one_of(name, values)`. Notes apply in the order that you entered them.
 
 A note is a mistake if no values meet its conditions, as when "below 0 or above 40" is entered under `when` in place of `when_any`. One impossible choice in `when_any` is fine if another is possible. This goes by the conditions alone: a numbered axis or fact may be any number, a labeled axis or a choice may be any of its labels, and where the note is marked doesn't count. So "radius above 100" is accepted even if that axis stops at 6.
 
 Conditions are about the point that you ask for. But interpolation also won't draw on a cell that a footnote forbids at that cell's own heading: if "not over 20" is marked on the cells under 16 and 24, then 18 is refused. To forbid just the points that meet its conditions, make it a general note.
 
+### Counted amounts
+For an amount that depends on the point, use the effect `:counted(operation, amount)`. The operation is `:add`, `:multiply`, `:replace`, `:raise_to` or `:cap_at`, and the amount is a `CountedAmount`, which you import with the other names. Each of these notes is for a chart that has the name that it counts:
+
+```stet
+parcels.footnote([:heading("zone", "A")], Footnote {
+  mark: "a",
+  text: "Add 1.20 for each kg or part over 30.",
+  effect: :counted(:add, CountedAmount {
+    start: "0",
+    rate: "1.20",
+    counting: "kg",
+    threshold: :over("30"),
+    step: "1",
+    part: :whole_step,
+  }),
+})
+
+generators.general_note(Footnote {
+  mark: "1",
+  text: "Derate 1% per 100 m above 1000 m.",
+  effect: :counted(:multiply, CountedAmount {
+    start: "1",
+    rate: "-0.01",
+    counting: "altitude",
+    threshold: :over("1000"),
+    step: "100",
+    part: :in_proportion,
+  }),
+})
+
+freight.general_note(Footnote {
+  mark: "1",
+  text: "Rates are per 100 lb.",
+  effect: :counted(:multiply, CountedAmount {
+    start: "0",
+    rate: "1",
+    counting: "lb",
+    threshold: :over("0"),
+    step: "100",
+    part: :in_proportion,
+  }),
+})
+```
+At 42.3 kg in zone A, the first reads:
+```text
+39.6
+  [30, A] is 24
+    note a: Add 1.20 for each kg or part over 30. (count 13, amount 15.6, 24 becomes 39.6)
+```
+
+| Field | What it is |
+|-|-|
+| `start`, `rate` | The amount is start + rate × count, and never compounds. Either may be zero or negative. |
+| `counting` | A numbered axis or a number fact. The value is the one in your point, never the heading that it's taken to. |
+| `threshold` | `:over(n)` or `:under(n)`. The count is 0 at the threshold and on its other side. |
+| `step` | The count is the distance past the threshold divided by this, which has to be above 0. |
+| `part` | What part of a step is worth: `:whole_step`, `:nothing` or `:in_proportion`. |
+| `end` | Where counting stops, as in `end: "50"` for "over 30 and up to 50". It has to be past the threshold, and is the only field that's optional. |
+
+The threshold and the end aren't conditions, so a note whose conditions hold is applied and listed even with a count of 0, when its amount is its start. It then needs the fact that it counts. Counting doesn't open an axis's end.
+
 ## Reading it
-`chart.read(point)` takes pairs of a name and a value. It needs every axis, and any fact that decides a note on this reading. It fails with a `Refusal`, which you can print or match (chart/problems.stet lists the cases), or returns a `Reading`:
+`chart.read(point)` takes pairs of a name and a value. It needs every axis, and any fact that decides a note on this reading or is counted by one that applies. It fails with a `Refusal`, which you can print or match (chart/problems.stet lists the cases), or returns a `Reading`:
 - `figure` is an exact fraction, which prints as `2.125` or `7/3`. Round it by `to_fixed(2, :floor)` or `to_decimal<Usd>(:half_up)`, or use `to_float()`. It also has `add`, `sub`, `mul`, `div` and `compare`.
 - `cells` has each cell that was used, with its `headings`, `merged` block, `printed` figure, `notes`, resulting `figure` and `weight`.
 - `notes` has each general note that applied, with its `mark`, `text`, and the figure `before` and `after`.
+- A counted note, here or on a cell, also has a `tally` with its exact `count` and `amount`, as in `note.tally?.count`. Any other note's `tally` is none.
 
 ## What's proved
 The proofs take the number or label that a text is read as for granted, since that reading is only tested, apart from the first rule below. From there they hold for every chart and point.
@@ -87,6 +149,7 @@ Entering a chart:
 - An axis keeps its headings, their printed order, and each limit exactly. Each heading, whether it's a number or a label, stands for the value that its text has in a point. An axis starts with both ends closed, and opening one leaves the other alone.
 - `cell`, `row`, `merge` and `blank` enter what you gave at just the cells that you named. A merged cell keeps its block, and a figure from `cell` or `row` has none. No call overwrites a cell, and a call that fails changes nothing.
 - A note keeps its mark, text, effect and every condition, goes after the earlier notes, and is marked on just the places that you named.
+- A counted amount keeps its operation and every field. One that's accepted counts a number, has a step above 0, and has any end past its threshold.
 - Some values meet the conditions of every note that's accepted, and none meet those of a note that's refused as one that can never apply.
 - `Chart(draft)` succeeds exactly when no cell is left out.
 
@@ -97,7 +160,10 @@ Reading it:
 - Each cell's weight is the product of its straight-line shares on each axis, and the weights add up to 1. Before the general notes, the figure is exactly the sum of each cell's figure times its weight.
 - Unless an axis extrapolates, that sum is never above the largest of those figures or below the smallest.
 - The notes on each used cell, and the general notes, apply in order exactly when their conditions hold, and are listed with their own marks and texts. If a missing fact leaves one in doubt, there's no answer.
-- A point is refused only if it's badly given, or an axis, a blank or a note stops it. In those last three cases the refusal names one that really does. A fact that it asks for is missing, and is in a condition that's still open.
+- A counted note that applies is listed with the count of your point's own value, and with an amount that's exactly its start plus its rate times that count. That amount acts as a fixed one would. No other note has a count.
+- A count is never negative, and never falls as the value goes further past the threshold. A distance that's a whole number of steps counts as just that number, however parts are treated.
+- If a note applies and your point lacks what it counts, there's no answer.
+- A point is refused only if it's badly given, or an axis, a blank or a note stops it. In those last three cases the refusal names one that really does. A fact that it asks for is missing, and is in a condition that's still open or is counted by a note that applies.
 - Adding, subtracting, multiplying, dividing and comparing figures is exact.
 
 These are about calls that return or fail. No index in this package's own code can be out of range, but it isn't proved that a call never panics: that leaves its calls of `panic`, the libraries that it uses, and running out of memory. That reducing a fraction leaves no remainder is checked on every call.
@@ -111,4 +177,4 @@ This package's own `stet prove` makes these proofs, and `stet add` doesn't repea
 - Which refusal a badly given point gets, and which comes first if several apply.
 - The order of a reading's cells, and all printed text.
 
-Besides examples, the tests compare random charts with a separate plain reader, on whole readings and refusals. Those charts have up to four axes, fractions, labels, three facts and every kind of condition, and are entered by every call. The plain reader also says which of their notes can never apply, by trying values. Another test enters cells with overlaps and gaps, and compares the draft with a plain Map.
+Besides examples, the tests compare random charts with a separate plain reader, on whole readings and refusals. Those charts have up to four axes, fractions, labels, three facts, every kind of condition, and fixed and counted amounts, and are entered by every call. The plain reader also says which of their notes can never apply, by trying values. Another test enters cells with overlaps and gaps, and compares the draft with a plain Map.
