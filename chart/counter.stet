@@ -5,7 +5,7 @@ import ./figure { Figure }
 import ./input { Input }
 import ./problems { Mistake, entered_number }
 import ./ratio { Ratio, equals_chain, exact, same_product, same_quotient, same_sum, whole }
-import ./ratio { same_order, same_sign }
+import ./ratio { same_order }
 
 // Where counting begins, and which way it goes from there.
 pub type Threshold = over(Text) | under(Text)
@@ -185,8 +185,6 @@ internal spec fn Counter.is_entered_as(
 pub proof fn Counter.never_counts_below_zero(self, value: Figure, tally: Tally) {
   require @gives(tally, value)
   claim tally.count.top() >= 0
-
-  same_sign(exact(tally.count), @count_of(value))
 }
 
 pub proof fn Counter.never_falls(self, nearer: Figure, near: Tally, further: Figure, far: Tally) {

@@ -8,9 +8,7 @@ proof fn Counter.counts_from(self, value: Figure, distance: Figure, steps: Figur
   claim exact(count).equals(@count_of(value))
 
   same_quotient(exact(distance), exact(@step), @distance_of(value), exact(@step))
-  equals_chain(exact(steps), exact(distance).over(exact(@step)), @steps_of(value))
   @part.same_worth(exact(steps), @steps_of(value))
-  equals_chain(exact(count), @part.worth_of(exact(steps)), @count_of(value))
 }
 
 proof fn PartStep.same_worth(self, a: Ratio, b: Ratio) {
