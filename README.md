@@ -139,7 +139,7 @@ The threshold and the end aren't conditions, so a note whose conditions hold is 
 - `figure` is an exact fraction, which prints as `2.125` or `7/3`. Round it by `to_fixed(2, :floor)` or `to_decimal<Usd>(:half_up)`, or use `to_float()`. It also has `add`, `sub`, `mul`, `div` and `compare`.
 - `cells` has each cell that was used, with its `headings`, `merged` block, `printed` figure, `notes`, resulting `figure` and `weight`.
 - `notes` has each general note that applied, with its `mark`, `text`, and the figure `before` and `after`.
-- A counted note, here or on a cell, also has a `tally` with its exact `count` and `amount`, as in `note.tally?.count`. Any other note's `tally` is none.
+- A counted note, here or on a cell, also has a `tally` with its exact `count` and `amount`, as in `note.tally?.count`. It's a `Frozen<Tally>?`, and is none for any other note.
 
 ## What's proved
 The proofs take the number or label that a text is read as for granted, since that reading is only tested, apart from the first rule below. From there they hold for every chart and point.
