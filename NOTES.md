@@ -1,13 +1,13 @@
 # Notes
 
 ## Open questions about the spec
-None.
+- Should a tolerance reach past an end that's closed, or past an open end's limit? The ticket on tolerances reads a near miss "on either side" of a heading, but doesn't name rule 3, so that rule is kept. With the lowest heading 305 and a tolerance of 0.5, 304.8 (12 inches) is refused until that end is opened, as by `allow_below(:end_heading, "304.5")`.
 
 ## Rules that must always hold
 1. A point on the headings gives me that cell exactly, unless a footnote applies.
 2. No figure that I get draws on a blank or forbidden cell.
 3. A value beyond an axis's headings is refused, unless I allowed it for that end of that axis.
-4. A value between headings is treated as its own axis says, and nothing is ever rounded, apart from a part of a step that I said to count as a whole step or as nothing.
+4. A value between headings is treated as its own axis says, and nothing is ever rounded, apart from a value that's within the tolerance that I gave its axis, and a part of a step that I said to count as a whole step or as nothing.
 5. A footnote applies exactly when its conditions hold. If my point doesn't say whether they do, I'm refused, and never given the figure without it.
 6. An answer lists the cells and notes that it used, and they add up to its figure. A refusal names what stopped it.
 7. I can't read from a chart in which I left a cell out or entered one twice.
@@ -16,12 +16,15 @@ None.
 10. A counted amount is exactly its start plus its rate times the count of my own value, and the reading shows both count and amount.
 11. A count is never negative, and never falls as the value goes further past the threshold. A whole number of steps counts as just that number, however parts are treated.
 12. If a note applies and my point lacks what it counts, I'm refused, and never given a figure without it.
+13. A tolerance never takes my value to a heading that's further from it than that tolerance.
+14. A value that's on a heading, or isn't within the tolerance of any, is read just as it would be with no tolerance.
 
 ## Other rules
 - A value before the first heading counts as "beyond the last heading" too. Both ends refuse until they're opened, each by itself, even under the lowest heading of a next-higher axis.
 - A blank and a forbidden cell are the same thing, and no footnote can fill one. Enter "not permitted unless…" as a figure with a footnote that forbids it.
 - A note on a cell or a heading changes the cell before interpolation, and a general note changes the figure after. Either way its conditions are about the point that was asked for, so "add 1 when span is 24" does nothing at 23.9. To change a cell wherever it's used, mark it and leave out that condition.
 - A marked note forbids a cell if it forbids either the point or the cell's own headings on the interpolated axes. So "not over 20" on the cells for 16 and 24 refuses 18. A general note forbids only points. So does a condition on a next-higher or next-lower axis, where "not over 20 kg" still lets 10 kg use the cell for 30.
+- That goes for a near miss too. If "not at 406" is marked on the cell for 406, an interpolated axis refuses 406.4, while any other axis, even an exact one, reads it at that cell.
 - If several footnotes apply, they all do, in the order that they were entered, so a replacement discards what came before it. The answer lists every one.
 - An exact axis refuses a value between the headings of a merged cell, though both have the same figure.
 - A note asks for a missing fact even if its conditions cover all of that fact's values.
@@ -29,6 +32,8 @@ None.
 - Headings that are repeated or out of order are a mistake, and aren't sorted. The first two set the direction, and the mistake names the first that doesn't follow it.
 - Numbers match by value, so 6 finds the heading 6.0. Names and labels match exactly, case included.
 - The limit of an open end is itself allowed. It can be the end heading, but not short of it.
+- An axis with one heading has no gap, so no tolerance is too large for it.
+- A labeled axis refuses any tolerance, even 0.
 - A mark on any part of a merged cell covers all of it. A mark on a heading covers only the part under that heading.
 - A cell that one note marks in several ways is changed once.
 - Two notes can't share a mark. A cell has to be entered before it's marked, and can't be a blank.
