@@ -31,6 +31,7 @@ pub type Axis {
   is_descending: Bool,
   below: Opening? = none,
   above: Opening? = none,
+  tolerance: Figure,
 }
   claim @headings.size == @numbers.size and @numbers.size >= 1
   claim is_rising(@numbers)
@@ -87,7 +88,7 @@ fn axis_of(take input: Input, policy: Policy, printed: [Str], is_descending: Boo
     numbers.reverse()
   }
 
-  Axis { input, policy, headings, numbers, is_descending }
+  Axis { input, policy, headings, numbers, is_descending, tolerance: Figure.of(0) }
 }
 
 // Returns an axis that accepts values below its lowest heading, as far as `down_to` if that's
@@ -124,6 +125,21 @@ fn Axis.opening(self, beyond: Beyond, limit: Text?) -> Opening fails Mistake {
   }
 
   Opening { beyond, limit: if limit is some(text) { entered_number(text) } else { none } }
+}
+
+// Returns an axis that reads a value at a heading alone if it's no further from it than
+// `tolerance`, whatever the policy. This replaces any earlier tolerance, and opens neither end.
+pub fn Axis.with_tolerance(self, tolerance: Str) -> Axis fails Mistake {
+  if not @input.is_number() { fail :not_numbered(@input.name) }
+  distance = entered_number(tolerance)
+  if distance.compare(Figure.of(0)) < 0 { fail :tolerance_below_zero(@input.name) }
+  twice = distance.add(distance)
+  for lower in 0..@numbers.size - 1 {
+    gap = @numbers[lower + 1].sub(@numbers[lower])
+    if twice.compare(gap) >= 0 { fail :tolerance_too_large(@input.name) }
+  }
+
+  Axis { ..self, tolerance: distance }
 }
 
 fn Axis.lowest(self) -> Figure { @numbers[0] }

@@ -10,6 +10,8 @@ pub type Mistake =
   | not_numbered(name: Text)
   | cannot_extrapolate(axis: Text)
   | limit_inside_headings(axis: Text, limit: Figure)
+  | tolerance_below_zero(axis: Text)
+  | tolerance_too_large(axis: Text)
   | no_axes
   | repeated_name(name: Text)
   | unknown_heading(axis: Text, heading: Text)
@@ -37,6 +39,9 @@ pub Mistake is Shown {
       :not_numbered(name) => "{name} has labels, so nothing is above or below them"
       :cannot_extrapolate(axis) => "to extrapolate, {axis} has to interpolate between two headings"
       :limit_inside_headings(axis, limit) => "the limit {limit} is short of the end of {axis}"
+      :tolerance_below_zero(axis) => "the tolerance of {axis} can't be below 0"
+      :tolerance_too_large(axis) =>
+        "the tolerance of {axis} has to be less than half of its smallest gap"
       :no_axes => "a chart needs at least one axis"
       :repeated_name(name) => "the name {name} is used twice"
       :unknown_heading(axis, heading) => "{axis} has no heading \"{heading}\""
