@@ -202,6 +202,8 @@ internal fn Axis.locate(self, value: Figure) -> Stop fails Refusal {
   if at == @numbers.size { return @locate_above(value) }
   if @numbers[at].compare(value) == 0 { return :on(at) }
   if at == 0 { return @locate_below(value) }
+  if @is_near(at - 1, value) { return :on(at - 1) }
+  if @is_near(at, value) { return :on(at) }
   match @policy {
     :exact => fail :between_headings(@input.name, value, @numbers[at - 1], @numbers[at])
     :next_lower => :on(at - 1)
@@ -218,6 +220,7 @@ fn Axis.locate_below(self, value: Figure) -> Stop fails Refusal {
 
   match opening.beyond {
     :end_heading => :on(0)
+    :extrapolated if @is_near(0, value) => :on(0)
     :extrapolated => @along(0, value)
   }
 }
@@ -230,8 +233,18 @@ fn Axis.locate_above(self, value: Figure) -> Stop fails Refusal {
 
   match opening.beyond {
     :end_heading => :on(@numbers.size - 1)
+    :extrapolated if @is_near(@numbers.size - 1, value) => :on(@numbers.size - 1)
     :extrapolated => @along(@numbers.size - 2, value)
   }
+}
+
+// Whether a value that isn't on the heading is within the tolerance of it.
+fn Axis.is_near(self, heading: Size, value: Figure) -> Bool {
+  // Most axes have no tolerance, and are spared the arithmetic.
+  if @tolerance.numerator.is_zero() { return false }
+  number = @numbers[heading]
+  distance = if value.compare(number) < 0 { number.sub(value) } else { value.sub(number) }
+  distance.compare(@tolerance) <= 0
 }
 
 fn Axis.along(self, lower: Size, value: Figure) -> Stop {
