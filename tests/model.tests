@@ -21,7 +21,14 @@ fn Fraction.times(self, top: Int, bottom: Int) -> Fraction {
 pub data End { beyond: Beyond, limit: Int? }
 
 // The headings are in printed order.
-pub data Ruler { name: Text, policy: Policy, headings: List<Int>, below: End?, above: End? }
+pub data Ruler {
+  name: Text,
+  policy: Policy,
+  headings: List<Int>,
+  below: End?,
+  above: End?,
+  tolerance: Fraction? = none,
+}
 
 // A cell or a merged cell, with the headings that it covers on each axis. A blank has no number.
 pub data Block { covers: List<List<Int>>, number: Fraction?, reason: Text, merged: List<Span>? }
@@ -81,7 +88,20 @@ pub fn Model.answer(self, point: Map<Text, Int>) -> Answer fails Refused {
 }
 
 // Returns the one heading that a value is read at, or the two that it's interpolated from.
+// A tolerance overrules the policy, but not an end.
 fn Ruler.pick(self, value: Int) -> List<Int> fails Refused {
+  near = @near_headings(value)
+  if near.is_empty() { return @pick_by_policy(value) }
+  _ = @pick_by_policy(value) catch :between(_, _, _) { return near }
+  near
+}
+
+pub fn Ruler.near_headings(self, value: Int) -> List<Int> {
+  tolerance = @tolerance else return []
+  @headings.filter(heading => (heading - value).abs() * tolerance.bottom <= tolerance.top)
+}
+
+fn Ruler.pick_by_policy(self, value: Int) -> List<Int> fails Refused {
   if @headings.has(value) { return [value] }
   lower = @headings.filter(heading => heading < value).sorted().reversed()
   higher = @headings.filter(heading => heading > value).sorted()

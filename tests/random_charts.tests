@@ -1,7 +1,7 @@
 // Enters random charts in both the package and the model, and compares what they answer.
 import random { Rng }
 import smallprint { Axis, Chart, Condition, Draft, Effect, Fact, Figure, Footnote, Place }
-import smallprint { CountedAmount, Operation, Reading, Refusal, Tally, UsedNote }
+import smallprint { CountedAmount, Operation, Policy, Reading, Refusal, Tally, UsedNote }
 import ./model { Comparison, Fraction, Meter, Refused, Rule, Ruler, Step }
 import ./random_models { Sample, facts, random_sample }
 import ./scales { Scale, Style, one_of, spelled }
@@ -12,8 +12,10 @@ fn number_for(edit rng: Rng, number: Fraction) -> Text {
 
 fn axis_for(edit rng: Rng, ruler: Ruler, scale: Scale) -> Axis {
   headings = ruler.headings.map(heading => scale.text(heading))
-  if scale is :labels(_) { return Axis.labeled(ruler.name, headings) }
+  :parts(parts) = scale else return Axis.labeled(ruler.name, headings)
   var axis = Axis.numbered(ruler.name, ruler.policy, headings)
+  is_tolerance_first = rng.below(2) == 0
+  if is_tolerance_first { give_tolerance(edit rng, edit axis, ruler, parts) }
   if ruler.below is some(end) {
     axis = axis.allow_below(end.beyond, end.limit.map(n => scale.random_text(edit rng, n)))
   }
@@ -22,7 +24,14 @@ fn axis_for(edit rng: Rng, ruler: Ruler, scale: Scale) -> Axis {
     axis = axis.allow_above(end.beyond, end.limit.map(n => scale.random_text(edit rng, n)))
   }
 
+  if not is_tolerance_first { give_tolerance(edit rng, edit axis, ruler, parts) }
   axis
+}
+
+fn give_tolerance(edit rng: Rng, edit axis: Axis, ruler: Ruler, parts: Int) {
+  tolerance = ruler.tolerance else return
+  in_units = Fraction { ..tolerance, bottom: tolerance.bottom * parts }
+  axis = axis.with_tolerance(number_for(edit rng, in_units))
 }
 
 fn fact_for(name: Str, scale: Scale) -> Fact {
@@ -274,4 +283,21 @@ test "the random charts reach four-way interpolation, stacked notes and counts" 
   expect counts.count(count => count == Figure.of(0)) > 100
   expect counts.count(count => count.compare(Figure.of(1)) > 0) > 100
   expect counts.count(count => "{count}".contains("/")) > 10
+}
+
+test "the random points are often near misses, under every policy and past the ends" {
+  var rng = random.new(0), inside = List<Policy>(), outside = 0
+  for _ in 0..2000 {
+    sample = random_sample(edit rng)
+    point = sample.random_point(edit rng)
+    for ruler in sample.model.rulers {
+      value = point[ruler.name]
+      if ruler.headings.has(value) or ruler.near_headings(value).is_empty() { continue }
+      lower = ruler.headings.count(heading => heading < value)
+      if 0 < lower < ruler.headings.size { inside.push(ruler.policy) } else { outside += 1 }
+    }
+  }
+
+  for policy in Policy.all { expect inside.count(other => other == policy) >= 5 }
+  expect outside > 50
 }

@@ -30,16 +30,19 @@ fn random_ruler(edit rng: Rng, name: Str, scale: Scale, policies: [Policy]) -> R
   }
 
   policy = one_of(edit rng, policies)
+
+  // A tolerance is a number of halves, and every gap is made wider than twice that.
+  halves: Int? = if rng.below(3) == 0 { rng.below(6) } else { none }
   var headings: List<Int> = [rng.below(4) - 3]
   for at in 0..one_of(edit rng, [0, 1, 1, 2, 2, 3, 4, 6]) {
-    headings.push(headings[at] + 1 + rng.below(4))
+    headings.push(headings[at] + (halves else 0) + 1 + rng.below(4))
   }
 
   can_extrapolate = policy == :interpolated and headings.size > 1
   below = random_end(edit rng, can_extrapolate, headings[0] - 1)
   above = random_end(edit rng, can_extrapolate, headings[headings.size - 1] + 1)
   if rng.below(2) == 0 { headings.reverse() }
-  Ruler { name, policy, headings, below, above }
+  Ruler { name, policy, headings, below, above, tolerance: halves.map(top => fraction(top, 2)) }
 }
 
 fn random_end(edit rng: Rng, can_extrapolate: Bool, limit: Int) -> End? {
@@ -167,7 +170,9 @@ fn doubled(comparison: Comparison) -> Comparison {
 pub fn Sample.random_point(self, edit rng: Rng) -> Map<Text, Int> {
   var point = Map.of(@model.rulers, ruler => {
     is_labeled = @scales[ruler.name] is :labels(_)
-    offset = if is_labeled { 0 } else { one_of(edit rng, [-2, -1, 0, 0, 1, 2]) }
+    var offsets: List<Int> = [-2, -1, 0, 0, 1, 2]
+    if ruler.tolerance is not none { offsets.extend([-3, 3]) }
+    offset = if is_labeled { 0 } else { one_of(edit rng, offsets) }
     (ruler.name, one_of(edit rng, ruler.headings) + offset)
   })
 
