@@ -31,7 +31,7 @@ pub type Axis {
   is_descending: Bool,
   below: Opening? = none,
   above: Opening? = none,
-  tolerance: Figure,
+  tolerance: Figure? = none,  // None reads as 0 does, without the arithmetic.
 }
   claim @headings.size == @numbers.size and @numbers.size >= 1
   claim is_rising(@numbers)
@@ -88,7 +88,7 @@ fn axis_of(take input: Input, policy: Policy, printed: [Str], is_descending: Boo
     numbers.reverse()
   }
 
-  Axis { input, policy, headings, numbers, is_descending, tolerance: Figure.of(0) }
+  Axis { input, policy, headings, numbers, is_descending }
 }
 
 // Returns an axis that accepts values below its lowest heading, as far as `down_to` if that's
@@ -202,8 +202,8 @@ internal fn Axis.locate(self, value: Figure) -> Stop fails Refusal {
   if at == @numbers.size { return @locate_above(value) }
   if @numbers[at].compare(value) == 0 { return :on(at) }
   if at == 0 { return @locate_below(value) }
-  if @is_near(at - 1, value) { return :on(at - 1) }
-  if @is_near(at, value) { return :on(at) }
+  if @tolerates(at - 1, value) { return :on(at - 1) }
+  if @tolerates(at, value) { return :on(at) }
   match @policy {
     :exact => fail :between_headings(@input.name, value, @numbers[at - 1], @numbers[at])
     :next_lower => :on(at - 1)
@@ -220,7 +220,7 @@ fn Axis.locate_below(self, value: Figure) -> Stop fails Refusal {
 
   match opening.beyond {
     :end_heading => :on(0)
-    :extrapolated if @is_near(0, value) => :on(0)
+    :extrapolated if @tolerates(0, value) => :on(0)
     :extrapolated => @along(0, value)
   }
 }
@@ -233,18 +233,18 @@ fn Axis.locate_above(self, value: Figure) -> Stop fails Refusal {
 
   match opening.beyond {
     :end_heading => :on(@numbers.size - 1)
-    :extrapolated if @is_near(@numbers.size - 1, value) => :on(@numbers.size - 1)
+    :extrapolated if @tolerates(@numbers.size - 1, value) => :on(@numbers.size - 1)
     :extrapolated => @along(@numbers.size - 2, value)
   }
 }
 
-// Whether a value that isn't on the heading is within the tolerance of it.
-fn Axis.is_near(self, heading: Size, value: Figure) -> Bool {
-  // Most axes have no tolerance, and are spared the arithmetic.
-  if @tolerance.numerator.is_zero() { return false }
-  number = @numbers[heading]
+fn Axis.tolerates(self, heading: Size, value: Figure) -> Bool {
+  @tolerance is some(tolerance) and is_no_further(value, @numbers[heading], tolerance)
+}
+
+fn is_no_further(value: Figure, number: Figure, tolerance: Figure) -> Bool {
   distance = if value.compare(number) < 0 { number.sub(value) } else { value.sub(number) }
-  distance.compare(@tolerance) <= 0
+  distance.compare(tolerance) <= 0
 }
 
 fn Axis.along(self, lower: Size, value: Figure) -> Stop {
