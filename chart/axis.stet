@@ -1,8 +1,10 @@
 // An axis of a chart, and the rule that takes a value to its headings.
+part proofs/axis
+
 import ./figure { Figure }
 import ./input { Input }
 import ./problems { Mistake, Refusal, entered_number }
-import ./ratio { Ratio, equals_chain, exact, same_quotient, whole }
+import ./ratio { Ratio, equals_chain, exact, same_order, same_quotient, whole }
 
 // What an axis does with a value between two headings. Higher and lower are about the numbers, and
 // not where they're printed.
@@ -40,9 +42,14 @@ pub type Axis {
     @policy == :interpolated and @numbers.size >= 2
   }
 
+  claim if @tolerance is some(tolerance) { @input.is_number() and suits(tolerance, @numbers) }
+
 // An axis whose headings are numbers, in rising or falling order.
 pub fn Axis.numbered(name: Str, policy: Policy, printed: [Str]) -> Axis fails Mistake {
-  claim if succeeds { result.policy == policy and result.is_closed() }
+  claim if succeeds {
+    result.policy == policy and result.is_closed() and result.tolerance is none
+  }
+
   claim if succeeds { result.input.name == name and result.is_printed_as(printed) }
   claim if succeeds {
     every at, heading in result.headings { Figure.read(heading) == result.numbers[at] }
@@ -55,7 +62,10 @@ pub fn Axis.numbered(name: Str, policy: Policy, printed: [Str]) -> Axis fails Mi
 
 // An axis whose headings are words. Nothing lies between them, so it's always exact.
 pub fn Axis.labeled(name: Str, labels: [Str]) -> Axis fails Mistake {
-  claim if succeeds { result.policy == :exact and result.is_closed() }
+  claim if succeeds {
+    result.policy == :exact and result.is_closed() and result.tolerance is none
+  }
+
   claim if succeeds { result.input.name == name and result.is_printed_as(labels) }
 
   axis_of(Input.choice(name, labels), :exact, labels, false)
@@ -130,12 +140,23 @@ fn Axis.opening(self, beyond: Beyond, limit: Text?) -> Opening fails Mistake {
 // Returns an axis that reads a value at a heading alone if it's no further from it than
 // `tolerance`, whatever the policy. This replaces any earlier tolerance, and opens neither end.
 pub fn Axis.with_tolerance(self, tolerance: Str) -> Axis fails Mistake {
+  claim if succeeds {
+    identical(result, Axis { ..self, tolerance: result.tolerance })
+  }
+
+  claim if succeeds { result.tolerance == Figure.read(tolerance) }
+  claim succeeds
+    == (@input.is_number() and Figure.read(tolerance) is some(given) and suits(given, @numbers))
+
   if not @input.is_number() { fail :not_numbered(@input.name) }
   distance = entered_number(tolerance)
   if distance.compare(Figure.of(0)) < 0 { fail :tolerance_below_zero(@input.name) }
   twice = distance.add(distance)
   for lower in 0..@numbers.size - 1 {
+    invariant every at in 0..lower { is_under_half(distance, @numbers[at], @numbers[at + 1]) }
+
     gap = @numbers[lower + 1].sub(@numbers[lower])
+    proof doubling_decides(distance, twice, @numbers[lower], @numbers[lower + 1], gap)
     if twice.compare(gap) >= 0 { fail :tolerance_too_large(@input.name) }
   }
 
@@ -173,9 +194,16 @@ internal fn Axis.locate(self, value: Figure) -> Stop fails Refusal {
     if number.equals(value) { succeeds and result is :on(heading) and heading == at }
   }
 
-  // A value between two headings goes where the policy says.
+  // So does one that's within the tolerance of a heading, unless an end stops it.
+  claim every at in 0..@numbers.size {
+    if @is_near(at, value) and @reaches(value) {
+      succeeds and result is :on(heading) and heading == at
+    }
+  }
+
+  // Any other value between two headings goes where the policy says.
   claim every at in 0..@numbers.size - 1 {
-    if @is_in_gap(at, value) {
+    if @is_in_gap(at, value) and not @is_near_any(value) {
       match @policy {
         :exact => fails
         :next_lower => succeeds and result is :on(heading) and heading == at
@@ -198,6 +226,7 @@ internal fn Axis.locate(self, value: Figure) -> Stop fails Refusal {
   claim if succeeds { @weighs_as(result, value) }
   claim if fails refusal { @explains(refusal, value) }
 
+  proof @is_near_only_a_neighbor(value)
   at = count_below(@numbers, value)
   if at == @numbers.size { return @locate_above(value) }
   if @numbers[at].compare(value) == 0 { return :on(at) }
@@ -239,11 +268,21 @@ fn Axis.locate_above(self, value: Figure) -> Stop fails Refusal {
 }
 
 fn Axis.tolerates(self, heading: Size, value: Figure) -> Bool {
+  proved require heading < @numbers.size
+
   @tolerance is some(tolerance) and is_no_further(value, @numbers[heading], tolerance)
 }
 
 fn is_no_further(value: Figure, number: Figure, tolerance: Figure) -> Bool {
+  claim result == is_close(value, number, tolerance)
+
   distance = if value.compare(number) < 0 { number.sub(value) } else { value.sub(number) }
+  proof compares_alike(
+    exact(distance),
+    exact(tolerance),
+    distance_between(value, number),
+    exact(tolerance),
+  )
   distance.compare(tolerance) <= 0
 }
 
@@ -335,7 +374,9 @@ internal spec fn Axis.reaches(self, value: Figure) -> Bool {
 
 internal spec fn Axis.accepts(self, value: Figure) -> Bool {
   @reaches(value)
-    and not (@policy == :exact and any at in 0..@numbers.size { @is_in_gap(at, value) })
+    and not (@policy == :exact
+      and not @is_near_any(value)
+      and any at in 0..@numbers.size { @is_in_gap(at, value) })
 }
 
 // The refusal names this axis and value, with the end or the two headings that stop it.
@@ -352,6 +393,7 @@ internal spec fn Axis.explains(self, refusal: Refusal, value: Figure) -> Bool {
     :between_headings(name, given, lower, higher) => name == @input.name
       and given == value
       and @policy == :exact
+      and not @is_near_any(value)
       and any at in 0..@numbers.size - 1 {
         @is_in_gap(at, value) and lower == @numbers[at] and higher == @numbers[at + 1]
       }
@@ -363,8 +405,19 @@ internal spec fn Axis.is_on(self, heading: Int, value: Figure) -> Bool {
   0 <= heading < @numbers.size and @numbers[heading].equals(value)
 }
 
+spec fn Axis.is_near(self, heading: Int, value: Figure) -> Bool {
+  0 <= heading < @numbers.size
+    and @tolerance is some(tolerance)
+    and is_close(value, @numbers[heading], tolerance)
+}
+
+spec fn Axis.is_near_any(self, value: Figure) -> Bool {
+  any heading in 0..@numbers.size { @is_near(heading, value) }
+}
+
 // Whether the axis lets a reading at `value` draw on the cells under a heading.
 internal spec fn Axis.may_use(self, heading: Int, value: Figure) -> Bool {
+  if @is_near_any(value) { return @is_near(heading, value) }
   last = @numbers.size - 1
   @is_on(heading, value)
     or (@is_in_gap(heading, value) and @policy is :next_lower | :interpolated)
@@ -392,6 +445,7 @@ internal proof fn Axis.weighs_at_least_zero(self, heading: Int, value: Figure) {
   require @may_use(heading, value), not @extrapolates_to(value)
   claim @weight_of(heading, value).top >= 0
 
+  @is_near_only_a_neighbor(value)
   prove every lower in 0..@numbers.size - 1 {
     if @may_use(lower, value) and @may_use(lower + 1, value) { @is_in_gap(lower, value) }
   }
@@ -446,6 +500,29 @@ spec fn is_as_asked(end: Opening?, beyond: Beyond, limit: Text?) -> Bool {
 
 spec fn extrapolates(end: Opening?) -> Bool {
   end is some(opening) and opening.beyond == :extrapolated
+}
+
+spec fn is_close(value: Figure, number: Figure, tolerance: Figure) -> Bool {
+  opaque
+
+  distance_between(value, number).is_within(exact(tolerance), 1)
+}
+
+spec fn distance_between(a: Figure, b: Figure) -> Ratio {
+  difference = exact(a).minus(exact(b))
+  Ratio { ..difference, top: difference.top.abs() }
+}
+
+// The tolerance is at least 0, and is less than half of every gap.
+spec fn suits(tolerance: Figure, numbers: [Figure]) -> Bool {
+  tolerance.top() >= 0
+    and every at in 0..numbers.size - 1 { is_under_half(tolerance, numbers[at], numbers[at + 1]) }
+}
+
+spec fn is_under_half(tolerance: Figure, low: Figure, high: Figure) -> Bool {
+  opaque
+
+  not exact(high).minus(exact(low)).is_within(whole(2).times(exact(tolerance)), 1)
 }
 
 spec fn is_rising(numbers: [Figure]) -> Bool {

@@ -1,0 +1,78 @@
+// Lemmas for the claims on a tolerance.
+part of axis
+
+// No other heading is between a value and one that it's near, or is near it too.
+proof fn Axis.is_near_only_a_neighbor(self, value: Figure) {
+  claim every at in 0..@numbers.size - 1 {
+    (if @is_near(at, value) {
+      value.is_below(@numbers[at + 1]) and not @is_near(at + 1, value)
+    })
+  }
+
+  claim every at in 1..@numbers.size {
+    if @is_near(at, value) { @numbers[at - 1].is_below(value) }
+  }
+
+  tolerance = @tolerance else return
+  prove every at in 0..@numbers.size - 1 {
+    (if @is_near(at, value) {
+      value.is_below(@numbers[at + 1]) and not @is_near(at + 1, value)
+    }) and (if @is_near(at + 1, value) { @numbers[at].is_below(value) })
+  } by {
+    stays_on_its_side(value, @numbers[at], @numbers[at + 1], tolerance)
+  }
+}
+
+proof fn stays_on_its_side(value: Figure, low: Figure, high: Figure, tolerance: Figure) {
+  require tolerance.top() >= 0, is_under_half(tolerance, low, high)
+  claim if is_close(value, low, tolerance) { value.is_below(high) }
+  claim if is_close(value, high, tolerance) { low.is_below(value) }
+  claim not (is_close(value, low, tolerance) and is_close(value, high, tolerance))
+
+  // Each comparison is scaled to the common denominator of all four figures.
+  (from_low, from_high) = (exact(value).minus(exact(low)), exact(value).minus(exact(high)))
+  room = exact(high).minus(exact(low)).minus(whole(2).times(exact(tolerance)))
+  over = from_low.minus(exact(tolerance))
+  under = exact(high).minus(exact(value)).minus(exact(tolerance))
+  prove room.top > 0 by { unfold is_under_half(tolerance, low, high) }
+  prove if is_close(value, low, tolerance) { over.top <= 0 } by {
+    unfold is_close(value, low, tolerance)
+  }
+
+  prove if is_close(value, high, tolerance) { under.top <= 0 } by {
+    unfold is_close(value, high, tolerance)
+  }
+
+  scaling_keeps_order(room.top, 0, value.bottom())
+  scaling_keeps_order(over.top, 0, high.bottom())
+  scaling_keeps_order(under.top, 0, low.bottom())
+  scaling_keeps_order(tolerance.top(), 0, value.bottom() * low.bottom() * high.bottom())
+  scaling_keeps_order(from_low.top, 0, high.bottom() * tolerance.bottom())
+  scaling_keeps_order(from_high.top, 0, low.bottom() * tolerance.bottom())
+}
+
+proof fn doubling_decides(
+  tolerance: Figure,
+  twice: Figure,
+  low: Figure,
+  high: Figure,
+  gap: Figure,
+) {
+  require twice.is_sum(tolerance, tolerance), exact(gap).equals(exact(high).minus(exact(low)))
+  claim twice.is_below(gap) == is_under_half(tolerance, low, high)
+
+  compares_alike(
+    exact(gap),
+    exact(twice),
+    exact(high).minus(exact(low)),
+    whole(2).times(exact(tolerance)),
+  )
+}
+
+proof fn compares_alike(a: Ratio, b: Ratio, x: Ratio, y: Ratio) {
+  require a.equals(x), b.equals(y)
+  claim a.is_within(b, 1) == x.is_within(y, 1)
+
+  if x.is_within(y, 1) { same_order(a, b, x, y, 1) }
+  if a.is_within(b, 1) { same_order(x, y, a, b, 1) }
+}
