@@ -226,6 +226,10 @@ internal fn Axis.locate(self, value: Figure) -> Stop fails Refusal {
   claim if succeeds { @weighs_as(result, value) }
   claim if fails refusal { @explains(refusal, value) }
 
+  // These leave just one way to write the answer.
+  claim if succeeds { @has_own_share(result, value) }
+  claim if fails refusal { @blames_right_end(refusal, value) }
+
   proof @is_near_only_a_neighbor(value)
   at = count_below(@numbers, value)
   if at == @numbers.size { return @locate_above(value) }
@@ -415,6 +419,10 @@ spec fn Axis.is_near_any(self, value: Figure) -> Bool {
   any heading in 0..@numbers.size { @is_near(heading, value) }
 }
 
+spec fn Axis.is_near_miss(self, value: Figure) -> Bool {
+  @is_near_any(value) and not any heading in 0..@numbers.size { @is_on(heading, value) }
+}
+
 // Whether the axis lets a reading at `value` draw on the cells under a heading.
 internal spec fn Axis.may_use(self, heading: Int, value: Figure) -> Bool {
   if @is_near_any(value) { return @is_near(heading, value) }
@@ -545,5 +553,49 @@ proof fn follows_all(numbers: [Figure], value: Figure) {
 
   claim if is_falling(numbers) and numbers.last() is some(last) and value.is_below(last) {
     every number in numbers { value.is_below(number) }
+  }
+}
+
+// These compare an axis with a `plain` one that has no tolerance. A chart uses the tolerance only
+// through `locate`.
+
+pub proof fn Axis.moves_no_further_than_its_tolerance(self, plain: Axis, value: Figure) {
+  require identical(plain, Axis { ..self, tolerance: none })
+  claim if @locate(value) returns own
+      and (plain.locate(value) fails _ or (plain.locate(value) returns other and other != own)) {
+    own is :on(heading)
+      and @numbers.get(heading) is some(number)
+      and @tolerance is some(tolerance)
+      and exact(number).minus(exact(value)).is_within(exact(tolerance), 1)
+      and exact(value).minus(exact(number)).is_within(exact(tolerance), 1)
+  }
+
+  if not @is_near_any(value) { @leaves_other_values_alone(plain, value) }
+  tolerance = @tolerance else return
+  prove every number in @numbers {
+    if is_close(value, number, tolerance) {
+      exact(number).minus(exact(value)).is_within(exact(tolerance), 1)
+        and exact(value).minus(exact(number)).is_within(exact(tolerance), 1)
+    }
+  } by {
+    unfold is_close(value, number, tolerance)
+  }
+}
+
+pub proof fn Axis.leaves_other_values_alone(self, plain: Axis, value: Figure) {
+  require identical(plain, Axis { ..self, tolerance: none })
+  require not @is_near_miss(value)
+  claim if @locate(value) returns own and plain.locate(value) returns other { own == other }
+  claim if @locate(value) fails own and plain.locate(value) fails other { own == other }
+  claim not (@locate(value) returns _ and plain.locate(value) fails _)
+  claim not (@locate(value) fails _ and plain.locate(value) returns _)
+
+  @allows_alike(plain, value)
+  if @locate(value) returns own and plain.locate(value) returns other {
+    @stops_alike(plain, value, own, other)
+  }
+
+  if @locate(value) fails own and plain.locate(value) fails other {
+    @refuses_alike(plain, value, own, other)
   }
 }

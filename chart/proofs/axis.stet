@@ -76,3 +76,70 @@ proof fn compares_alike(a: Ratio, b: Ratio, x: Ratio, y: Ratio) {
   if x.is_within(y, 1) { same_order(a, b, x, y, 1) }
   if a.is_within(b, 1) { same_order(x, y, a, b, 1) }
 }
+
+spec fn Axis.has_own_share(self, stop: Stop, value: Figure) -> Bool {
+  :between(lower, _) = stop else return true
+  lower + 1 < @numbers.size and stop == @along(lower, value)
+}
+
+spec fn Axis.blames_right_end(self, refusal: Refusal, value: Figure) -> Bool {
+  (refusal is :too_low(_, _, _)) == @is_under(value)
+    and (refusal is :too_high(_, _, _)) == @is_over(value)
+}
+
+proof fn Axis.allows_alike(self, plain: Axis, value: Figure) {
+  require identical(plain, Axis { ..self, tolerance: none }), not @is_near_miss(value)
+  claim @accepts(value) == plain.accepts(value)
+  claim every heading: Size { @may_use(heading, value) == plain.may_use(heading, value) }
+
+  @is_near_only_a_neighbor(value)
+  prove not plain.is_near_any(value)
+  prove every heading in 0..@numbers.size {
+    if @is_near(heading, value) { @is_on(heading, value) }
+  }
+
+  prove every on in 0..@numbers.size {
+    if @is_near(on, value) {
+      plain.accepts(value)
+        and every heading: Size { plain.may_use(heading, value) == (heading == on) }
+    }
+  } by {
+    plain.uses_only(on, value)
+  }
+}
+
+proof fn Axis.uses_only(self, on: Int, value: Figure) {
+  require @tolerance is none, @is_on(on, value)
+  claim @accepts(value)
+  claim every heading: Size { @may_use(heading, value) == (heading == on) }
+
+  prove every at in 0..on { @numbers[at].is_below(value) }
+  prove every at in on + 1..@numbers.size { value.is_below(@numbers[at]) }
+}
+
+proof fn Axis.stops_alike(self, plain: Axis, value: Figure, own: Stop, other: Stop) {
+  require identical(plain, Axis { ..self, tolerance: none })
+  require every heading: Size { own.draws_on(heading) == other.draws_on(heading) }
+  require @has_own_share(own, value), plain.has_own_share(other, value)
+  claim own == other
+
+  if own is :on(heading) { prove other.draws_on(heading) }
+  if other is :between(lower, _) { prove own.draws_on(lower) and own.draws_on(lower + 1) }
+  if own is :between(lower, _) {
+    prove other.draws_on(lower) and other.draws_on(lower + 1)
+    prove @along(lower, value) == plain.along(lower, value)
+  }
+}
+
+proof fn Axis.refuses_alike(self, plain: Axis, value: Figure, own: Refusal, other: Refusal) {
+  require identical(plain, Axis { ..self, tolerance: none })
+  require @explains(own, value), plain.explains(other, value)
+  require @blames_right_end(own, value), plain.blames_right_end(other, value)
+  claim own == other
+
+  prove every at in 0..@numbers.size {
+    every other_at in 0..@numbers.size {
+      if @is_in_gap(at, value) and plain.is_in_gap(other_at, value) { at == other_at }
+    }
+  }
+}
