@@ -74,7 +74,6 @@ proof fn compares_alike(a: Ratio, b: Ratio, x: Ratio, y: Ratio) {
   claim a.is_within(b, 1) == x.is_within(y, 1)
 
   if x.is_within(y, 1) { same_order(a, b, x, y, 1) }
-  if a.is_within(b, 1) { same_order(x, y, a, b, 1) }
 }
 
 spec fn Axis.has_own_share(self, stop: Stop, value: Figure) -> Bool {
@@ -93,7 +92,6 @@ proof fn Axis.allows_alike(self, plain: Axis, value: Figure) {
   claim every heading: Size { @may_use(heading, value) == plain.may_use(heading, value) }
 
   @is_near_only_a_neighbor(value)
-  prove not plain.is_near_any(value)
   prove every heading in 0..@numbers.size {
     if @is_near(heading, value) { @is_on(heading, value) }
   }
@@ -122,13 +120,6 @@ proof fn Axis.stops_alike(self, plain: Axis, value: Figure, own: Stop, other: St
   require every heading: Size { own.draws_on(heading) == other.draws_on(heading) }
   require @has_own_share(own, value), plain.has_own_share(other, value)
   claim own == other
-
-  if own is :on(heading) { prove other.draws_on(heading) }
-  if other is :between(lower, _) { prove own.draws_on(lower) and own.draws_on(lower + 1) }
-  if own is :between(lower, _) {
-    prove other.draws_on(lower) and other.draws_on(lower + 1)
-    prove @along(lower, value) == plain.along(lower, value)
-  }
 }
 
 proof fn Axis.refuses_alike(self, plain: Axis, value: Figure, own: Refusal, other: Refusal) {
