@@ -55,6 +55,7 @@ A call that's given something miscopied fails with a `Mistake`, and changes noth
 | `Axis.numbered(name, policy, headings)` | An axis that's `:exact`, `:next_higher`, `:next_lower` or `:interpolated` (in a straight line). Its headings may rise or fall. |
 | `Axis.labeled(name, labels)` | An exact axis of words. |
 | `axis.allow_above(how, up_to)`, `axis.allow_below(how, down_to)` | Returns the axis with that end open. `how` is `:end_heading`, or `:extrapolated` if it interpolates. The limit is optional. |
+| `axis.with_tolerance(tolerance)` | Returns a numbered axis that reads a near miss as its heading (below). |
 | `Fact.number(name)`, `Fact.choice(name, labels)` | Something besides the axes that a footnote asks about or counts. |
 | `Draft(axes, facts)` | Starts a chart. The facts are optional. |
 | `draft.row(headings, cells)` | The cells along the last axis. `"-"` is a blank, and `"_"` leaves a cell for another call. |
@@ -72,6 +73,25 @@ A footnote's `effect` is `:add(n)`, `:multiply(n)`, `:replace(n)`, `:raise_to(n)
 A note is a mistake if no values meet its conditions, as when "below 0 or above 40" is entered under `when` in place of `when_any`. One impossible choice in `when_any` is fine if another is possible. This goes by the conditions alone: a numbered axis or fact may be any number, a labeled axis or a choice may be any of its labels, and where the note is marked doesn't count. So "radius above 100" is accepted even if that axis stops at 6.
 
 Conditions are about the point that you ask for. But interpolation also won't draw on a cell that a footnote forbids at that cell's own heading: if "not over 20" is marked on the cells under 16 and 24, then 18 is refused. To forbid just the points that meet its conditions, make it a general note.
+
+### Tolerances
+Printed headings are often rounded. Joists at 16 inches are 406.4 mm apart, and the column says 406. To read one as the other, give the axis a tolerance, in its own units:
+
+```stet
+spacing = Axis.numbered("spacing", :next_higher, ["305", "406", "488", "610"])
+var draft = Draft([spacing.with_tolerance("0.5")])
+draft.row([], ["5.4", "4.9", "4.6", "4.2"])
+Console.print("{Chart(draft).read([("spacing", "406.4")])}")
+```
+```text
+4.9
+  [406] is 4.9
+```
+A value that's no further than the tolerance from a heading, on either side, is read at that heading alone, whatever the policy. Any other value is read as usual, so interpolation still measures from the headings themselves. A footnote's conditions and counts go by the value that you gave, so "above 406" applies at 406.4, and "equals 406" doesn't.
+
+An axis starts with a tolerance of 0, and giving another replaces it. It can't be below 0, and has to be less than half of the smallest gap between neighboring headings.
+
+A tolerance doesn't open an end, or stretch its limit. So this chart refuses 304.8 (12 inches) until you add `.allow_below(:end_heading, "304.5")`. Where an end is open that far, a near miss is read at the end heading, even if that end extrapolates.
 
 ### Counted amounts
 For an amount that depends on the point, use the effect `:counted(operation, amount)`. The operation is `:add`, `:multiply`, `:replace`, `:raise_to` or `:cap_at`, and the amount is a `CountedAmount`, which you import with the other names. Each of these notes is for a chart that has the name that it counts:
@@ -147,6 +167,7 @@ The proofs take the number or label that a text is read as for granted, since th
 Entering a chart:
 - A mixed number, here or in a point, is read as its whole part plus a fraction between 0 and 1, with its sign covering both, or else it's refused.
 - An axis keeps its headings, their printed order, and each limit exactly. Each heading, whether it's a number or a label, stands for the value that its text has in a point. An axis starts with both ends closed, and opening one leaves the other alone.
+- A tolerance is accepted exactly when the axis is numbered, and it's a number that's at least 0 and less than half of every gap. It's kept exactly, replaces any earlier one, and changes nothing else. An axis starts with none, and opening an end keeps it.
 - `cell`, `row`, `merge` and `blank` enter what you gave at just the cells that you named. A merged cell keeps its block, and a figure from `cell` or `row` has none. No call overwrites a cell, and a call that fails changes nothing.
 - A note keeps its mark, text, effect and every condition, goes after the earlier notes, and is marked on just the places that you named.
 - A counted amount keeps its operation and every field. One that's accepted counts a number, has a step above 0, and has any end past its threshold.
@@ -155,9 +176,12 @@ Entering a chart:
 
 Reading it:
 - A point on the headings gives that cell exactly, if the point rules out the notes on that cell and the general ones.
-- A value beyond either end of an axis is refused, unless that end was opened that far. An exact axis refuses a value between headings.
-- A reading lists every cell that the axes' policies call for, once, and no other. None is blank. None is forbidden by a note that's marked on it, either at your point or with the interpolated axes moved to that cell's headings.
-- Each cell's weight is the product of its straight-line shares on each axis, and the weights add up to 1. Before the general notes, the figure is exactly the sum of each cell's figure times its weight.
+- A value beyond either end of an axis is refused, unless that end was opened that far, whatever the tolerance. An exact axis refuses a value between headings, unless it's within the tolerance of one.
+- A value that's within the tolerance of a heading is read at that heading alone, unless an end refuses it.
+- A tolerance never takes a value to a heading that's further from it than that tolerance.
+- If a value is on a heading, or isn't within the tolerance of any, its axis gives it the same headings and shares, or the same refusal, as with no tolerance.
+- A reading lists every cell that the axes' policies and tolerances call for, once, and no other. None is blank. None is forbidden by a note that's marked on it, either at your point or with the interpolated axes moved to that cell's headings.
+- Each cell's weight is the product of its straight-line shares on each axis, where a heading that's read alone has a share of 1, and the weights add up to 1. Before the general notes, the figure is exactly the sum of each cell's figure times its weight.
 - Unless an axis extrapolates, that sum is never above the largest of those figures or below the smallest.
 - The notes on each used cell, and the general notes, apply in order exactly when their conditions hold, and are listed with their own marks and texts. If a missing fact leaves one in doubt, there's no answer.
 - A counted note that applies is listed with the count of your point's own value, and with an amount that's exactly its start plus its rate times that count. That amount acts as a fixed one would. No other note has a count.
@@ -177,4 +201,4 @@ This package's own `stet prove` makes these proofs, and `stet add` doesn't repea
 - Which refusal a badly given point gets, and which comes first if several apply.
 - The order of a reading's cells, and all printed text.
 
-Besides examples, the tests compare random charts with a separate plain reader, on whole readings and refusals. Those charts have up to four axes, fractions, labels, three facts, every kind of condition, and fixed and counted amounts, and are entered by every call. The plain reader also says which of their notes can never apply, by trying values. Another test enters cells with overlaps and gaps, and compares the draft with a plain Map.
+Besides examples, the tests compare random charts with a separate plain reader, on whole readings and refusals. Those charts have up to four axes, fractions, labels, tolerances, three facts, every kind of condition, and fixed and counted amounts, and are entered by every call. The plain reader also says which of their notes can never apply, by trying values. Another test enters cells with overlaps and gaps, and compares the draft with a plain Map.
