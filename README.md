@@ -162,35 +162,37 @@ The threshold and the end aren't conditions, so a note whose conditions hold is 
 - A counted note, here or on a cell, also has a `tally` with its exact `count` and `amount`, as in `note.tally?.count`. It's a `Frozen<Tally>?`, and is none for any other note.
 
 ## What's proved
-The proofs take the number or label that a text is read as for granted, since that reading is only tested, apart from the first rule below. From there they hold for every chart and point.
+These rules hold for every chart and point, once each text has been read as a number or a label. That step is only tested, apart from the first rule below.
 
 Entering a chart:
 - A mixed number, here or in a point, is read as its whole part plus a fraction between 0 and 1, with its sign covering both, or else it's refused.
-- An axis keeps its headings, their printed order, and each limit exactly. Each heading, whether it's a number or a label, stands for the value that its text has in a point. An axis starts with both ends closed, and opening one leaves the other alone.
-- A tolerance is accepted exactly when the axis is numbered, and it's a number that's at least 0 and less than half of every gap. It's kept exactly, replaces any earlier one, and changes nothing else. An axis starts with none, and opening an end keeps it.
+- An axis keeps its policy, its headings, their printed order, and each limit exactly. A heading's text means the same number or label when you give it in a point. An axis starts with both ends closed, and opening one leaves the other alone.
+- A numbered axis accepts any tolerance that's at least 0 and less than half of its smallest gap. Every other tolerance is refused. An accepted one is kept exactly, replaces any earlier one, and changes nothing else about the axis. An axis starts without one, and opening an end keeps it.
 - `cell`, `row`, `merge` and `blank` enter what you gave at just the cells that you named. A merged cell keeps its block, and a figure from `cell` or `row` has none. No call overwrites a cell, and a call that fails changes nothing.
 - A note keeps its mark, text, effect and every condition, goes after the earlier notes, and is marked on just the places that you named.
 - A counted amount keeps its operation and every field. One that's accepted counts a number, has a step above 0, and has any end past its threshold.
-- Some values meet the conditions of every note that's accepted, and none meet those of a note that's refused as one that can never apply.
+- If a note is accepted, some values meet its conditions. If it's refused as one that can never apply, none do. An accepted note may still never apply, if those values are off the chart or away from the cells that it's marked on.
 - `Chart(draft)` succeeds exactly when no cell is left out.
 
 Reading it:
-- A point on the headings gives that cell exactly, if the point rules out the notes on that cell and the general ones.
+- A point on the headings gives that cell exactly, if your point shows that no note applies.
 - A value beyond either end of an axis is refused, unless that end was opened that far, whatever the tolerance. An exact axis refuses a value between headings, unless it's within the tolerance of one.
 - A value that's within the tolerance of a heading is read at that heading alone, unless an end refuses it.
 - A tolerance never takes a value to a heading that's further from it than that tolerance.
 - If a value is on a heading, or isn't within the tolerance of any, its axis gives it the same headings and shares, or the same refusal, as with no tolerance.
-- A reading lists every cell that the axes' policies and tolerances call for, once, and no other. None is blank. None is forbidden by a note that's marked on it, either at your point or with the interpolated axes moved to that cell's headings.
-- Each cell's weight is the product of its straight-line shares on each axis, where a heading that's read alone has a share of 1, and the weights add up to 1. Before the general notes, the figure is exactly the sum of each cell's figure times its weight.
+- A reading lists every cell that the axes' policies and tolerances call for, once, and no other.
+- No cell in a reading is blank, or is forbidden at your point by a note that's marked on it. On interpolated axes, such a note doesn't forbid it at the cell's own headings either. Other axes go by your value alone, so with a tolerance of 0.5, an exact axis reads 406.4 from a cell that's marked "not at 406".
+- On each axis, a heading that's read alone has a share of 1, and two headings divide that share in a straight line. A cell's weight is the product of its headings' shares, and the weights add up to 1. Before the general notes, the figure is exactly the sum of each cell's figure times its weight.
 - Unless an axis extrapolates, that sum is never above the largest of those figures or below the smallest.
-- The notes on each used cell, and the general notes, apply in order exactly when their conditions hold, and are listed with their own marks and texts. If a missing fact leaves one in doubt, there's no answer.
+- The notes on each used cell, and the general notes, apply in order exactly when the values that you gave meet their conditions. Each changes the figure as its effect says, and is listed with its own mark and text. If a missing fact leaves one in doubt, there's no answer.
 - A counted note that applies is listed with the count of your point's own value, and with an amount that's exactly its start plus its rate times that count. That amount acts as a fixed one would. No other note has a count.
-- A count is never negative, and never falls as the value goes further past the threshold. A distance that's a whole number of steps counts as just that number, however parts are treated.
+- A count is never negative, and never falls as the value goes further past the threshold. A value that's a whole number of steps past the threshold counts as just that number, however parts are treated, unless it's past the `end` where counting stops.
 - If a note applies and your point lacks what it counts, there's no answer.
-- A point is refused only if it's badly given, or an axis, a blank or a note stops it. In those last three cases the refusal names one that really does. A fact that it asks for is missing, and is in a condition that's still open or is counted by a note that applies.
+- A point is badly given if it has an unknown or repeated name, or a value that its axis or fact can't have. Any other point is refused only if an axis, a blank or a note stops it, and the refusal names one that really does.
+- A refusal asks for a fact only if you left it out, and it's in the conditions of a note that's still in doubt, or is counted by a note that applies.
 - Adding, subtracting, multiplying, dividing and comparing figures is exact.
 
-These are about calls that return or fail. No index in this package's own code can be out of range, but it isn't proved that a call never panics: that leaves its calls of `panic`, the libraries that it uses, and running out of memory. That reducing a fraction leaves no remainder is checked on every call.
+It isn't proved that a call never panics, and these rules say nothing about one that does. No index in this package's own code can be out of range, so a panic could only come from its own calls of `panic`, the libraries that it uses, or running out of memory. That reducing a fraction leaves no remainder is checked on every call.
 
 This package's own `stet prove` makes these proofs, and `stet add` doesn't repeat them. The "unproved guards" that `stet add` counts are among those that proved.stet has proved.
 
