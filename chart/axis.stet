@@ -409,7 +409,7 @@ internal spec fn Axis.is_on(self, heading: Int, value: Figure) -> Bool {
   0 <= heading < @numbers.size and @numbers[heading].equals(value)
 }
 
-spec fn Axis.is_near(self, heading: Int, value: Figure) -> Bool {
+internal spec fn Axis.is_near(self, heading: Int, value: Figure) -> Bool {
   0 <= heading < @numbers.size
     and @tolerance is some(tolerance)
     and is_close(value, @numbers[heading], tolerance)

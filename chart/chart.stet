@@ -1,10 +1,10 @@
 // A finished chart, and how it's read.
-part proofs/chart
+part near_misses, proofs/chart
 
 import ./axis { Axis, Stop }
 import ./draft { Draft }
 import ./figure { Figure }
-import ./footnote { Note, UsedNote, apply_notes, applying, is_working }
+import ./footnote { Note, UsedNote, apply_notes, applying, cannot_forbid, is_working }
 import ./grid { Corner, Position, corners_around, is_around, weight_among, weights_of }
 import ./input { Point }
 import ./problems { Mistake, Refusal }
@@ -87,6 +87,9 @@ fn Chart.read_at(self, point: Point) -> Reading fails Refusal {
   claim if succeeds {
     every used in result.cells { @is_permitted_itself(point, used.position) }
   }
+
+  // Nor can a near miss get a figure that would be forbidden on its headings.
+  claim if succeeds { @is_permitted_if_aligned(point) }
 
   // Every cell that the axes allow is listed, once.
   claim every position: Position {

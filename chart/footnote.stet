@@ -170,6 +170,13 @@ pub spec fn Note.lets_through(self, point: Point) -> Bool {
     or (@trigger.is_met(point) and @change is not :forbid and @change.lacks(point) is none)
 }
 
+// The point rules out each of the notes that forbids.
+pub spec fn cannot_forbid(notes: [Frozen<Note>], point: Point) -> Bool {
+  every note in notes {
+    if note.change is :forbid { note.trigger.is_ruled_out(point) }
+  }
+}
+
 // The name that's counted, if the point has no value for it.
 spec fn Change.lacks(self, point: Point) -> Text? {
   if self is :counted(_, counter) and not point.has(counter.name) { counter.name } else { none }

@@ -81,6 +81,23 @@ pub type Refused =
   | forbidden(mark: Text, text: Text, headings: List<Int>)
 
 pub fn Model.answer(self, point: Map<Text, Int>) -> Answer fails Refused {
+  answer = @answer_as_given(point)
+  forbidding = Model { ..self, rules: @rules.filter(rule => rule.action == :forbid) }
+  _ = forbidding.answer_as_given(@aligned(point))
+  answer
+}
+
+// Puts all of a point's near misses on their headings.
+pub fn Model.aligned(self, point: Map<Text, Int>) -> Map<Text, Int> {
+  var aligned = copy point
+  for ruler in @rulers {
+    for heading in ruler.near_headings(point[ruler.name]) { aligned[ruler.name] = heading }
+  }
+
+  aligned
+}
+
+pub fn Model.answer_as_given(self, point: Map<Text, Int>) -> Answer fails Refused {
   picks = @rulers.map(ruler => ruler.pick(point[ruler.name]))
   answer = @answer_under([], picks, point)
   (figure, steps) = follow(@rules.filter(rule => rule.is_general()), answer.figure, point, [])

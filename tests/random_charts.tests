@@ -232,11 +232,15 @@ fn refusal_at(chart: Chart, pairs: [(Text, Text)]) -> Refusal {
   panic("{pairs} should be refused, but reads as {reading}")
 }
 
-// Returns the reading, or none if both refused for the same reason.
-fn Sample.compare_at_random(self, edit rng: Rng, chart: Chart) -> Reading? {
-  point = @random_point(edit rng)
+fn Sample.pairs_for(self, edit rng: Rng, point: Map<Text, Int>) -> List<(Text, Text)> {
   var pairs = point.map((name, value) => (name, @scales[name].random_text(edit rng, value)))
   rng.shuffle(edit pairs)
+  pairs
+}
+
+// Returns the reading, or none if both refused for the same reason.
+fn Sample.compare_at(self, edit rng: Rng, chart: Chart, point: Map<Text, Int>) -> Reading? {
+  pairs = @pairs_for(edit rng, point)
   answer = @model.answer(point) catch refused {
     allowed = @refusals_for(refused, point)
     expect allowed.has(refusal_at(chart, pairs))
@@ -257,6 +261,10 @@ fn Sample.compare_at_random(self, edit rng: Rng, chart: Chart) -> Reading? {
 
   expect_working_adds_up(reading)
   expect not reading.cells.any(cell => @is_forbidden(chart, pairs, cell.headings))
+  _ = chart.read(@pairs_for(edit rng, @model.aligned(point))) catch refusal {
+    expect refusal is not :forbidden(_, _, _)
+  }
+
   reading
 }
 
@@ -265,7 +273,8 @@ fn compare_chart(seed: u64) -> List<Reading> {
   var sample = random_sample(edit rng)
   chart = sample.chart(edit rng)
   sample.model.rules = sample.model.rules.filter(rule => sample.can_apply(rule))
-  List.filled_by(25, _ => sample.compare_at_random(edit rng, chart)).filter_map(reading => reading)
+  points = List.filled_by(25, _ => sample.random_point(edit rng))
+  points.filter_map(point => sample.compare_at(edit rng, chart, point))
 }
 
 test "a random chart reads as the model says" (seed: u64) { _ = compare_chart(seed) }
@@ -300,4 +309,23 @@ test "the random points are often near misses, under every policy and past the e
 
   for policy in Policy.all { expect inside.count(other => other == policy) >= 5 }
   expect outside > 50
+}
+
+test "near misses read as the model says, on random charts whose notes forbid at headings" {
+  var rng = random.new(0), refused_at_headings = 0
+  for _ in 0..1000 {
+    var sample = random_sample(edit rng)
+    bans = List.filled_by(3, at => sample.random_ban(edit rng, "note {at}"))
+    sample.model.rules = bans.filter(rule => sample.can_apply(rule))
+    chart = sample.chart(edit rng)
+    for _ in 0..25 {
+      point = sample.random_point(edit rng)
+      if sample.model.aligned(point) == point { continue }
+      reading = sample.compare_at(edit rng, chart, point)
+      _ = sample.model.answer_as_given(point) catch _ { continue }
+      if reading is none { refused_at_headings += 1 }
+    }
+  }
+
+  expect refused_at_headings > 100
 }

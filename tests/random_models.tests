@@ -148,6 +148,18 @@ fn Sample.random_rule(self, edit rng: Rng, mark: Str) -> Rule {
   }
 }
 
+// A rule that forbids at a heading or two, which is where a near miss could get round it.
+pub fn Sample.random_ban(self, edit rng: Rng, mark: Str) -> Rule {
+  all = List.filled_by(1 + rng.below(2), _ => {
+    ruler = one_of(edit rng, @model.rulers)
+    relations: List<Relation> = [:equal, :at_least, :at_most]
+    relation = if @scales[ruler.name] is :labels(_) { :equal } else { one_of(edit rng, relations) }
+    Comparison { name: ruler.name, relation, number: one_of(edit rng, ruler.headings), others: [] }
+  })
+
+  Rule { ..@random_rule(edit rng, mark), action: :forbid, meter: none, all }
+}
+
 // The model has only whole numbers, so a rule's are doubled to leave one in each gap.
 pub fn Sample.can_apply(self, rule: Rule) -> Bool {
   var names = List<Text>()
