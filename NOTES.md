@@ -18,13 +18,13 @@
 12. If a note applies and my point lacks what it counts, I'm refused, and never given a figure without it.
 13. A tolerance never takes my value to a heading that's further from it than that tolerance.
 14. A value that's on a heading, or isn't within the tolerance of any, is read just as it would be with no tolerance.
+15. If a note forbids my point once its near misses are put on their headings, I get no figure.
 
 ## Other rules
 - A value before the first heading counts as "beyond the last heading" too. Both ends refuse until they're opened, each by itself, even under the lowest heading of a next-higher axis.
 - A blank and a forbidden cell are the same thing, and no footnote can fill one. Enter "not permitted unless…" as a figure with a footnote that forbids it.
 - A note on a cell or a heading changes the cell before interpolation, and a general note changes the figure after. Either way its conditions are about the point that was asked for, so "add 1 when span is 24" does nothing at 23.9. To change a cell wherever it's used, mark it and leave out that condition.
 - A marked note forbids a cell if it forbids either the point or the cell's own headings on the interpolated axes. So "not over 20" on the cells for 16 and 24 refuses 18. A general note forbids only points. So does a condition on a next-higher or next-lower axis, where "not over 20 kg" still lets 10 kg use the cell for 30.
-- That goes for a near miss too. If "not at 406" is marked on the cell for 406, an interpolated axis refuses 406.4, while any other axis, even an exact one, reads it at that cell.
 - If several footnotes apply, they all do, in the order that they were entered, so a replacement discards what came before it. The answer lists every one.
 - An exact axis refuses a value between the headings of a merged cell, though both have the same figure.
 - A note asks for a missing fact even if its conditions cover all of that fact's values.
@@ -43,4 +43,4 @@
 - A missing fact isn't asked for on behalf of a `when_any` that already holds.
 - A note that applies asks for the fact that it counts even if its rate is 0, or a later note replaces the figure.
 - A counted amount's own mistakes come before any in its note's conditions: first what it counts, then a bad number, then the step, then the end.
-- If several things prevent an answer, the refusal names the first: the point's own text, then the axes in order, then each cell with its notes from the lowest headings up, then the general notes.
+- If several things prevent an answer, the refusal names the first: the point's own text, then the axes in order, then each cell with its notes from the lowest headings up, then the general notes. Then come the notes that forbid the point once its near misses are on their headings, in that same order.

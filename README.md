@@ -89,6 +89,8 @@ Console.print("{Chart(draft).read([("spacing", "406.4")])}")
 ```
 A value that's no further than the tolerance from a heading, on either side, is read at that heading alone, whatever the policy. Any other value is read as usual, so interpolation still measures from the headings themselves. A footnote's conditions and counts go by the value that you gave, so "above 406" applies at 406.4, and "equals 406" doesn't.
 
+But a near miss can't get round a note that forbids. If a point would otherwise be answered, it's also tried with all of its near misses put on their headings at once, whatever the policies. If a marked or general note forbids that point, you get that refusal, so "not at 406" refuses 406.4 too. If a missing fact leaves that in doubt, you're asked for it.
+
 An axis starts with a tolerance of 0, and giving another replaces it. It can't be below 0, and has to be less than half of the smallest gap between neighboring headings.
 
 A tolerance doesn't open an end, or stretch its limit. So this chart refuses 304.8 (12 inches) until you add `.allow_below(:end_heading, "304.5")`. Where an end is open that far, a near miss is read at the end heading, even if that end extrapolates.
@@ -181,14 +183,15 @@ Reading it:
 - A tolerance never takes a value to a heading that's further from it than that tolerance.
 - If a value is on a heading, or isn't within the tolerance of any, its axis gives it the same headings and shares, or the same refusal, as with no tolerance.
 - A reading lists every cell that the axes' policies and tolerances call for, once, and no other.
-- No cell in a reading is blank, or is forbidden at your point by a note that's marked on it. On interpolated axes, such a note doesn't forbid it at the cell's own headings either. Other axes go by your value alone, so with a tolerance of 0.5, an exact axis reads 406.4 from a cell that's marked "not at 406".
+- No cell in a reading is blank, or is forbidden at your point by a note that's marked on it. On interpolated axes, such a note doesn't forbid it at the cell's own headings either.
+- There's no answer if a note forbids your point, or a cell that it needs, once all of its near misses are put on their headings. Nor is there if a missing fact leaves that in doubt.
 - On each axis, a heading that's read alone has a share of 1, and two headings divide that share in a straight line. A cell's weight is the product of its headings' shares, and the weights add up to 1. Before the general notes, the figure is exactly the sum of each cell's figure times its weight.
 - Unless an axis extrapolates, that sum is never above the largest of those figures or below the smallest.
 - The notes on each used cell, and the general notes, apply in order exactly when the values that you gave meet their conditions. Each changes the figure as its effect says, and is listed with its own mark and text. If a missing fact leaves one in doubt, there's no answer.
 - A counted note that applies is listed with the count of your point's own value, and with an amount that's exactly its start plus its rate times that count. That amount acts as a fixed one would. No other note has a count.
 - A count is never negative, and never falls as the value goes further past the threshold. A value that's a whole number of steps past the threshold counts as just that number, however parts are treated, unless it's past the `end` where counting stops.
 - If a note applies and your point lacks what it counts, there's no answer.
-- A point is badly given if it has an unknown or repeated name, or a value that its axis or fact can't have. Any other point is refused only if an axis, a blank or a note stops it, and the refusal names one that really does.
+- A point is badly given if it has an unknown or repeated name, or a value that its axis or fact can't have. Any other point is refused only if an axis, a blank or a note stops it, and the refusal names one that really does. A note that forbids can stop it as you gave it, or with its near misses on their headings.
 - A refusal asks for a fact only if you left it out, and it's in the conditions of a note that's still in doubt, or is counted by a note that applies.
 - Adding, subtracting, multiplying, dividing and comparing figures is exact.
 

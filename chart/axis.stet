@@ -271,6 +271,14 @@ fn Axis.locate_above(self, value: Figure) -> Stop fails Refusal {
   }
 }
 
+// Whether the value is within the tolerance of the heading, without being on it.
+internal fn Axis.is_just_off(self, heading: Size, value: Figure) -> Bool {
+  proved require heading < @numbers.size
+  claim result == (@is_near(heading, value) and not @is_on(heading, value))
+
+  @tolerance is not none and value.compare(@numbers[heading]) != 0 and @tolerates(heading, value)
+}
+
 fn Axis.tolerates(self, heading: Size, value: Figure) -> Bool {
   proved require heading < @numbers.size
 
@@ -556,7 +564,7 @@ proof fn follows_all(numbers: [Figure], value: Figure) {
   }
 }
 
-// These compare an axis with a `plain` one that has no tolerance. A chart uses the tolerance only
+// These compare an axis with a `plain` one that has no tolerance. A chart finds its headings only
 // through `locate`.
 
 pub proof fn Axis.moves_no_further_than_its_tolerance(self, plain: Axis, value: Figure) {

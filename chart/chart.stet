@@ -5,7 +5,9 @@ import ./axis { Axis, Stop }
 import ./draft { Draft }
 import ./figure { Figure }
 import ./footnote { Note, UsedNote, apply_notes, applying, cannot_forbid, is_working }
+import ./footnote { check_not_forbidden, has_forbidding, is_forbidden_by }
 import ./grid { Corner, Position, corners_around, is_around, weight_among, weights_of }
+import ./grid { are_on_headings }
 import ./input { Point }
 import ./problems { Mistake, Refusal }
 import ./ratio { Ratio, equals_chain, exact, same_product, same_sum, sum_of, whole }
@@ -64,7 +66,7 @@ fn Chart.read_at(self, point: Point) -> Reading fails Refusal {
     }
   }
 
-  // A point is answered unless an axis, a cell that it needs or a general note stops it.
+  // A point is answered unless an axis, a cell that it needs or a note stops it.
   claim succeeds == @has_answer(point)
   claim if fails refusal { @explains(refusal, point) }
 
@@ -142,16 +144,19 @@ fn Chart.read_at(self, point: Point) -> Reading fails Refusal {
     )
   }
 
-  var cells = List<UsedCell>()
+  var cells = List<UsedCell>(), marked = List<List<Frozen<Note>>>()
   for at, corner in corners {
-    invariant cells.size == at
+    invariant cells.size == at and marked.size == at
+    invariant every i in 0..at { @are_marked_at(marked[i], corners[i].position) }
     invariant every i, used in cells {
       used.position == corners[i].position
         and used.weight == corners[i].weight
         and @is_true_account(point, used)
     }
 
-    cells.push(@use_cell(corner, point))
+    (used, on_cell) = @use_cell(corner, point)
+    cells.push(used)
+    marked.push(on_cell)
   }
 
   prove cells.map(used => used.weight) == weights_of(corners)
@@ -166,6 +171,17 @@ fn Chart.read_at(self, point: Point) -> Reading fails Refusal {
   }
 
   (figure, notes) = apply_notes(@entered.general_notes, total, point, [])
+  prove every position: Position {
+    if @is_on_headings(point, position) and @plain_figure(point, position) is some(printed) {
+      figure.equals(printed)
+    }
+  } by {
+    prove are_on_headings(stops)
+    prove corners[0].position == position
+    prove figure == total
+  }
+
+  @check_near_misses(point, cells, marked)
   Reading { figure, cells, notes }
 }
 
@@ -193,18 +209,21 @@ fn Chart.stops_at(self, point: Point) -> List<Stop> fails Refusal {
   stops
 }
 
-fn Chart.use_cell(self, corner: Corner, point: Point) -> UsedCell fails Refusal {
+// Also returns the notes that are marked on the cell, since finding them goes through every note.
+fn Chart.use_cell(self, corner: Corner, point: Point) -> (UsedCell, List<Frozen<Note>>)
+    fails Refusal {
   proved require @entered.is_inside(corner.position)
   claim if succeeds {
-    result.position == corner.position and result.weight == corner.weight
+    result.0.position == corner.position and result.0.weight == corner.weight
   }
 
-  claim if succeeds { @is_true_account(point, result) }
+  claim if succeeds { @is_true_account(point, result.0) }
+  claim if succeeds { @are_marked_at(result.1, corner.position) }
   claim succeeds == @can_use(point, corner.position)
   claim if fails refusal { @is_stopped_by_cell(refusal, point, corner.position) }
   claim if @is_on_headings(point, corner.position)
       and @plain_figure(point, corner.position) is some(printed) {
-    succeeds and result.figure == printed
+    succeeds and result.0.figure == printed
   }
 
   Corner { position, weight } = corner
@@ -221,15 +240,35 @@ fn Chart.use_cell(self, corner: Corner, point: Point) -> UsedCell fails Refusal 
   // This step spares the prover a long search.
   prove if are_ruled_out(marked, point) { notes.is_empty() and figure == printed }
 
-  // Interpolation takes a cell for the figure at its headings, so it has to be permitted there too.
-  for note in marked {
-    if note.change is not :forbid { continue }
-    moved = @moved_to_cell(point, position)
-    proof note.trigger.stays_ruled_out(point, moved)
-    note.check_ruled_out(moved, headings)
+  if has_forbidding(marked) { @check_cell_itself(marked, point, position, headings) }
+  (UsedCell { position, headings, merged: cell.merged, printed, notes, figure, weight }, marked)
+}
+
+// Interpolation takes a cell for the figure at its headings, so it has to be permitted there too.
+fn Chart.check_cell_itself(
+  self,
+  marked: [Frozen<Note>],
+  point: Point,
+  position: Position,
+  headings: [Text],
+) fails Refusal {
+  proved require @entered.is_inside(position), @are_marked_at(marked, position)
+  claim succeeds == @is_permitted_itself(point, position)
+  claim if @is_on_headings(point, position) and are_ruled_out(marked, point) { succeeds }
+  claim if fails refusal {
+    @is_forbidden_itself(marked, refusal, point, position, headings)
   }
 
-  UsedCell { position, headings, merged: cell.merged, printed, notes, figure, weight }
+  moved = @moved_to_cell(point, position)
+  prove every note in marked {
+    if @is_on_headings(point, position) and note.trigger.is_ruled_out(point) {
+      note.trigger.is_ruled_out(moved)
+    }
+  } by {
+    note.trigger.stays_ruled_out(point, moved)
+  }
+
+  check_not_forbidden(marked, moved, headings)
 }
 
 // The other axes keep their values, since there a cell stands for every value that's taken to it.
@@ -345,7 +384,8 @@ spec fn Chart.has_answer(self, point: Point) -> Bool {
     and (every position: Position {
       if @may_use(point, position) { @can_use(point, position) }
     })
-    and every note in @entered.general_notes { note.lets_through(point) }
+    and (every note in @entered.general_notes { note.lets_through(point) })
+    and @is_permitted_if_aligned(point)
 }
 
 spec fn Chart.accepts(self, point: Point) -> Bool {
@@ -366,9 +406,7 @@ spec fn Chart.is_permitted_itself(self, point: Point, position: Position) -> Boo
   cell = @entered.cells.get(position) else return false
   every moved: Point {
     if @is_moved_to_cell(moved, point, position) {
-      every note in @entered.notes_marked_on(cell, position) {
-        if note.change is :forbid { note.trigger.is_ruled_out(moved) }
-      }
+      cannot_forbid(@entered.notes_marked_on(cell, position), moved)
     }
   }
 }
@@ -391,7 +429,8 @@ spec fn Chart.explains(self, refusal: Refusal, point: Point) -> Bool {
     or (any position: Position {
       @may_use(point, position) and @is_stopped_by_cell(refusal, point, position)
     })
-    or any note in @entered.general_notes { note.explains(refusal, point, []) }
+    or (any note in @entered.general_notes { note.explains(refusal, point, []) })
+    or @is_forbidden_if_aligned(refusal, point)
 }
 
 spec fn Chart.is_stopped_by_axis(self, refusal: Refusal, point: Point) -> Bool {
@@ -408,15 +447,51 @@ spec fn Chart.is_stopped_by_cell(self, refusal: Refusal, point: Point, position:
   cell = @entered.cells.get(position) else return false
   if not @entered.is_inside(position) { return false }
   headings = @entered.name_of(position)
+  marked = @entered.notes_marked_on(cell, position)
   match cell.content {
     :blank(reason) => refusal is :blank(named, why) and named == headings and why == reason
-    :printed(_) => any note in @entered.notes_marked_on(cell, position) {
-      note.explains(refusal, point, headings)
-        or (note.change is :forbid and any moved: Point {
-          @is_moved_to_cell(moved, point, position) and note.explains(refusal, moved, headings)
-        })
-    }
+    :printed(_) => (any note in marked { note.explains(refusal, point, headings) })
+      or @is_forbidden_itself(marked, refusal, point, position, headings)
   }
+}
+
+spec fn Chart.is_forbidden_itself(
+  self,
+  marked: [Frozen<Note>],
+  refusal: Refusal,
+  point: Point,
+  position: Position,
+  headings: [Text],
+) -> Bool {
+  any moved: Point {
+    @is_moved_to_cell(moved, point, position) and is_forbidden_by(marked, refusal, moved, headings)
+  }
+}
+
+spec fn Chart.are_marked_at(self, marked: [Frozen<Note>], position: Position) -> Bool {
+  @entered.cells.get(position) is some(cell) and marked == @entered.notes_marked_on(cell, position)
+}
+
+// These are just the cells that the point needs, and `marked` has the notes on each.
+spec fn Chart.are_cells_for(
+  self,
+  point: Point,
+  cells: [UsedCell],
+  marked: [List<Frozen<Note>>],
+) -> Bool {
+  cells.size >= 1
+    and marked.size == cells.size
+    and (every at, used in cells {
+      @may_use(point, used.position)
+        and @entered.is_inside(used.position)
+        and used.headings == @entered.name_of(used.position)
+        and @are_marked_at(marked[at], used.position)
+    })
+    and every position: Position {
+      if @may_use(point, position) {
+        any used in cells { used.position == position }
+      }
+    }
 }
 
 // The figure that's printed at a position, if the point rules out every note that could change it.

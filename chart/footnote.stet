@@ -120,18 +120,24 @@ pub fn apply_notes(
   (figure, used)
 }
 
-// Fails unless the point rules out this note, which is one that forbids. If this were `pub`, its
-// `proved require` would make each importer prove much of the package again.
-internal fn Note.check_ruled_out(self, point: Point, headings: [Text]) fails Refusal {
-  proved require @change is :forbid
-  claim succeeds == @trigger.is_ruled_out(point)
-  claim if fails refusal { @explains(refusal, point, headings) }
+// Fails if one of the notes forbids the point, or might. Those that don't forbid are ignored.
+internal fn check_not_forbidden(notes: [Frozen<Note>], point: Point, headings: [Text])
+    fails Refusal {
+  claim succeeds == cannot_forbid(notes, point)
+  claim if fails refusal { is_forbidden_by(notes, refusal, point, headings) }
 
-  match @trigger.verdict(point) {
-    :does_not_apply => {}
-    :depends_on(fact) => fail :missing_fact(fact, @mark)
-    :applies => fail :forbidden(@mark, @text, headings)
+  for note in notes {
+    if note.change is not :forbid { continue }
+    match note.trigger.verdict(point) {
+      :does_not_apply => {}
+      :depends_on(fact) => fail :missing_fact(fact, note.mark)
+      :applies => fail :forbidden(note.mark, note.text, headings)
+    }
   }
+}
+
+internal fn has_forbidding(notes: [Frozen<Note>]) -> Bool {
+  notes.any(note => note.change is :forbid)
 }
 
 fn Note.applied_to(self, before: Figure, point: Point, headings: [Text]) -> UsedNote fails Refusal {
@@ -174,6 +180,18 @@ pub spec fn Note.lets_through(self, point: Point) -> Bool {
 pub spec fn cannot_forbid(notes: [Frozen<Note>], point: Point) -> Bool {
   every note in notes {
     if note.change is :forbid { note.trigger.is_ruled_out(point) }
+  }
+}
+
+// The refusal is from one of the notes that forbids, which applies or is in doubt.
+pub spec fn is_forbidden_by(
+  notes: [Frozen<Note>],
+  refusal: Refusal,
+  point: Point,
+  headings: [Text],
+) -> Bool {
+  any note in notes {
+    note.change is :forbid and note.explains(refusal, point, headings)
   }
 }
 

@@ -191,8 +191,7 @@ fn forbidden_at_406(policy: Policy) -> Draft {
   draft
 }
 
-test "only an interpolated axis asks whether a near miss's cell is forbidden at its own heading" {
-  expect answer(forbidden_at_406(:interpolated), "406.4")
+test "every axis asks whether a near miss's cell is forbidden at its own heading" {
+  expect answer(forbidden_at_406(each(Policy.all)), "406.4")
     == "note a forbids the cell [406]: Not at 406."
-  expect span(forbidden_at_406(each(:exact, :next_higher, :next_lower)), "406.4") == "4.9"
 }

@@ -23,6 +23,40 @@ proof fn Axis.is_near_only_a_neighbor(self, value: Figure) {
   }
 }
 
+internal proof fn Axis.reads_a_near_miss_as_its_heading(self, value: Figure) {
+  claim every near, number in @numbers {
+    if @is_near(near, value) {
+      every heading: Size { @may_use(heading, number) == @may_use(heading, value) }
+    }
+  } by {
+    if @tolerance is some(tolerance) {
+      prove is_close(number, number, tolerance) by { unfold is_close(number, number, tolerance) }
+    }
+
+    @is_near_just_one(near, value)
+    @is_near_just_one(near, number)
+  }
+}
+
+internal proof fn Axis.is_near_no_other(self, heading: Size, value: Figure) {
+  require @may_use(heading, value) or @is_on(heading, value)
+  claim every near in 0..@numbers.size {
+    if @is_near(near, value) { near == heading }
+  } by {
+    @is_near_only_a_neighbor(value)
+    @is_near_just_one(near, value)
+  }
+}
+
+proof fn Axis.is_near_just_one(self, near: Int, value: Figure) {
+  require @is_near(near, value)
+  claim every heading: Size { @is_near(heading, value) == (heading == near) }
+
+  @is_near_only_a_neighbor(value)
+  prove every at in 0..near { @numbers[at].is_below(value) }
+  prove every at in near + 1..@numbers.size { value.is_below(@numbers[at]) }
+}
+
 proof fn stays_on_its_side(value: Figure, low: Figure, high: Figure, tolerance: Figure) {
   require tolerance.top() >= 0, is_under_half(tolerance, low, high)
   claim if is_close(value, low, tolerance) { value.is_below(high) }

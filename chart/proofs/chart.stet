@@ -1,4 +1,4 @@
-// Lemmas for the claims on a reading's weights and figure.
+// Lemmas for the claims on a reading.
 part of chart
 
 proof fn Chart.weighs_as_stops(self, point: Point, stops: [Stop], position: [Size]) {
@@ -67,4 +67,48 @@ proof fn total_is_within(cells: [UsedCell], limit: Ratio, side: Int) {
   total_is_within(rest, limit, side)
   weights = sum_of(rest.map(cell => cell.weight))
   adds_within(weighted_total(rest), weights, exact(last.figure), exact(last.weight), limit, side)
+}
+
+proof fn Chart.aligning_keeps_cells(self, aligned: Point, point: Point) {
+  require @is_aligned(aligned, point)
+  claim every position: Position { @may_use(aligned, position) == @may_use(point, position) }
+
+  prove every axis in @entered.axes {
+    every heading: Size {
+      (aligned.get(axis.input.name) is some(value) and axis.may_use(heading, value))
+        == (point.get(axis.input.name) is some(value) and axis.may_use(heading, value))
+    }
+  } by {
+    if point.get(axis.input.name) is some(value) { axis.reads_a_near_miss_as_its_heading(value) }
+  }
+}
+
+// Aligned points differ only in the order of their names, so any one of them settles it.
+proof fn Chart.aligns_one_way(self, aligned: Point, point: Point) {
+  require @is_aligned(aligned, point)
+  claim @is_permitted_if_aligned(point) == @is_permitted(aligned)
+
+  prove every other: Point {
+    if @is_aligned(other, point) and @is_permitted(aligned) { @is_permitted(other) }
+  } by {
+    @permits_alike(aligned, other)
+  }
+
+  unfold @is_permitted_if_aligned(point)
+}
+
+proof fn Chart.permits_alike(self, point: Point, other: Point) {
+  require @is_permitted(point), every name: Text { other.get(name) == point.get(name) }
+  claim @is_permitted(other)
+}
+
+proof fn Chart.misses_no_other_heading(self, point: Point, position: Position) {
+  require @may_use(point, position) or @is_on_headings(point, position)
+  claim every at, axis in @entered.axes {
+    every heading in 0..axis.numbers.size {
+      if just_misses(point, axis, heading) { heading == position[at] }
+    }
+  } by {
+    if point.get(axis.input.name) is some(value) { axis.is_near_no_other(position[at], value) }
+  }
 }
