@@ -457,6 +457,11 @@ internal spec fn Axis.extrapolates_to(self, value: Figure) -> Bool {
   (@is_under(value) and extrapolates(@below)) or (@is_over(value) and extrapolates(@above))
 }
 
+// A near miss past such an end is read at its heading instead.
+internal spec fn Axis.is_extrapolated_at(self, value: Figure) -> Bool {
+  @extrapolates_to(value) and not @is_near_any(value)
+}
+
 internal proof fn Axis.weighs_at_least_zero(self, heading: Int, value: Figure) {
   require @may_use(heading, value), not @extrapolates_to(value)
   claim @weight_of(heading, value).top >= 0

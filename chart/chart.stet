@@ -1,8 +1,8 @@
 // A finished chart, and how it's read.
-part near_misses, proofs/chart
+part extrapolation, near_misses, proofs/chart
 
 import ./axis { Axis, Stop }
-import ./draft { Draft }
+import ./draft { Draft, MarkedNote }
 import ./figure { Figure }
 import ./footnote { Note, UsedNote, apply_notes, applying, cannot_forbid, is_working }
 import ./footnote { check_not_forbidden, has_forbidding, is_forbidden_by }
@@ -129,6 +129,9 @@ fn Chart.read_at(self, point: Point) -> Reading fails Refusal {
   claim if succeeds and not @extrapolates_to(point) {
     is_between_cells(before_notes(result), result.cells)
   }
+
+  // If one does, a marked note only adds to, multiplies or replaces both of its cells alike.
+  claim if succeeds { @is_safe_to_extrapolate(point) }
 
   stops = @stops_at(point)
   prove every position: Position { is_around(position, stops) == @may_use(point, position) }

@@ -421,7 +421,7 @@ internal spec fn Draft.notes_marked_on(self, cell: Cell, position: [Size]) -> [F
   @marked_notes.filter(marked => marked.is_on(cell, position)).map(marked => marked.note)
 }
 
-spec fn MarkedNote.is_on(self, cell: Cell, position: [Size]) -> Bool {
+internal spec fn MarkedNote.is_on(self, cell: Cell, position: [Size]) -> Bool {
   @cells.has(cell.first) or any mark in @headings { position.get(mark.0) == mark.1 }
 }
 

@@ -76,6 +76,7 @@ pub type Refusal =
   | blank(headings: List<Text>, reason: Text)
   | missing_fact(fact: Text, mark: Text)
   | forbidden(mark: Text, text: Text, headings: List<Text>)  // A general note has no headings.
+  | extrapolated_through_note(axis: Text, mark: Text, text: Text)
 
 pub Refusal is Shown {
   fn text(self) -> Text {
@@ -95,6 +96,8 @@ pub Refusal is Shown {
       :forbidden(mark, text, []) => "note {mark} forbids this: {text}"
       :forbidden(mark, text, headings) =>
         "note {mark} forbids the cell {cell_name(headings)}: {text}"
+      :extrapolated_through_note(axis, mark, text) =>
+        "{axis} can't be extrapolated through note {mark}: {text}"
     }
   }
 }

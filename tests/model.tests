@@ -79,12 +79,39 @@ pub type Refused =
   | blank(headings: List<Int>, reason: Text)
   | needs_one_of(facts: List<Text>, mark: Text)
   | forbidden(mark: Text, text: Text, headings: List<Int>)
+  | extrapolated(axis: Text, mark: Text, text: Text)
 
 pub fn Model.answer(self, point: Map<Text, Int>) -> Answer fails Refused {
   answer = @answer_as_given(point)
   forbidding = Model { ..self, rules: @rules.filter(rule => rule.action == :forbid) }
   _ = forbidding.answer_as_given(@aligned(point))
+  for axis, ruler in @rulers {
+    if ruler.is_past_an_end(point[ruler.name]) { @check_pairs(axis, answer.sources) }
+  }
+
   answer
+}
+
+pub fn Ruler.is_past_an_end(self, value: Int) -> Bool {
+  @headings.all(heading => heading < value) or @headings.all(heading => heading > value)
+}
+
+// Looks at each two sources that differ only on this axis.
+fn Model.check_pairs(self, axis: Size, sources: [Source]) fails Refused {
+  pairs = sources.group_by(source => source.headings[..axis] + source.headings[axis + 1..])
+  for rule in @rules {
+    for _, pair in pairs {
+      if pair.size == 1 { continue }
+      changed = pair.count(source => source.steps.any(step => step.mark == rule.mark))
+      is_refused = match rule.action {
+        :add | :multiply | :replace => changed == 1
+        :raise_to | :cap_at => changed > 0
+        :forbid | :remark => false
+      }
+
+      if is_refused { fail :extrapolated(@rulers[axis].name, rule.mark, rule.text) }
+    }
+  }
 }
 
 // Puts all of a point's near misses on their headings.
@@ -243,7 +270,7 @@ fn Rule.metered(self, point: Map<Text, Int>) -> Metered? fails Refused {
   Metered { count, amount: @number.plus(meter.rate.times(count.top, count.bottom)) }
 }
 
-fn follow(
+pub fn follow(
   rules: [Rule],
   start: Fraction,
   point: Map<Text, Int>,

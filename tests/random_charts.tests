@@ -1,8 +1,8 @@
 // Enters random charts in both the package and the model, and compares what they answer.
 import random { Rng }
 import smallprint { Axis, Chart, Condition, Draft, Effect, Fact, Figure, Footnote, Place }
-import smallprint { CountedAmount, Operation, Policy, Reading, Refusal, Tally, UsedNote }
-import ./model { Comparison, Fraction, Meter, Refused, Rule, Ruler, Step }
+import smallprint { CountedAmount, Operation, Policy, Reading, Refusal, Tally, UsedCell, UsedNote }
+import ./model { Comparison, Fraction, Meter, Refused, Rule, Ruler, Step, follow }
 import ./random_models { Sample, facts, random_sample }
 import ./scales { Scale, Style, one_of, spelled }
 
@@ -187,6 +187,7 @@ fn Sample.refusals_for(self, refused: Refused, point: Map<Text, Int>) -> List<Re
     :blank(headings, reason) => [:blank(@headings_for(headings), reason)]
     :needs_one_of(names, mark) => names.map(name => Refusal.missing_fact(name, mark))
     :forbidden(mark, text, headings) => [:forbidden(mark, text, @headings_for(headings))]
+    :extrapolated(axis, mark, text) => [:extrapolated_through_note(axis, mark, text)]
   }
 }
 
@@ -211,6 +212,37 @@ fn expect_working_adds_up(reading: Reading) {
 
   expect weights == Figure.of(1)
   expect reading.figure == after_notes(total, reading.notes)
+}
+
+fn weighted_mean(cells: [UsedCell], figure_of: fn(UsedCell) -> Figure) -> Fraction {
+  var total = Figure.of(0), weights = Figure.of(0)
+  for cell in cells {
+    total = total.add(figure_of(cell).mul(cell.weight))
+    weights = weights.add(cell.weight)
+  }
+
+  mean = total.div(weights) else panic("the cells have some weight")
+  (some(top), some(bottom)) =
+    (mean.numerator.to_int(), mean.denominator.to_int()) else panic("a model's numbers are small")
+  Fraction { top, bottom }
+}
+
+// Works out each cell that would be printed at the extrapolated values. The notes on any cell that
+// it comes from have to change it as the reading did. This doesn't rely on the rule for refusing.
+fn Sample.expect_notes_carry_over(self, point: Map<Text, Int>, reading: Reading) {
+  inside = List.filled_by(@model.rulers.size, axis => axis).filter(axis => {
+    ruler = @model.rulers[axis]
+    not ruler.is_past_an_end(point[ruler.name])
+  })
+
+  for _, cells in reading.cells.group_by(cell => inside.map(axis => cell.headings[axis])) {
+    printed = weighted_mean(cells, cell => cell.printed)
+    noted = weighted_mean(cells, cell => cell.figure)
+    for cell in cells {
+      rules = @model.rules.filter(rule => cell.notes.any(note => note.mark == rule.mark))
+      expect follow(rules, printed, point, []).0 == noted
+    }
+  }
 }
 
 // Asks for the cell itself in place of interpolating. This doesn't rely on the model's answers.
@@ -260,6 +292,7 @@ fn Sample.compare_at(self, edit rng: Rng, chart: Chart, point: Map<Text, Int>) -
   }
 
   expect_working_adds_up(reading)
+  @expect_notes_carry_over(point, reading)
   expect not reading.cells.any(cell => @is_forbidden(chart, pairs, cell.headings))
   _ = chart.read(@pairs_for(edit rng, @model.aligned(point))) catch refusal {
     expect refusal is not :forbidden(_, _, _)
@@ -287,6 +320,8 @@ test "the random charts reach four-way interpolation, stacked notes and counts" 
   expect readings.any(reading => reading.cells.any(cell => cell.notes.size > 2))
   expect readings.any(reading => reading.notes.size > 2)
   expect readings.any(reading => reading.cells.any(cell => cell.weight.numerator.negative))
+  inner = readings.flat_map(reading => reading.cells).filter(cell => cell.weight.numerator.negative)
+  expect inner.count(cell => cell.figure != cell.printed) > 100
   notes = readings.flat_map(reading => reading.cells.flat_map(cell => cell.notes) + reading.notes)
   counts = notes.filter_map(note => note.tally?.count)
   expect counts.count(count => count == Figure.of(0)) > 100
