@@ -19,6 +19,7 @@
 13. A tolerance never takes my value to a heading that's further from it than that tolerance.
 14. A value that's on a heading, or isn't within the tolerance of any, is read just as it would be with no tolerance.
 15. If a note forbids my point once its near misses are put on their headings, I get no figure.
+16. A marked note changes an extrapolated figure just as it would change a cell printed there, or else I'm refused.
 
 ## Other rules
 - A value before the first heading counts as "beyond the last heading" too. Both ends refuse until they're opened, each by itself, even under the lowest heading of a next-higher axis.
@@ -43,4 +44,4 @@
 - A missing fact isn't asked for on behalf of a `when_any` that already holds.
 - A note that applies asks for the fact that it counts even if its rate is 0, or a later note replaces the figure.
 - A counted amount's own mistakes come before any in its note's conditions: first what it counts, then a bad number, then the step, then the end.
-- If several things prevent an answer, the refusal names the first: the point's own text, then the axes in order, then each cell with its notes from the lowest headings up, then the general notes. Then come the notes that forbid the point once its near misses are on their headings, in that same order.
+- If several things prevent an answer, the refusal names the first: the point's own text, then the axes in order, then each cell with its notes from the lowest headings up, then the general notes. Then come the notes that forbid the point once its near misses are on their headings, in that same order, and last a note that an axis can't be extrapolated through.

@@ -95,6 +95,17 @@ An axis starts with a tolerance of 0, and giving another replaces it. It can't b
 
 A tolerance doesn't open an end, or stretch its limit. So this chart refuses 304.8 (12 inches) until you add `.allow_below(:end_heading, "304.5")`. Where an end is open that far, a near miss is read at the end heading, even if that end extrapolates.
 
+### Extrapolating through a note
+Past an end, one of the two cells has a negative weight, so halving that cell would raise the figure. A marked note has to change an extrapolated figure just as it would change a cell printed there, or else you're refused.
+
+Take each two used cells that differ only on an axis that's extrapolated for your point. The point is refused if a marked note that applies, fixed or counted and whatever its amount:
+- adds, multiplies or replaces, and is on just one of the two, or
+- raises or caps, and is on either.
+
+So enter such a minimum or maximum as a general note, which changes the figure after it's extrapolated.
+
+The refusal is `:extrapolated_through_note(axis, mark, text)`, and prints as `span can't be extrapolated through note a: Halve it when wet.` It names the first such axis and the earliest entered of its notes, and comes after every other refusal.
+
 ### Counted amounts
 For an amount that depends on the point, use the effect `:counted(operation, amount)`. The operation is `:add`, `:multiply`, `:replace`, `:raise_to` or `:cap_at`, and the amount is a `CountedAmount`, which you import with the other names. Each of these notes is for a chart that has the name that it counts:
 
@@ -187,6 +198,7 @@ Reading it:
 - There's no answer if a note forbids your point, or a cell that it needs, once all of its near misses are put on their headings. Nor is there if a missing fact leaves that in doubt.
 - On each axis, a heading that's read alone has a share of 1, and two headings divide that share in a straight line. A cell's weight is the product of its headings' shares, and the weights add up to 1. Before the general notes, the figure is exactly the sum of each cell's figure times its weight.
 - Unless an axis extrapolates, that sum is never above the largest of those figures or below the smallest.
+- If an axis is extrapolated, no marked note raises or caps a used cell, and one that adds to, multiplies or replaces a used cell is also on the other cell along that axis. A refusal for this names the first such axis, and the earliest entered of its notes.
 - The notes on each used cell, and the general notes, apply in order exactly when the values that you gave meet their conditions. Each changes the figure as its effect says, and is listed with its own mark and text. If a missing fact leaves one in doubt, there's no answer.
 - A counted note that applies is listed with the count of your point's own value, and with an amount that's exactly its start plus its rate times that count. That amount acts as a fixed one would. No other note has a count.
 - A count is never negative, and never falls as the value goes further past the threshold. A value that's a whole number of steps past the threshold counts as just that number, however parts are treated, unless it's past the `end` where counting stops.
@@ -204,6 +216,7 @@ This package's own `stet prove` makes these proofs, and `stet add` doesn't repea
 - Printing and rounding figures, and that equal figures are `==`.
 - That a well-entered axis, cell or note is accepted, that a miscopied one is refused, and which `Mistake` it gets. That includes a mark that's used twice, and that any other mistake in a note comes before "can never apply".
 - Which refusal a badly given point gets, and which comes first if several apply.
+- That the marked notes which extrapolation lets through change the figure just as they would change a cell printed there.
 - The order of a reading's cells, and all printed text.
 
 Besides examples, the tests compare random charts with a separate plain reader, on whole readings and refusals. Those charts have up to four axes, fractions, labels, tolerances, three facts, every kind of condition, and fixed and counted amounts, and are entered by every call. The plain reader also says which of their notes can never apply, by trying values. Another test enters cells with overlaps and gaps, and compares the draft with a plain Map.

@@ -271,6 +271,10 @@ fn Axis.locate_above(self, value: Figure) -> Stop fails Refusal {
   }
 }
 
+internal fn Axis.is_past_an_end(self, value: Figure) -> Bool {
+  value.compare(@lowest()) < 0 or value.compare(@highest()) > 0
+}
+
 // Whether the value is within the tolerance of the heading, without being on it.
 internal fn Axis.is_just_off(self, heading: Size, value: Figure) -> Bool {
   proved require heading < @numbers.size

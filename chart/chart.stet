@@ -1,7 +1,7 @@
 // A finished chart, and how it's read.
 part extrapolation, near_misses, proofs/chart
 
-import ./axis { Axis, Stop }
+import ./axis { Axis, LowerHeading, Stop }
 import ./draft { Draft, MarkedNote }
 import ./figure { Figure }
 import ./footnote { Note, UsedNote, apply_notes, applying, cannot_forbid, is_working }
@@ -176,7 +176,7 @@ fn Chart.read_at(self, point: Point) -> Reading fails Refusal {
   (figure, notes) = apply_notes(@entered.general_notes, total, point, [])
   prove every position: Position {
     if @is_on_headings(point, position) and @plain_figure(point, position) is some(printed) {
-      figure.equals(printed)
+      are_on_headings(stops) and figure.equals(printed)
     }
   } by {
     prove are_on_headings(stops)
@@ -185,6 +185,7 @@ fn Chart.read_at(self, point: Point) -> Reading fails Refusal {
   }
 
   @check_near_misses(point, cells, marked)
+  @check_extrapolation(point, stops, cells, marked)
   Reading { figure, cells, notes }
 }
 
@@ -389,6 +390,7 @@ spec fn Chart.has_answer(self, point: Point) -> Bool {
     })
     and (every note in @entered.general_notes { note.lets_through(point) })
     and @is_permitted_if_aligned(point)
+    and @is_safe_to_extrapolate(point)
 }
 
 spec fn Chart.accepts(self, point: Point) -> Bool {
@@ -434,6 +436,7 @@ spec fn Chart.explains(self, refusal: Refusal, point: Point) -> Bool {
     })
     or (any note in @entered.general_notes { note.explains(refusal, point, []) })
     or @is_forbidden_if_aligned(refusal, point)
+    or @is_stopped_extrapolating(refusal, point)
 }
 
 spec fn Chart.is_stopped_by_axis(self, refusal: Refusal, point: Point) -> Bool {

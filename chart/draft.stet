@@ -25,6 +25,8 @@ pub type Draft {
     every i in 0..j { @axes[i].input.name != axis.input.name }
   }
 
+  claim every index, marked in @marked_notes { marked.note.index == index }
+
   // Every note applies at some point.
   claim every marked in @marked_notes { marked.note.trigger.can_be_met(@inputs) }
   claim every note in @general_notes { note.trigger.can_be_met(@inputs) }
@@ -178,9 +180,15 @@ pub fn Draft.footnote(edit self, places: [Place], footnote: Footnote) fails Mist
   claim if fails :never_applies(mark) { mark == footnote.mark and @is_impossible(footnote) }
 
   if places.is_empty() { fail :marks_nothing(footnote.mark) }
-  var marked = MarkedNote { note: @checked_note(footnote), cells: Set(), headings: [] }
+  var marked = MarkedNote {
+    note: @checked_note(footnote, @marked_notes.size),
+    cells: Set(),
+    headings: [],
+  }
+
   for done, place in places {
     invariant marked.note.is_entered_as(footnote, @inputs)
+    invariant marked.note.index == @marked_notes.size
     invariant every first: Position {
       marked.cells.has(first) == any i in 0..done { @names_cell(places[i], first) }
     }
@@ -221,16 +229,16 @@ pub fn Draft.general_note(edit self, footnote: Footnote) fails Mistake {
 
   claim if fails :never_applies(mark) { mark == footnote.mark and @is_impossible(footnote) }
 
-  note = @checked_note(footnote)
+  note = @checked_note(footnote, @general_notes.size)
   @check_can_apply(note)
   @general_notes.push(note)
   @marks.add(footnote.mark)
 }
 
 // A mark can't be used again, since a note that was entered twice would apply twice.
-fn Draft.checked_note(self, footnote: Footnote) -> Frozen<Note> fails Mistake {
+fn Draft.checked_note(self, footnote: Footnote, index: Size) -> Frozen<Note> fails Mistake {
   if @marks.has(footnote.mark) { fail :repeated_mark(footnote.mark) }
-  Frozen.of(Note(footnote, @inputs))
+  Frozen.of(Note(footnote, index, @inputs))
 }
 
 // This is checked last, since any other mistake says more about what was miscopied.
@@ -357,7 +365,7 @@ internal fn Draft.notes_on(self, cell: Cell, position: Position) -> List<Frozen<
   @marked_notes.filter_map(marked => if marked.covers(cell, position) { marked.note } else { none })
 }
 
-fn MarkedNote.covers(self, cell: Cell, position: Position) -> Bool {
+internal fn MarkedNote.covers(self, cell: Cell, position: Position) -> Bool {
   @cells.has(cell.first) or @headings.any(((axis, heading)) => position.get(axis) == heading)
 }
 

@@ -2,6 +2,130 @@
 // note that adds to, multiplies or replaces both of them does the same to the figure.
 part of chart
 
+fn Chart.check_extrapolation(
+  self,
+  point: Point,
+  stops: [Stop],
+  cells: [UsedCell],
+  marked: [List<Frozen<Note>>],
+) fails Refusal {
+  proved require stops.size == @entered.axes.size
+  proved require every at, axis in @entered.axes { is_stop_for(point, axis, stops[at]) }
+  proved require @are_cells_for(point, cells, marked)
+  proved require every used in cells { @is_true_account(point, used) }
+  claim succeeds == @is_safe_to_extrapolate(point)
+  claim if fails refusal { @is_stopped_extrapolating(refusal, point) }
+  claim if are_on_headings(stops) { succeeds }
+
+  if cells.all(cell => cell.notes.is_empty()) {
+    proof @is_safe_without_notes(point, cells, marked)
+    return
+  }
+
+  for along, axis in @entered.axes {
+    invariant every earlier in 0..along { @is_safe_along(point, earlier) }
+
+    proof axis.stop_shows_extrapolation(stops[along], point[axis.input.name])
+    :between(lower, _) = stops[along] else continue
+    if not axis.is_past_an_end(point[axis.input.name]) { continue }
+    index = @first_in_the_way(point, along, lower, cells, marked) else continue
+    note = @entered.marked_notes[index].note
+    fail :extrapolated_through_note(axis.input.name, note.mark, note.text)
+  }
+}
+
+// Returns the index of the earliest note that stops an axis being extrapolated from the heading
+// `lower` and the next.
+fn Chart.first_in_the_way(
+  self,
+  point: Point,
+  along: Size,
+  lower: LowerHeading,
+  cells: [UsedCell],
+  marked: [List<Frozen<Note>>],
+) -> Size? {
+  proved require @are_cells_for(point, cells, marked), @uses_two(point, along, lower)
+  claim if result is some(index) { @is_first_in_the_way(index, point, along) }
+  claim if result is none { @is_safe_along(point, along) }
+
+  var first: Size? = none
+  for at, cell in cells {
+    invariant if first is some(index) {
+      @entered.marked_notes.get(index) is some(own) and @is_in_the_way(own, point, along)
+    }
+
+    invariant every i in 0..at {
+      every index, own in @entered.marked_notes {
+        if @is_in_the_way_at(own, point, along, cells[i].position) {
+          first is some(least) and least <= index
+        }
+      }
+    }
+
+    index = @first_on_cell(point, along, lower, cell.position, marked[at]) else continue
+    first = min(first else index, index)
+  }
+
+  first
+}
+
+fn Chart.first_on_cell(
+  self,
+  point: Point,
+  along: Size,
+  lower: LowerHeading,
+  position: Position,
+  marked: [Frozen<Note>],
+) -> Size? {
+  proved require @may_use(point, position), @are_marked_at(marked, position)
+  proved require @uses_two(point, along, lower)
+  claim if result is some(index) {
+    @entered.marked_notes.get(index) is some(own) and @is_in_the_way_at(own, point, along, position)
+  }
+
+  claim every index, own in @entered.marked_notes {
+    if @is_in_the_way_at(own, point, along, position) { result is some(least) and least <= index }
+  }
+
+  var other = copy position
+  other[along] = if position[along] == lower { lower + 1 } else { lower }
+  prove @are_paired(point, along, position, other)
+  prove every paired: Position {
+    if @are_paired(point, along, position, paired) { paired == other }
+  }
+
+  beside = @entered.cells.get(other) else panic("a chart has a cell at every position")
+  prove every note in marked {
+    @entered.marked_notes.get(note.index) is some(own)
+      and own.note == note
+      and @is_marked_on(own, position)
+  }
+
+  prove every own in @entered.marked_notes {
+    if @is_marked_on(own, position) { marked.has(own.note) }
+  }
+
+  prove every j in 0..marked.size {
+    every i in 0..j { marked[i].index < marked[j].index }
+  }
+
+  for at, note in marked {
+    invariant every i in 0..at {
+      not @is_in_the_way_at(@entered.marked_notes[marked[i].index], point, along, position)
+    }
+
+    :fixed(operation, _) | :counted(operation, _) = note.change else continue
+    carries_over = match operation {
+      :add | :multiply | :replace => @entered.marked_notes[note.index].covers(beside, other)
+      :raise_to | :cap_at => false
+    }
+
+    if not carries_over and note.trigger.verdict(point) is :applies { return note.index }
+  }
+
+  none
+}
+
 spec fn Chart.is_safe_to_extrapolate(self, point: Point) -> Bool {
   opaque
 
@@ -13,21 +137,61 @@ spec fn Chart.is_safe_along(self, point: Point, along: Int) -> Bool {
     or every marked in @entered.marked_notes { not @is_in_the_way(marked, point, along) }
 }
 
+// The refusal names the first axis that can't be extrapolated, and the earliest note in its way.
+spec fn Chart.is_stopped_extrapolating(self, refusal: Refusal, point: Point) -> Bool {
+  opaque
+
+  :extrapolated_through_note(name, mark, text) = refusal else return false
+  any along, axis in @entered.axes {
+    name == axis.input.name
+      and @is_extrapolated(point, along)
+      and (every earlier in 0..along { @is_safe_along(point, earlier) })
+      and any index, marked in @entered.marked_notes {
+        @is_first_in_the_way(index, point, along)
+          and mark == marked.note.mark
+          and text == marked.note.text
+      }
+  }
+}
+
+spec fn Chart.is_first_in_the_way(self, index: Int, point: Point, along: Int) -> Bool {
+  @entered.marked_notes.get(index) is some(marked)
+    and @is_in_the_way(marked, point, along)
+    and every earlier in 0..index {
+      not @is_in_the_way(@entered.marked_notes[earlier], point, along)
+    }
+}
+
+spec fn Chart.uses_two(self, point: Point, along: Int, lower: Int) -> Bool {
+  @entered.axes.get(along) is some(axis)
+    and point.get(axis.input.name) is some(value)
+    and every heading: Size {
+      axis.may_use(heading, value) == (heading == lower or heading == lower + 1)
+    }
+}
+
 spec fn Chart.is_extrapolated(self, point: Point, along: Int) -> Bool {
   @entered.axes.get(along) is some(axis)
     and point.get(axis.input.name) is some(value)
     and axis.is_extrapolated_at(value)
 }
 
-// The note applies to one of two cells along the axis, and limits it or changes only that one.
 spec fn Chart.is_in_the_way(self, marked: MarkedNote, point: Point, along: Int) -> Bool {
+  any position: Position { @is_in_the_way_at(marked, point, along, position) }
+}
+
+// The note applies to this one of two cells along the axis, and limits it or isn't on the other.
+spec fn Chart.is_in_the_way_at(
+  self,
+  marked: MarkedNote,
+  point: Point,
+  along: Int,
+  position: Position,
+) -> Bool {
   :fixed(operation, _) | :counted(operation, _) = marked.note.change else return false
-  marked.note.trigger.is_met(point) and any one: Position {
-    any other: Position {
-      @are_paired(point, along, one, other)
-        and @is_marked_on(marked, one)
-        and (operation is :raise_to | :cap_at or not @is_marked_on(marked, other))
-    }
+  marked.note.trigger.is_met(point) and @is_marked_on(marked, position) and any other: Position {
+    @are_paired(point, along, position, other)
+      and (operation is :raise_to | :cap_at or not @is_marked_on(marked, other))
   }
 }
 

@@ -313,8 +313,9 @@ fn compare_chart(seed: u64) -> List<Reading> {
 test "a random chart reads as the model says" (seed: u64) { _ = compare_chart(seed) }
 
 test "the random charts reach four-way interpolation, stacked notes and counts" {
-  readings = List.filled_by(1000, seed => u64(seed)).flat_map(compare_chart)
-  expect readings.size > 7000
+  set_time_limit(120s)
+  readings = List.filled_by(2000, seed => u64(seed)).flat_map(compare_chart)
+  expect readings.size > 14_000
   expect readings.any(reading => reading.cells.size == 8)
   expect readings.any(reading => reading.cells.size == 16)
   expect readings.any(reading => reading.cells.any(cell => cell.notes.size > 2))
@@ -324,9 +325,9 @@ test "the random charts reach four-way interpolation, stacked notes and counts" 
   expect inner.count(cell => cell.figure != cell.printed) > 100
   notes = readings.flat_map(reading => reading.cells.flat_map(cell => cell.notes) + reading.notes)
   counts = notes.filter_map(note => note.tally?.count)
-  expect counts.count(count => count == Figure.of(0)) > 100
-  expect counts.count(count => count.compare(Figure.of(1)) > 0) > 100
-  expect counts.count(count => "{count}".contains("/")) > 10
+  expect counts.count(count => count == Figure.of(0)) > 200
+  expect counts.count(count => count.compare(Figure.of(1)) > 0) > 200
+  expect counts.count(count => "{count}".contains("/")) > 20
 }
 
 test "the random points are often near misses, under every policy and past the ends" {

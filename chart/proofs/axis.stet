@@ -1,4 +1,4 @@
-// Lemmas for the claims on a tolerance.
+// Lemmas for the claims on a tolerance and on extrapolation.
 part of axis
 
 // No other heading is between a value and one that it's near, or is near it too.
@@ -55,6 +55,30 @@ proof fn Axis.is_near_just_one(self, near: Int, value: Figure) {
   @is_near_only_a_neighbor(value)
   prove every at in 0..near { @numbers[at].is_below(value) }
   prove every at in near + 1..@numbers.size { value.is_below(@numbers[at]) }
+}
+
+internal proof fn Axis.stop_shows_extrapolation(self, stop: Stop, value: Figure) {
+  require every heading: Size { stop.draws_on(heading) == @may_use(heading, value) }
+  claim @is_extrapolated_at(value) == (stop is :between(_, _) and @is_past_an_end(value))
+
+  last = @numbers.size - 1
+  prove if @is_under(value) {
+    every number in @numbers { value.is_below(number) }
+  }
+
+  prove if @is_over(value) {
+    every number in @numbers { number.is_below(value) }
+  }
+
+  prove if @is_extrapolated_at(value) {
+    (stop.draws_on(0) and stop.draws_on(1)) or (stop.draws_on(last - 1) and stop.draws_on(last))
+  }
+
+  prove if stop is :between(lower, _) {
+    @may_use(lower, value) and @may_use(lower + 1, value) and not @is_near_any(value)
+  } by {
+    @is_near_only_a_neighbor(value)
+  }
 }
 
 proof fn stays_on_its_side(value: Figure, low: Figure, high: Figure, tolerance: Figure) {

@@ -112,3 +112,25 @@ proof fn Chart.misses_no_other_heading(self, point: Point, position: Position) {
     if point.get(axis.input.name) is some(value) { axis.is_near_no_other(position[at], value) }
   }
 }
+
+proof fn Chart.is_safe_without_notes(
+  self,
+  point: Point,
+  cells: [UsedCell],
+  marked: [List<Frozen<Note>>],
+) {
+  require @are_cells_for(point, cells, marked)
+  require every used in cells { @is_true_account(point, used) and used.notes.is_empty() }
+  claim @is_safe_to_extrapolate(point)
+
+  prove every used in cells {
+    every own in @entered.marked_notes {
+      if @is_marked_on(own, used.position) { not own.note.trigger.is_met(point) }
+    }
+  } by {
+    if @entered.cells.get(used.position) is some(cell) {
+      prove @entered.notes_marked_on(cell, used.position).has(own.note)
+      prove applying(@entered.notes_marked_on(cell, used.position), point).size == 0
+    }
+  }
+}
