@@ -45,6 +45,16 @@ test "every value of a one_of counts" {
   expect winds_meeting(:one_of("wind", ["5", "20.1", "7", "8", "19.9"])) == "19.9 20.1"
 }
 
+test "a one_of has just its values, in any order or spelling, with repeats" (halves: List<i8>) {
+  if halves.is_empty() { return }
+  texts = halves.map(half => "{half}/2") + halves.first_items(3).map(half => "{5 * Int(half)}e-1")
+  check = Check(:one_of("wind", texts), inputs())
+  for half in -129..=128 {
+    expect check.test.accepts(value_for(inputs(), "wind", "{half}/2"))
+      == halves.any(listed => listed == half)
+  }
+}
+
 test "the fact that's asked for is one that still decides the note" {
   icy: List<Condition> = [:equals("ground", "ice")]
   windy_or_cold: List<Condition> = [:below("heat", "0"), :above("wind", "20")]
