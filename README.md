@@ -68,7 +68,7 @@ A call that's given something miscopied fails with a `Mistake`, and changes noth
 
 Both ends of an axis refuse until you open them. For rates "up to 1 kg" and "up to 5 kg", write `Axis.numbered("kg", :next_higher, ["1", "5"]).allow_below(:end_heading, "0")`.
 
-A footnote's `effect` is `:add(n)`, `:multiply(n)`, `:replace(n)`, `:raise_to(n)`, `:cap_at(n)`, `:counted(operation, amount)` (below), `:forbid` or `:remark`. It applies if all of `when` hold, and one of `when_any` too if that's given. A condition names an axis or a fact, as in `:above("wind", "10")`. The others are `:at_least`, `:below`, `:at_most`, `:equals`, `:other_than` and `:one_of(name, values)`. Notes apply in the order that you entered them.
+A footnote's `effect` is `:add(n)`, `:multiply(n)`, `:replace(n)`, `:raise_to(n)`, `:cap_at(n)`, `:counted(operation, amount)` (below), `:forbid` or `:remark`. It applies if all of `when` hold, and one of `when_any` too if that's given. A condition names an axis or a fact, as in `:above("wind", "10")`. The others are `:at_least`, `:below`, `:at_most`, `:equals`, `:other_than` and `:one_of(name, values)`, which stays quick with tens of thousands of values. Notes apply in the order that you entered them.
 
 A note is a mistake if no values meet its conditions, as when "below 0 or above 40" is entered under `when` in place of `when_any`. One impossible choice in `when_any` is fine if another is possible. This goes by the conditions alone: a numbered axis or fact may be any number, a labeled axis or a choice may be any of its labels, and where the note is marked doesn't count. So "radius above 100" is accepted even if that axis stops at 6.
 
@@ -207,7 +207,7 @@ Reading it:
 - A refusal asks for a fact only if you left it out, and it's in the conditions of a note that's still in doubt, or is counted by a note that applies.
 - Adding, subtracting, multiplying, dividing and comparing figures is exact.
 
-It isn't proved that a call never panics, and these rules say nothing about one that does. No index in this package's own code can be out of range, so a panic could only come from its own calls of `panic`, the libraries that it uses, or running out of memory. That reducing a fraction leaves no remainder is checked on every call.
+It isn't proved that a call never panics, and these rules say nothing about one that does. No index in this package's own code can be out of range, so a panic could only come from its own calls of `panic`, the libraries that it uses, or running out of memory. That reducing a fraction leaves no remainder is checked on every call, and so is the sorting of a condition's values when a note is entered.
 
 This package's own `stet prove` makes these proofs, and `stet add` doesn't repeat them. The "unproved guards" that `stet add` counts are among those that proved.stet has proved.
 
@@ -218,5 +218,6 @@ This package's own `stet prove` makes these proofs, and `stet add` doesn't repea
 - Which refusal a badly given point gets, and which comes first if several apply.
 - That the marked notes which extrapolation lets through change the figure just as they would change a cell printed there.
 - The order of a reading's cells, and all printed text.
+- That a long `:one_of`, or a note that's marked on many places, hardly slows a reading.
 
 Besides examples, the tests compare random charts with a separate plain reader, on whole readings and refusals. Those charts have up to four axes, fractions, labels, tolerances, three facts, every kind of condition, and fixed and counted amounts, and are entered by every call. The plain reader also says which of their notes can never apply, by trying values. Another test enters cells with overlaps and gaps, and compares the draft with a plain Map.

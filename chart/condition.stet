@@ -1,4 +1,5 @@
 // The conditions under which a footnote applies.
+import ./choices { Choices }
 import ./figure { Figure }
 import ./input { Input, Point, is_possible }
 import ./problems { Mistake }
@@ -14,7 +15,7 @@ pub type Condition =
   | at_least(Text, Text)
 
 pub type Test =
-  | one_of(List<Figure>)
+  | one_of(Choices)
   | other_than(Figure)
   | below(Figure)
   | at_most(Figure)
@@ -38,9 +39,9 @@ pub fn Check.new(condition: Condition, inputs: Map<Text, Input>) -> Check fails 
   claim if fails mistake { mistake is not :never_applies(_) }
 
   (name, test) = match condition {
-    :equals(name, text) => (name, Test.one_of([value_for(inputs, name, text)]))
+    :equals(name, text) => (name, Test.one_of(choices_for(inputs, name, [text])))
     :one_of(name, []) => fail :no_choices(name)
-    :one_of(name, texts) => (name, Test.one_of(texts.map(text => value_for(inputs, name, text))))
+    :one_of(name, texts) => (name, Test.one_of(choices_for(inputs, name, texts)))
     :other_than(name, text) => (name, Test.other_than(value_for(inputs, name, text)))
     :below(name, text) => (name, Test.below(bound_for(inputs, name, text)))
     :at_most(name, text) => (name, Test.at_most(bound_for(inputs, name, text)))
@@ -54,6 +55,10 @@ pub fn Check.new(condition: Condition, inputs: Map<Text, Input>) -> Check fails 
 fn value_for(inputs: Map<Text, Input>, name: Str, text: Str) -> Figure fails Mistake {
   input = inputs.get(name) else fail :undeclared_name(name)
   input.value_of(text) else fail :impossible_value(name, text)
+}
+
+fn choices_for(inputs: Map<Text, Input>, name: Str, texts: [Text]) -> Choices fails Mistake {
+  Choices(texts.map(text => value_for(inputs, name, text)))
 }
 
 fn bound_for(inputs: Map<Text, Input>, name: Str, text: Str) -> Figure fails Mistake {
@@ -87,7 +92,7 @@ internal fn Test.accepts(self, value: Figure) -> Bool {
   claim result == @is_true_of(value)
 
   match self {
-    :one_of(choices) => choices.any(choice => value.compare(choice) == 0)
+    :one_of(choices) => choices.has(value)
     :other_than(choice) => value.compare(choice) != 0
     :below(bound) => value.compare(bound) < 0
     :at_most(bound) => value.compare(bound) <= 0
@@ -100,7 +105,7 @@ internal fn Test.values(self) -> List<Figure> {
   claim every value: Figure { result.has(value) == @names(value) }
 
   match self {
-    :one_of(choices) => choices
+    :one_of(choices) => choices.values
     :other_than(value) | :below(value) | :at_most(value) | :above(value) | :at_least(value) => [
       value,
     ]
@@ -135,7 +140,7 @@ internal spec fn Test.fits(self, input: Input) -> Bool {
 
 internal spec fn Test.names(self, value: Figure) -> Bool {
   match self {
-    :one_of(choices) => choices.has(value)
+    :one_of(choices) => choices.values.has(value)
     :other_than(own) | :below(own) | :at_most(own) | :above(own) | :at_least(own) => own == value
   }
 }
@@ -173,7 +178,7 @@ spec fn Check.is_false(self, point: Point) -> Bool {
 
 internal spec fn Test.is_true_of(self, value: Figure) -> Bool {
   match self {
-    :one_of(choices) => any choice in choices { value.equals(choice) }
+    :one_of(choices) => any choice in choices.values { value.equals(choice) }
     :other_than(choice) => not value.equals(choice)
     :below(bound) => value.is_below(bound)
     :at_most(bound) => not bound.is_below(value)
@@ -194,11 +199,10 @@ pub spec fn are_entered_as(
 spec fn Check.is_entered_as(self, condition: Condition, inputs: Map<Text, Input>) -> Bool {
   input = inputs.get(@name) else return false
   match (condition, @test) {
-    (:equals(name, text), :one_of(values)) =>
-      name == @name and values.size == 1 and input.value_of(text) == values[0]
-    (:one_of(name, texts), :one_of(values)) => name == @name
-      and values.size == texts.size
-      and every at, value in values { input.value_of(texts[at]) == value }
+    (:equals(name, text), :one_of(choices)) =>
+      name == @name and are_values_of(choices, [text], input)
+    (:one_of(name, texts), :one_of(choices)) =>
+      name == @name and are_values_of(choices, texts, input)
     (:other_than(name, text), :other_than(value))
       | (:below(name, text), :below(value))
       | (:at_most(name, text), :at_most(value))
@@ -206,4 +210,13 @@ spec fn Check.is_entered_as(self, condition: Condition, inputs: Map<Text, Input>
       | (:at_least(name, text), :at_least(value)) => name == @name and input.value_of(text) == value
     else => false
   }
+}
+
+spec fn are_values_of(choices: Choices, texts: [Text], input: Input) -> Bool {
+  (every text in texts {
+    input.value_of(text) is some(value) and choices.values.has(value)
+  })
+    and every value in choices.values {
+      any text in texts { input.value_of(text) == value }
+    }
 }

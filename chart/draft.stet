@@ -10,7 +10,7 @@ import ./search { point_meeting }
 pub type Place = cell(headings: List<Text>) | heading(axis: Text, heading: Text)
 
 // `cells` has the first position of each marked cell, and `headings` an axis and a heading on it.
-pub data MarkedNote { note: Frozen<Note>, cells: Set<Position>, headings: List<(Size, Size)> }
+pub data MarkedNote { note: Frozen<Note>, cells: Set<Position>, headings: Set<(Size, Size)> }
 
 pub type Draft {
   internal readonly axes: List<Axis>,
@@ -183,7 +183,7 @@ pub fn Draft.footnote(edit self, places: [Place], footnote: Footnote) fails Mist
   var marked = MarkedNote {
     note: @checked_note(footnote, @marked_notes.size),
     cells: Set(),
-    headings: [],
+    headings: Set(),
   }
 
   for done, place in places {
@@ -208,7 +208,7 @@ pub fn Draft.footnote(edit self, places: [Place], footnote: Footnote) fails Mist
       }
       :heading(name, heading) => {
         at = @axes.find_where(axis => axis.input.name == name) else fail :not_an_axis(name)
-        marked.headings.push((at, @axes[at].find_heading(heading)))
+        marked.headings.add((at, @axes[at].find_heading(heading)))
       }
     }
   }
@@ -366,7 +366,21 @@ internal fn Draft.notes_on(self, cell: Cell, position: Position) -> List<Frozen<
 }
 
 internal fn MarkedNote.covers(self, cell: Cell, position: Position) -> Bool {
-  @cells.has(cell.first) or @headings.any(((axis, heading)) => position.get(axis) == heading)
+  claim result == @is_on(cell, position)
+
+  if @cells.has(cell.first) { return true }
+
+  // A note may be on thousands of headings. But going through a few is quicker than a lookup for
+  // each axis.
+  if @headings.size <= 8 * position.size {
+    return @headings.any(((axis, heading)) => position.get(axis) == heading)
+  }
+
+  for axis, heading in position {
+    if @headings.has((axis, heading)) { return true }
+  }
+
+  false
 }
 
 internal fn Draft.headings_at(self, position: Position) -> List<Text> {

@@ -225,6 +225,12 @@ proof fn is_above_zero(digits: [u8]) {
   if digits.size > 1 { is_above_zero(digits[..digits.size - 1]) }
 }
 
+// Figures are in one order, however each of them is written.
+internal proof fn are_in_order(a: Figure, b: Figure, c: Figure) {
+  claim if a.is_below(b) and not c.is_below(b) { a.is_below(c) }
+  claim if not b.is_below(a) and b.is_below(c) { a.is_below(c) }
+}
+
 // 0 + self * 1 is self, however each of them is written.
 pub proof fn Figure.survives_whole_weight(
   self,

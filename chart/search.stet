@@ -1,8 +1,9 @@
 // Searches for a point that meets a footnote's conditions, whatever the chart's headings are.
 part proofs/search
 
+import ./choices { Choices }
 import ./condition { Check, Test, Trigger }
-import ./figure { Figure }
+import ./figure { Figure, are_in_order }
 import ./input { Input, Point, is_possible }
 
 // The tests on one name. A value has to pass all of `all`, and one of `any` unless that's empty.
@@ -165,14 +166,20 @@ fn Gap.part_of(self, test: Test) -> Test {
 
   :one_of(choices) = test else return test
   prove every value: Figure {
-    every choice in choices {
+    every choice in choices.values {
       if @holds(value) and value.equals(choice) { @holds(choice) }
     }
   } by {
     @holds_equal(value, choice)
   }
 
-  :one_of(choices.filter(choice => @has(choice)))
+  inside = Choices(choices.values.filter(choice => @has(choice)))
+  prove every choice in inside.values { @holds(choice) and choices.values.has(choice) }
+  prove every choice in choices.values {
+    if @holds(choice) { inside.values.has(choice) }
+  }
+
+  :one_of(inside)
 }
 
 fn Gap.has(self, value: Figure) -> Bool {

@@ -151,3 +151,20 @@ test "a printed reading has every cell, weight and note" {
       note 2: At most 30. (35 becomes 30)
     """
 }
+
+test "a note on many headings of two axes is on just the cells under them" {
+  headings = List.filled_by(40, at => "{at}")
+  axes = ["x", "y"].map(name => Axis.numbered(name, :exact, headings.map(text => text[..])))
+  var draft = Draft(axes)
+  draft.merge([:all, :all], "1")
+  places = List.filled_by(20, at => Place.heading("x", "{2 * at}"))
+    + List.filled_by(14, at => Place.heading("y", "{3 * at}"))
+  draft.footnote(places, Footnote { mark: "a", text: "See over.", effect: :remark })
+  chart = Chart(draft)
+  for x in 0..40 {
+    for y in 0..40 {
+      notes = chart.read([("x", "{x}"), ("y", "{y}")]).cells[0].notes
+      expect notes.size == if x % 2 == 0 or y % 3 == 0 { 1 } else { 0 }
+    }
+  }
+}

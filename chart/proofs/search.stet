@@ -1,12 +1,6 @@
 // Lemmas for the claims on the search for a point.
 part of search
 
-// Figures are in one order, however each of them is written.
-proof fn are_in_order(a: Figure, b: Figure, c: Figure) {
-  claim if a.is_below(b) and not c.is_below(b) { a.is_below(c) }
-  claim if not b.is_below(a) and b.is_below(c) { a.is_below(c) }
-}
-
 proof fn Gap.holds_equal(self, value: Figure, other: Figure) {
   require @holds(value), value.equals(other)
   claim @holds(other)
