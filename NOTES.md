@@ -26,12 +26,14 @@
 - A blank and a forbidden cell are the same thing, and no footnote can fill one. Enter "not permitted unless…" as a figure with a footnote that forbids it.
 - A note on a cell or a heading changes the cell before interpolation, and a general note changes the figure after. Either way its conditions are about the point that was asked for, so "add 1 when span is 24" does nothing at 23.9. To change a cell wherever it's used, mark it and leave out that condition.
 - A marked note forbids a cell if it forbids either the point or the cell's own headings on the interpolated axes. So "not over 20" on the cells for 16 and 24 refuses 18. A general note forbids only points. So does a condition on a next-higher or next-lower axis, where "not over 20 kg" still lets 10 kg use the cell for 30.
-- If several footnotes apply, they all do, in the order that they were entered, so a replacement discards what came before it. The answer lists every one.
+- If several footnotes apply, they all do. Marked notes always come first, and then general ones, each in the order that they were entered. A replacement discards what came before it. The answer lists every one.
 - An exact axis refuses a value between the headings of a merged cell, though both have the same figure.
 - A note asks for a missing fact even if its conditions cover all of that fact's values.
 - Higher, lower, above and below are about the numbers, even if the headings are printed falling.
 - Headings that are repeated or out of order are a mistake, and aren't sorted. The first two set the direction, and the mistake names the first that doesn't follow it.
 - Numbers match by value, so 6 finds the heading 6.0. Names and labels match exactly, case included.
+- A computed float, such as 0.1 + 0.2, is read exactly as it prints, so it can miss a heading. A tolerance is the remedy.
+- A decimal, or each part of a fraction, has at most 5,000 digits. A decimal's exponent, minus the number of digits after its point, is within ±5,000.
 - The limit of an open end is itself allowed. It can be the end heading, but not short of it.
 - An axis with one heading has no gap, so no tolerance is too large for it.
 - A labeled axis refuses any tolerance, even 0.

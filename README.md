@@ -46,7 +46,9 @@ No answer: the cell [60, 24] is blank
 demo/main.stet is a longer example: a crane chart with a merged cell and general notes.
 
 ## Entering a chart
-Write numbers as they're printed: `"12"`, `"-0.75"`, `"1.2e-5"`, `"3/8"` or `"1 1/2"`. Commas are refused, and so is a number with more than 5,000 digits or a power of ten beyond ±5,000. In a mixed number, the fraction's top must be less than its bottom, and must not begin with 0. A space never groups thousands, so `"1 250/3"` is refused: write `"1250/3"`.
+Write numbers as they're printed: `"12"`, `"-0.75"`, `"1.2e-5"`, `"3/8"` or `"1 1/2"`. Commas are refused. In a mixed number, the fraction's top must be less than its bottom, and must not begin with 0. A space never groups thousands, so `"1 250/3"` is refused: write `"1250/3"`.
+
+A decimal, or each part of a fraction, can have up to 5,000 digits, counting any zeros at either end. A decimal's exponent, minus the number of digits after its point, has to be from -5,000 to 5,000. So `"1.5e5001"` is read, and `"1.0e-5000"` is refused.
 
 A call that's given something miscopied fails with a `Mistake`, and changes nothing.
 
@@ -68,7 +70,7 @@ A call that's given something miscopied fails with a `Mistake`, and changes noth
 
 Both ends of an axis refuse until you open them. For rates "up to 1 kg" and "up to 5 kg", write `Axis.numbered("kg", :next_higher, ["1", "5"]).allow_below(:end_heading, "0")`.
 
-A footnote's `effect` is `:add(n)`, `:multiply(n)`, `:replace(n)`, `:raise_to(n)`, `:cap_at(n)`, `:counted(operation, amount)` (below), `:forbid` or `:remark`. It applies if all of `when` hold, and one of `when_any` too if that's given. A condition names an axis or a fact, as in `:above("wind", "10")`. The others are `:at_least`, `:below`, `:at_most`, `:equals`, `:other_than` and `:one_of(name, values)`, which stays quick with tens of thousands of values. Notes apply in the order that you entered them.
+A footnote's `effect` is `:add(n)`, `:multiply(n)`, `:replace(n)`, `:raise_to(n)`, `:cap_at(n)`, `:counted(operation, amount)` (below), `:forbid` or `:remark`. It applies if all of `when` hold, and one of `when_any` too if that's given. A condition names an axis or a fact, as in `:above("wind", "10")`. The others are `:at_least`, `:below`, `:at_most`, `:equals`, `:other_than` and `:one_of(name, values)`, which stays quick with tens of thousands of values. Marked notes always come first, even if a general note was entered before them. Notes of each kind apply in the order that you entered them.
 
 A note is a mistake if no values meet its conditions, as when "below 0 or above 40" is entered under `when` in place of `when_any`. One impossible choice in `when_any` is fine if another is possible. This goes by the conditions alone: a numbered axis or fact may be any number, a labeled axis or a choice may be any of its labels, and where the note is marked doesn't count. So "radius above 100" is accepted even if that axis stops at 6.
 
@@ -173,6 +175,8 @@ The threshold and the end aren't conditions, so a note whose conditions hold is 
 - `cells` has each cell that was used, with its `headings`, `merged` block, `printed` figure, `notes`, resulting `figure` and `weight`.
 - `notes` has each general note that applied, with its `mark`, `text`, and the figure `before` and `after`.
 - A counted note, here or on a cell, also has a `tally` with its exact `count` and `amount`, as in `note.tally?.count`. It's a `Frozen<Tally>?`, and is none for any other note.
+
+A computed float can miss a heading. `"{0.1 + 0.2}"` is 0.30000000000000004, so a next-higher axis passes over the heading 0.3 for the next one, and an exact axis refuses it. The remedy is a tolerance, such as `axis.with_tolerance("1e-9")`. At the lowest or highest heading, open that end as far as the tolerance too.
 
 ## What's proved
 These rules hold for every chart and point, once each text has been read as a number or a label. That step is only tested, apart from the first rule below.

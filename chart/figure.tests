@@ -37,12 +37,18 @@ test "a short text can't ask for a huge number" {
   expect Figure.read(each("1e5001", "1e-5001", "1e99999999999999999999")) is none
 }
 
+test "the limit is on the exponent minus the digits after the point" {
+  expect Figure.read(each("1.5e5001", "1.0e-4999", "10e5000")) is not none
+  expect Figure.read(each("1.5e5002", "1.0e-5000", "10e-5001")) is none
+}
+
 test "a number of 5,000 digits keeps them all, and a longer one is refused" {
   digits = "1234567891".repeat(500)
   expect reprinted(digits) == digits
   expect reprinted("1/{digits}") == "1/{digits}"
   expect reprinted("1.{digits[1..]}") == "1.{digits[1..]}"
   expect Figure.read(each("{digits}1", "1/{digits}1", "{digits}1/3")) is none
+  expect Figure.read(each("0.{digits}", "{digits}.0")) is none
 }
 
 fn times_ten_to(number: Figure, exponent: Int) -> Figure {

@@ -168,3 +168,11 @@ test "a note on many headings of two axes is on just the cells under them" {
     }
   }
 }
+
+test "a marked note comes before a general one that was entered earlier" {
+  var draft = Draft([Axis.numbered("span", :exact, ["24"])])
+  draft.row([], ["8"])
+  draft.general_note(Footnote { mark: "1", text: "Add 3.", effect: :add("3") })
+  draft.footnote([:cell(["24"])], note(:replace("6")))
+  expect Chart(draft).read([("span", "24")]).figure == figure("9")
+}

@@ -195,3 +195,12 @@ test "every axis asks whether a near miss's cell is forbidden at its own heading
   expect answer(forbidden_at_406(each(Policy.all)), "406.4")
     == "note a forbids the cell [406]: Not at 406."
 }
+
+test "a computed float can miss a heading, unless there's a tolerance" {
+  axis = Axis.numbered("spacing", :next_higher, ["0.3", "5"])
+  var plain = Draft([axis]), forgiving = Draft([axis.with_tolerance("1e-9")])
+  plain.row([], ["1", "2"])
+  forgiving.row([], ["1", "2"])
+  expect span(plain, "{0.1 + 0.2}") == "2"
+  expect span(forgiving, "{0.1 + 0.2}") == "1"
+}
