@@ -1,7 +1,7 @@
 # Notes
 
 ## Open questions about the spec
-- Should a tolerance reach past an end that's closed, or past an open end's limit? The ticket on tolerances reads a near miss "on either side" of a heading, but doesn't name rule 3, so that rule is kept. With the lowest heading 305 and a tolerance of 0.5, 304.8 (12 inches) is refused until that end is opened, as by `allow_below(:end_heading, "304.5")`.
+None.
 
 ## Rules that must always hold
 1. A point on the headings gives me that cell exactly, unless a footnote applies.
@@ -35,6 +35,7 @@
 - A computed float, such as 0.1 + 0.2, is read exactly as it prints, so it can miss a heading. A tolerance is the remedy.
 - A decimal, or each part of a fraction, has at most 5,000 digits. A decimal's exponent, minus the number of digits after its point, is within ±5,000.
 - The limit of an open end is itself allowed. It can be the end heading, but not short of it.
+- A tolerance doesn't reach past a closed end, or past an open end's limit. With the lowest heading 305 and a tolerance of 0.5, 304.8 is refused until that end is opened that far.
 - An axis with one heading has no gap, so no tolerance is too large for it.
 - A labeled axis refuses any tolerance, even 0.
 - A mark on any part of a merged cell covers all of it. A mark on a heading covers only the part under that heading.

@@ -1,4 +1,5 @@
 # Reviews
+The owner has settled cases 1 to 9. Cases 1, 6 and 7 were fixed, README.md now covers 8 and 9, and 2 to 5 stay as they are.
 
 ## 2027-01-08, at c88a6c3
 No bug was found.
