@@ -285,21 +285,9 @@ internal fn Axis.is_just_off(self, heading: Size, value: Figure) -> Bool {
 
 fn Axis.tolerates(self, heading: Size, value: Figure) -> Bool {
   proved require heading < @numbers.size
+  claim result == @is_near(heading, value)
 
-  @tolerance is some(tolerance) and is_no_further(value, @numbers[heading], tolerance)
-}
-
-fn is_no_further(value: Figure, number: Figure, tolerance: Figure) -> Bool {
-  claim result == is_close(value, number, tolerance)
-
-  distance = if value.compare(number) < 0 { number.sub(value) } else { value.sub(number) }
-  proof compares_alike(
-    exact(distance),
-    exact(tolerance),
-    distance_between(value, number),
-    exact(tolerance),
-  )
-  distance.compare(tolerance) <= 0
+  @tolerance is some(tolerance) and value.is_close_to(@numbers[heading], tolerance)
 }
 
 fn Axis.along(self, lower: Size, value: Figure) -> Stop {

@@ -61,6 +61,17 @@ pub fn Figure.compare(self, other: Figure) -> Int {
   @numerator.mul(other.denominator).compare(other.numerator.mul(@denominator))
 }
 
+// Whether two figures are no further apart than a distance. It's quicker than `sub`, which reduces.
+internal fn Figure.is_close_to(self, other: Figure, distance: Figure) -> Bool {
+  claim result
+    == ((@top() * other.bottom() - other.top() * @bottom()).abs() * distance.bottom()
+      <= distance.top() * (@bottom() * other.bottom()))
+
+  top = @numerator.mul(other.denominator).sub(other.numerator.mul(@denominator)).abs()
+  bottom = @denominator.mul(other.denominator)
+  top.mul(distance.denominator).compare(distance.numerator.mul(bottom)) <= 0
+}
+
 // The largest whole number that isn't above this figure.
 internal fn Figure.floor(self) -> Figure {
   claim result.bottom() == 1 and result.top() * @bottom() <= @top() < (result.top() + 1) * @bottom()
