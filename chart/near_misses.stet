@@ -23,10 +23,7 @@ fn Chart.check_near_misses(self, point: Point, cells: [UsedCell], marked: [List<
   }
 
   if not marked.any(has_forbidding) and not has_forbidding(@entered.general_notes) { return }
-  aligned = @aligned(point, cells[0].position) else {
-    proof @aligns_one_way(point, point)
-    return
-  }
+  aligned = @aligned(point, cells[0].position) else return
 
   proof @aligns_one_way(aligned, point)
   for at, cell in cells {

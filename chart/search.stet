@@ -169,8 +169,6 @@ fn Gap.part_of(self, test: Test) -> Test {
     every choice in choices.values {
       if @holds(value) and value.equals(choice) { @holds(choice) }
     }
-  } by {
-    @holds_equal(value, choice)
   }
 
   inside = Choices(choices.values.filter(choice => @has(choice)))

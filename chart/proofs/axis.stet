@@ -29,10 +29,6 @@ internal proof fn Axis.reads_a_near_miss_as_its_heading(self, value: Figure) {
       every heading: Size { @may_use(heading, number) == @may_use(heading, value) }
     }
   } by {
-    if @tolerance is some(tolerance) {
-      prove is_close(number, number, tolerance) by { unfold is_close(number, number, tolerance) }
-    }
-
     @is_near_just_one(near, value)
     @is_near_just_one(near, number)
   }

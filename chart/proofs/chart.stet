@@ -93,8 +93,6 @@ proof fn Chart.aligns_one_way(self, aligned: Point, point: Point) {
   } by {
     @permits_alike(aligned, other)
   }
-
-  unfold @is_permitted_if_aligned(point)
 }
 
 proof fn Chart.permits_alike(self, point: Point, other: Point) {
@@ -130,7 +128,6 @@ proof fn Chart.is_safe_without_notes(
   } by {
     if @entered.cells.get(used.position) is some(cell) {
       prove @entered.notes_marked_on(cell, used.position).has(own.note)
-      prove applying(@entered.notes_marked_on(cell, used.position), point).size == 0
     }
   }
 }

@@ -1,11 +1,6 @@
 // Lemmas for the claims on the search for a point.
 part of search
 
-proof fn Gap.holds_equal(self, value: Figure, other: Figure) {
-  require @holds(value), value.equals(other)
-  claim @holds(other)
-}
-
 proof fn Gap.splits(self, middle: Figure, lower: Gap, upper: Gap) {
   require @holds(middle)
   require lower == Gap { ..self, high: middle }, upper == Gap { ..self, low: middle }
