@@ -40,7 +40,6 @@ pub fn Check.new(condition: Condition, inputs: Map<Text, Input>) -> Check fails 
 
   (name, test) = match condition {
     :equals(name, text) => (name, Test.one_of(choices_for(inputs, name, [text])))
-    :one_of(name, []) => fail :no_choices(name)
     :one_of(name, texts) => (name, Test.one_of(choices_for(inputs, name, texts)))
     :other_than(name, text) => (name, Test.other_than(value_for(inputs, name, text)))
     :below(name, text) => (name, Test.below(bound_for(inputs, name, text)))
@@ -58,7 +57,17 @@ fn value_for(inputs: Map<Text, Input>, name: Str, text: Str) -> Figure fails Mis
 }
 
 fn choices_for(inputs: Map<Text, Input>, name: Str, texts: [Text]) -> Choices fails Mistake {
-  Choices(texts.map(text => value_for(inputs, name, text)))
+  claim if succeeds {
+    inputs.get(name) is some(input) and are_values_of(result, texts, input)
+  }
+
+  if texts.is_empty() { fail :no_choices(name) }
+  values = texts.map(text => value_for(inputs, name, text))
+  prove every at, text in texts {
+    inputs.get(name) is some(input) and input.value_of(text) == values[at]
+  }
+
+  Choices(values)
 }
 
 fn bound_for(inputs: Map<Text, Input>, name: Str, text: Str) -> Figure fails Mistake {
