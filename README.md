@@ -74,7 +74,7 @@ A footnote's `effect` is `:add(n)`, `:multiply(n)`, `:replace(n)`, `:raise_to(n)
 
 A note is a mistake if no values meet its conditions, as when "below 0 or above 40" is entered under `when` in place of `when_any`. One impossible choice in `when_any` is fine if another is possible. This goes by the conditions alone: a numbered axis or fact may be any number, a labeled axis or a choice may be any of its labels, and where the note is marked doesn't count. So "radius above 100" is accepted even if that axis stops at 6.
 
-Conditions are about the point that you ask for. But interpolation also won't draw on a cell that a footnote forbids at that cell's own heading: if "not over 20" is marked on the cells under 16 and 24, then 18 is refused. To forbid just the points that meet its conditions, make it a general note.
+Conditions are about the point that you ask for. But interpolation also won't draw on a cell that a footnote forbids at that cell's own heading: if "not over 20" is marked on the cells under 16 and 24, then 18 is refused. To forbid just the points that meet its conditions, and near misses of them, make it a general note.
 
 ### Tolerances
 Printed headings are often rounded. Joists at 16 inches are 406.4 mm apart, and the column says 406. To read one as the other, give the axis a tolerance, in its own units:
