@@ -176,6 +176,8 @@ The threshold and the end aren't conditions, so a note whose conditions hold is 
 - `notes` has each general note that applied, with its `mark`, `text`, and the figure `before` and `after`.
 - A counted note, here or on a cell, also has a `tally` with its exact `count` and `amount`, as in `note.tally?.count`. It's a `Frozen<Tally>?`, and is none for any other note.
 
+A figure can fall below 0 if it's extrapolated or counted. With the cells 10 and 8 at 16 and 24, extrapolating to 100 gives -11, and a counted derating with no `end` can do the same. To prevent that, give the axis a limit or the count an `end`, or enter a general note with `:raise_to("0")`.
+
 A computed float can miss a heading. `"{0.1 + 0.2}"` is 0.30000000000000004, so a next-higher axis passes over the heading 0.3 for the next one, and an exact axis refuses it. The remedy is a tolerance, such as `axis.with_tolerance("1e-9")`. At the lowest or highest heading, open that end as far as the tolerance too.
 
 ## What's proved
