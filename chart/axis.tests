@@ -1,19 +1,19 @@
 import ../tests/helpers { figure }
 
-fn span(policy: Policy) -> Axis { Axis.numbered("span", policy, ["10", "12.5", "20"]) }
+fn uneven_axis(policy: Policy) -> Axis { Axis.numbered("span", policy, ["10", "12.5", "20"]) }
 
 test "a value on a heading stays there under every policy" {
-  axis = span(each(Policy.all))
+  axis = uneven_axis(each(Policy.all))
   expect axis.locate(figure("10")) == :on(0)
   expect axis.locate(figure("25/2")) == :on(1)
   expect axis.locate(figure("20.00")) == :on(2)
 }
 
 test "each policy has its own answer between headings" {
-  expect span(:next_lower).locate(figure("15")) == :on(1)
-  expect span(:next_higher).locate(figure("12.500001")) == :on(2)
-  expect span(:interpolated).locate(figure("15")) == :between(1, figure("1/3"))
-  expect span(:exact).locate(figure("15")) fails :between_headings(
+  expect uneven_axis(:next_lower).locate(figure("15")) == :on(1)
+  expect uneven_axis(:next_higher).locate(figure("12.500001")) == :on(2)
+  expect uneven_axis(:interpolated).locate(figure("15")) == :between(1, figure("1/3"))
+  expect uneven_axis(:exact).locate(figure("15")) fails :between_headings(
     "span",
     figure("15"),
     figure("12.5"),
@@ -22,7 +22,7 @@ test "each policy has its own answer between headings" {
 }
 
 test "both ends refuse under every policy" {
-  axis = span(each(Policy.all))
+  axis = uneven_axis(each(Policy.all))
   expect axis.locate(figure("9.99")) fails :too_low("span", figure("9.99"), figure("10"))
   expect axis.locate(figure("20.01")) fails :too_high("span", figure("20.01"), figure("20"))
 }
@@ -72,7 +72,7 @@ test "headings are accepted if they're in order, or else the first that isn't is
 }
 
 test "opening one end leaves the other closed" {
-  axis = span(each(Policy.all))
+  axis = uneven_axis(each(Policy.all))
   expect axis.allow_above(:end_heading).locate(figure("1e9")) == :on(2)
   expect axis.allow_above(:end_heading).locate(figure("9")) fails :too_low(_, _, _)
   expect axis.allow_below(:end_heading).locate(figure("-1e9")) == :on(0)
@@ -80,7 +80,7 @@ test "opening one end leaves the other closed" {
 }
 
 test "extrapolation continues from the last two headings, up to and including the limit" {
-  axis = span(:interpolated).allow_below(:extrapolated, "5").allow_above(:extrapolated, "35")
+  axis = uneven_axis(:interpolated).allow_below(:extrapolated, "5").allow_above(:extrapolated, "35")
   expect axis.locate(figure("5")) == :between(0, figure("-2"))
   expect axis.locate(figure("35")) == :between(1, figure("3"))
   expect axis.locate(figure("4.9")) fails :too_low("span", figure("4.9"), figure("5"))
@@ -88,23 +88,25 @@ test "extrapolation continues from the last two headings, up to and including th
 }
 
 test "an open end doesn't loosen an exact axis between its headings" {
-  expect span(:exact).allow_above(:end_heading).locate(figure("19")) fails :between_headings(
+  expect uneven_axis(:exact).allow_above(:end_heading).locate(figure("19")) fails :between_headings(
     _, _, _, _,
   )
 }
 
 test "an opening that makes no sense is refused" {
-  expect span(:next_lower).allow_above(:extrapolated) fails :cannot_extrapolate("span")
+  expect uneven_axis(:next_lower).allow_above(:extrapolated) fails :cannot_extrapolate("span")
   expect Axis.numbered("x", :interpolated, ["1"])
     .allow_below(:extrapolated) fails :cannot_extrapolate("x")
-  expect span(:exact).allow_above(:end_heading, "19") fails :limit_inside_headings("span", _)
-  expect span(:exact).allow_below(:end_heading, "11") fails :limit_inside_headings("span", _)
-  expect span(:exact).allow_below(:end_heading, "zero") fails :not_a_number("zero")
+  expect uneven_axis(:exact).allow_above(:end_heading, "19") fails :limit_inside_headings("span", _)
+  expect uneven_axis(:exact).allow_below(:end_heading, "11") fails :limit_inside_headings("span", _)
+  expect uneven_axis(:exact).allow_below(:end_heading, "zero") fails :not_a_number("zero")
   expect Axis.labeled("wood", ["oak"]).allow_above(:end_heading) fails :not_numbered("wood")
 }
 
 test "a limit that isn't a whole number is kept exactly" {
-  axis = span(each(Policy.all)).allow_below(:end_heading, "9.5").allow_above(:end_heading, "20 2/3")
+  axis = uneven_axis(each(Policy.all))
+    .allow_below(:end_heading, "9.5")
+    .allow_above(:end_heading, "20 2/3")
   expect axis.locate(figure("9.5")) == :on(0)
   expect axis.locate(figure("62/3")) == :on(2)
   expect axis.locate(figure("9.49")) fails :too_low("span", figure("9.49"), figure("9.5"))
@@ -112,7 +114,7 @@ test "a limit that isn't a whole number is kept exactly" {
 }
 
 test "a limit may be the end heading itself" {
-  axis = span(:exact).allow_below(:end_heading, "10").allow_above(:end_heading, "20")
+  axis = uneven_axis(:exact).allow_below(:end_heading, "10").allow_above(:end_heading, "20")
   expect axis.locate(figure("9.99")) fails :too_low(_, _, _)
   expect axis.locate(figure("20.01")) fails :too_high(_, _, _)
 }

@@ -1,13 +1,5 @@
 import ../tests/helpers { figure }
-
-const per_kg = CountedAmount {
-  start: "0",
-  rate: "1.20",
-  counting: "kg",
-  threshold: :over("30"),
-  step: "1",
-  part: :whole_step,
-}
+import ../tests/sample_charts { per_kg }
 
 fn counter_for(entered: CountedAmount) -> Counter {
   inputs = [Input.number("kg"), Input.choice("zone", ["A", "B"])]

@@ -1,20 +1,11 @@
 // Notes whose amount is counted from the point.
 import smallprint { Axis, Chart, CountedAmount, Draft, Fact, Footnote, Operation, PartStep }
 import smallprint { Reading, Tally }
-import ./helpers { figure }
-
-fn note(mark: Str, operation: Operation, amount: CountedAmount) -> Footnote {
-  Footnote { mark, text: "see terms", effect: :counted(operation, amount) }
-}
+import ./helpers { figure, note, reading_at }
+import ./sample_charts { per_kg }
 
 fn tally(count: Str, amount: Str) -> Frozen<Tally> {
   Frozen.of(Tally { count: figure(count), amount: figure(amount) })
-}
-
-// Returns the reading or the refusal, as it's printed.
-fn answer(draft: Draft, point: [(Text, Text)]) -> Text {
-  reading = Chart(draft).read(point) catch why { return "{why}" }
-  "{reading}"
 }
 
 fn parcel_draft() -> Draft {
@@ -27,15 +18,6 @@ fn parcel_draft() -> Draft {
   draft.row(["5"], ["8", "11"])
   draft.row(["30"], ["24", "33"])
   draft
-}
-
-const per_kg = CountedAmount {
-  start: "0",
-  rate: "1.20",
-  counting: "kg",
-  threshold: :over("30"),
-  step: "1",
-  part: :whole_step,
 }
 
 const surcharge_text = "Add 1.20 for each kg or part over 30."
@@ -54,8 +36,8 @@ fn expect_surcharged(draft: Draft) {
     ("4", "8\n  [5, A] is 8{line} (count 0, amount 0)"),
     ("70.1", "kg is 70.1, and the chart only goes up to 70"),
   )
-  expect answer(draft, [("kg", kg), ("zone", "A")]) == expected
-  expect answer(draft, [("kg", "42.3"), ("zone", "B")]) == "33\n  [30, B] is 33"
+  expect reading_at(draft, "kg", kg, [("zone", "A")]) == expected
+  expect reading_at(draft, "kg", "42.3", [("zone", "B")]) == "33\n  [30, B] is 33"
 }
 
 test "a marked note counts the point's own value, and is listed even with a count of 0" {
@@ -84,12 +66,12 @@ test count_and_figure {
 test "a tier stops counting at its end" {
   (step, first, total) = each(("1", tally("20", "24"), "62.4"), ("3", tally("7", "8.4"), "46.8"))
   var draft = parcel_draft()
-  draft.general_note(note("1", :add, CountedAmount { ..per_kg, step, end: "50" }))
-  draft.general_note(note("2", :add, CountedAmount {
+  draft.general_note(note("1", :counted(:add, CountedAmount { ..per_kg, step, end: "50" })))
+  draft.general_note(note("2", :counted(:add, CountedAmount {
     ..per_kg,
     rate: "0.90",
     threshold: :over("50"),
-  }))
+  })))
 
   reading = Chart(draft).read([("kg", "55.5"), ("zone", "B")])
   expect reading.figure == figure(total)
@@ -171,30 +153,34 @@ const derating = CountedAmount {
 test "a note asks for its conditions' facts, and then for the one that it counts" {
   var draft = generator_draft()
   draft.general_note(Footnote {
-    ..note("1", :multiply, derating),
+    ..note("1", :counted(:multiply, derating)),
     when: [:equals("engine", "plain")],
   })
 
   cells = "\n  [20] is 100, with weight 0.75\n  [40] is 90, with weight 0.25"
-  expect answer(draft, [("temp", "25"), ("engine", "plain"), ("altitude", "1850")])
+  expect reading_at(draft, "temp", "25", [("engine", "plain"), ("altitude", "1850")])
     == "89.2125{cells}\n  note 1: see terms (count 8.5, amount 0.915, 97.5 becomes 89.2125)"
-  expect answer(draft, [("temp", "25"), ("engine", "turbo")]) == "97.5{cells}"
-  expect answer(draft, [("temp", "25"), ("engine", "plain")])
+  expect reading_at(draft, "temp", "25", [("engine", "turbo")]) == "97.5{cells}"
+  expect reading_at(draft, "temp", "25", [("engine", "plain")])
     == "note 1 depends on altitude, which isn't given"
-  expect answer(draft, [("temp", "25")]) == "note 1 depends on engine, which isn't given"
+  expect reading_at(draft, "temp", "25") == "note 1 depends on engine, which isn't given"
 }
 
 test "a note on a cell that's used needs its fact, even if the count couldn't matter" {
   var draft = generator_draft()
-  draft.footnote([:cell(["20"])], note("c", :multiply, CountedAmount { ..derating, rate: "0" }))
-  draft.general_note(Footnote { mark: "1", text: "see terms", effect: :replace("7") })
+  draft.footnote([:cell(["20"])], note("c", :counted(:multiply, CountedAmount {
+    ..derating,
+    rate: "0",
+  })))
+
+  draft.general_note(note("1", :replace("7")))
   expect Chart(draft).read([("temp", each("20", "39.9"))]) fails :missing_fact("altitude", "c")
   expect Chart(draft).read([("temp", "40")]).figure == figure("7")
 }
 
 fn read_with_cold_bonus(temp: Str, end: Text? = none) -> Reading {
   var draft = generator_draft()
-  draft.footnote([:cell(["20"])], note("c", :add, CountedAmount {
+  draft.footnote([:cell(["20"])], note("c", :counted(:add, CountedAmount {
     start: "2",
     rate: "1",
     counting: "temp",
@@ -202,7 +188,7 @@ fn read_with_cold_bonus(temp: Str, end: Text? = none) -> Reading {
     step: "3",
     part: :in_proportion,
     end,
-  }))
+  })))
 
   Chart(draft).read([("temp", temp)])
 }
@@ -228,23 +214,23 @@ fn read_freight(operation: Operation, lb: Str) -> Reading {
     [Fact.number("miles")],
   )
   draft.row([], ["30", "24"])
-  draft.general_note(note("1", :multiply, CountedAmount {
+  draft.general_note(note("1", :counted(:multiply, CountedAmount {
     start: "0",
     rate: "1",
     counting: "lb",
     threshold: :over("0"),
     step: "100",
     part: :in_proportion,
-  }))
+  })))
 
-  draft.general_note(note("2", operation, CountedAmount {
+  draft.general_note(note("2", :counted(operation, CountedAmount {
     start: "50",
     rate: "0.5",
     counting: "miles",
     threshold: :over("0"),
     step: "1",
     part: :whole_step,
-  }))
+  })))
 
   Chart(draft).read([("lb", lb), ("miles", "100")])
 }

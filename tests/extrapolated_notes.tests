@@ -1,27 +1,12 @@
 // A marked note changes an extrapolated figure as it would a cell printed there, or refuses it.
 import smallprint { Axis, Chart, CountedAmount, Draft, Effect, Fact, Footnote, Operation, Place }
+import ./helpers { figure_at }
+import ./sample_charts { dry, load_axis, service, span_axis, spans, wet }
 
-fn span() -> Axis {
-  axis = Axis.numbered("span", :interpolated, ["16", "24"])
-  axis.allow_below(:extrapolated, "8").allow_above(:extrapolated, "32")
+fn open_span() -> Axis {
+  span_axis(:interpolated).allow_below(:extrapolated, "8").allow_above(:extrapolated, "32")
 }
 
-fn service() -> Fact { Fact.choice("service", ["dry", "wet"]) }
-
-fn spans(axis: Axis) -> Draft {
-  var draft = Draft([axis], [service()])
-  draft.row([], ["10", "8"])
-  draft
-}
-
-// Returns the figure or the refusal, as it's printed.
-fn answer(draft: Draft, value: Text, others: [(Text, Text)] = []) -> Text {
-  reading = Chart(draft).read(others + [("span", value)]) catch why { return "{why}" }
-  "{reading.figure}"
-}
-
-const wet: List<(Text, Text)> = [("service", "wet")]
-const dry: List<(Text, Text)> = [("service", "dry")]
 const both: List<Place> = [:cell(["16"]), :cell(["24"])]
 const halving_refused = "span can't be extrapolated through note a: Halve it when wet."
 
@@ -35,44 +20,44 @@ fn halving(mark: Text = "a") -> Footnote {
 }
 
 test "a note on just one of the two cells refuses extrapolation, when it applies" {
-  var draft = spans(span())
+  var draft = spans(open_span())
   draft.footnote([each(both)], halving())
-  expect answer(draft, each("32", "8"), wet) == halving_refused
-  expect answer(draft, "32", dry) == "6"
+  expect figure_at(draft, "span", each("32", "8"), wet) == halving_refused
+  expect figure_at(draft, "span", "32", dry) == "6"
 }
 
 test "that note still lets a value between the headings, or near one, be read" {
-  var draft = spans(span()), tolerant = spans(span().with_tolerance("0.5"))
+  var draft = spans(open_span()), tolerant = spans(open_span().with_tolerance("0.5"))
   draft.footnote([:cell(["16"])], halving())
   tolerant.footnote([:cell(["16"])], halving())
-  expect answer(draft, "20", wet) == "6.5"
-  expect answer(draft, "24", wet) == "8"
-  expect answer(tolerant, "24.5", wet) == "8"
-  expect answer(tolerant, "24.6", wet) == halving_refused
+  expect figure_at(draft, "span", "20", wet) == "6.5"
+  expect figure_at(draft, "span", "24", wet) == "8"
+  expect figure_at(tolerant, "span", "24.5", wet) == "8"
+  expect figure_at(tolerant, "span", "24.6", wet) == halving_refused
 }
 
 test "a note that multiplies both cells multiplies the extrapolated figure" {
-  var draft = spans(span())
+  var draft = spans(open_span())
   draft.footnote(both, halving())
-  expect answer(draft, "32", wet) == "3"
+  expect figure_at(draft, "span", "32", wet) == "3"
 }
 
 test "a remark doesn't stop extrapolation" {
-  var draft = spans(span())
+  var draft = spans(open_span())
   draft.footnote([:cell(["16"])], Footnote { mark: "a", text: "See over.", effect: :remark })
-  expect answer(draft, "32") == "6"
+  expect figure_at(draft, "span", "32") == "6"
 }
 
 test "a minimum on an extrapolated figure has to be a general note" {
   minimum = Footnote { mark: "a", text: "At least 7.", effect: :raise_to("7") }
-  var marked = spans(span()), general = spans(span())
+  var marked = spans(open_span()), general = spans(open_span())
   marked.footnote(both, minimum)
   general.general_note(minimum)
-  expect answer(marked, each("32", "26"))
+  expect figure_at(marked, "span", each("32", "26"))
     == "span can't be extrapolated through note a: At least 7."
-  expect answer(marked, "20") == "9"
-  expect answer(general, "32") == "7"
-  expect answer(general, "26") == "7.5"
+  expect figure_at(marked, "span", "20") == "9"
+  expect figure_at(general, "span", "32") == "7"
+  expect figure_at(general, "span", "26") == "7.5"
 }
 
 test "a counted note is treated as a fixed one is, whatever its amount" {
@@ -86,31 +71,30 @@ test "a counted note is treated as a fixed one is, whatever its amount" {
     part: :nothing,
   }
 
-  var draft = spans(span())
+  var draft = spans(open_span())
   draft.footnote(places, Footnote {
     mark: "a",
     text: "Counted.",
     effect: :counted(operation, amount),
   })
 
-  is_refused = answer(draft, "32") == "span can't be extrapolated through note a: Counted."
+  is_refused =
+    figure_at(draft, "span", "32") == "span can't be extrapolated through note a: Counted."
   expect is_refused == (places.size == 1 or operation is :raise_to | :cap_at)
 }
 
 test "a mark on a merged cell is on both of its headings, and one on a heading isn't" {
-  var on_cell = Draft([span()], [service()])
+  var on_cell = Draft([open_span()], [service()])
   on_cell.merge([:all], "10")
   var on_heading = copy on_cell
   on_cell.footnote([:cell(["16"])], halving())
   on_heading.footnote([:heading("span", "16")], halving())
-  expect answer(on_cell, "32", wet) == "5"
-  expect answer(on_heading, "32", wet) == halving_refused
+  expect figure_at(on_cell, "span", "32", wet) == "5"
+  expect figure_at(on_heading, "span", "32", wet) == halving_refused
 }
 
-fn load() -> Axis { Axis.numbered("load", :interpolated, ["1", "2"]) }
-
 fn loaded_spans(axis: Axis) -> Draft {
-  var draft = Draft([axis, span()], [service()])
+  var draft = Draft([axis, open_span()], [service()])
   draft.row(["1"], ["10", "8"])
   draft.row(["2"], ["6", "5"])
   draft
@@ -119,26 +103,27 @@ fn loaded_spans(axis: Axis) -> Draft {
 fn wet_at(value: Text) -> List<(Text, Text)> { wet + [("load", value)] }
 
 test "only cells that differ on the extrapolated axis are compared" {
-  var on_heading = loaded_spans(load()), on_cell = loaded_spans(load())
+  var on_heading = loaded_spans(load_axis(:interpolated))
+  var on_cell = loaded_spans(load_axis(:interpolated))
   on_heading.footnote([:heading("load", "2")], halving())
   on_cell.footnote([:cell(["2", "16"])], halving())
-  expect answer(on_heading, "32", wet_at("1.5")) == "4"
-  expect answer(on_cell, "32", wet_at("1.5")) == halving_refused
-  expect answer(on_cell, "32", wet_at("1")) == "6"
+  expect figure_at(on_heading, "span", "32", wet_at("1.5")) == "4"
+  expect figure_at(on_cell, "span", "32", wet_at("1.5")) == halving_refused
+  expect figure_at(on_cell, "span", "32", wet_at("1")) == "6"
 }
 
 test "the refusal names the first axis, and the earliest entered of its notes" {
-  var draft = loaded_spans(load().allow_above(:extrapolated))
+  var draft = loaded_spans(load_axis(:interpolated).allow_above(:extrapolated))
   draft.footnote([:heading("span", "24")], halving("a"))
   draft.footnote([:cell(["2", "24"])], halving("b"))
   draft.footnote([:cell(["1", "16"])], halving("c"))
-  expect answer(draft, "32", wet_at("1.5")) == halving_refused
-  expect answer(draft, "32", wet_at("3"))
+  expect figure_at(draft, "span", "32", wet_at("1.5")) == halving_refused
+  expect figure_at(draft, "span", "32", wet_at("3"))
     == "load can't be extrapolated through note b: Halve it when wet."
 }
 
 test "every other refusal comes first, even one for a near miss" {
-  var draft = loaded_spans(load().with_tolerance("0.1"))
+  var draft = loaded_spans(load_axis(:interpolated).with_tolerance("0.1"))
   draft.footnote([:heading("span", "16")], Footnote { ..halving(), when: [] })
   draft.general_note(Footnote {
     mark: "1",
@@ -147,7 +132,9 @@ test "every other refusal comes first, even one for a near miss" {
     when: [:equals("load", "2"), :equals("service", "wet")],
   })
 
-  expect answer(draft, "32", wet_at("1.8")) == halving_refused
-  expect answer(draft, "32", wet_at(each("2", "1.92"))) == "note 1 forbids this: Too heavy."
-  expect answer(draft, "32", [("load", "1.92")]) == "note 1 depends on service, which isn't given"
+  expect figure_at(draft, "span", "32", wet_at("1.8")) == halving_refused
+  expect figure_at(draft, "span", "32", wet_at(each("2", "1.92")))
+    == "note 1 forbids this: Too heavy."
+  expect figure_at(draft, "span", "32", [("load", "1.92")])
+    == "note 1 depends on service, which isn't given"
 }

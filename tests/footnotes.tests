@@ -1,8 +1,8 @@
 // Notes that are marked on cells and headings.
 import smallprint { Axis, Chart, Draft, Effect, Fact, Footnote, Place, Policy, Reading }
-import ./helpers { figure }
+import ./helpers { figure, note }
 
-fn joist_draft(policy: Policy = :interpolated) -> Draft {
+fn timber_draft(policy: Policy = :interpolated) -> Draft {
   var draft = Draft(
     [Axis.labeled("wood", ["oak", "ash"]), Axis.numbered("span", policy, ["2", "4", "6"])],
     [Fact.choice("service", ["wet", "dry"])],
@@ -13,45 +13,43 @@ fn joist_draft(policy: Policy = :interpolated) -> Draft {
   draft
 }
 
-fn note(effect: Effect) -> Footnote { Footnote { mark: "*", text: "see terms", effect } }
-
 fn read(places: [Place], footnote: Footnote, wood: Str, span: Str) -> Reading {
-  var draft = joist_draft()
+  var draft = timber_draft()
   draft.footnote(places, footnote)
   Chart(draft).read([("wood", wood), ("span", span)])
 }
 
 test "a footnote changes its own cell, before interpolation" {
   places: List<Place> = [:cell(["oak", "6"])]
-  expect read(places, note(:replace("20")), "oak", "6").figure == figure("20")
-  expect read(places, note(:replace("20")), "oak", "4").figure == figure("80")
-  reading = read(places, note(:replace("20")), "oak", "5")
+  expect read(places, note("*", :replace("20")), "oak", "6").figure == figure("20")
+  expect read(places, note("*", :replace("20")), "oak", "4").figure == figure("80")
+  reading = read(places, note("*", :replace("20")), "oak", "5")
   expect reading.figure == figure("50") and reading.cells[0].notes.is_empty()
   expect reading.cells[1].printed == figure("40") and reading.cells[1].notes[0].mark == "*"
 }
 
 test "a mark on a merged cell covers all of it, and one on a heading covers just that heading" {
-  expect read([:cell(["ash", "2"])], note(:add("1")), each("oak", "ash"), "2").figure
+  expect read([:cell(["ash", "2"])], note("*", :add("1")), each("oak", "ash"), "2").figure
     == figure("101")
-  expect read([:heading("wood", "ash")], note(:add("1")), "ash", "3").figure == figure("81")
-  expect read([:heading("wood", "ash")], note(:add("1")), "oak", "2").figure == figure("100")
+  expect read([:heading("wood", "ash")], note("*", :add("1")), "ash", "3").figure == figure("81")
+  expect read([:heading("wood", "ash")], note("*", :add("1")), "oak", "2").figure == figure("100")
 }
 
 test "a cell that's marked twice is changed once" {
   places: List<Place> = [:heading("wood", "oak"), :heading("span", "4"), :cell(["oak", "4"])]
-  expect read(places, note(:multiply("0.5")), "oak", "4").figure == figure("40")
+  expect read(places, note("*", :multiply("0.5")), "oak", "4").figure == figure("40")
 }
 
 test "interpolation doesn't draw on a cell that a footnote forbids" {
   places: List<Place> = [:cell(["oak", "6"])]
-  expect read(places, note(:forbid), "oak", "4.001") fails :forbidden("*", "see terms", [
+  expect read(places, note("*", :forbid), "oak", "4.001") fails :forbidden("*", "see terms", [
     "oak", "6",
   ])
-  expect read(places, note(:forbid), "oak", "4").figure == figure("80")
+  expect read(places, note("*", :forbid), "oak", "4").figure == figure("80")
 }
 
 test "interpolation doesn't draw on a cell that's forbidden only at its own headings" {
-  too_long = Footnote { ..note(:forbid), when: [:at_least("span", "6")] }
+  too_long = Footnote { ..note("*", :forbid), when: [:at_least("span", "6")] }
   places: List<Place> = [:heading("wood", "oak")]
   span = each("6", "5.999", "4.001")
   expect read(places, too_long, "oak", span) fails :forbidden("*", "see terms", ["oak", "6"])
@@ -60,9 +58,9 @@ test "interpolation doesn't draw on a cell that's forbidden only at its own head
 }
 
 test "a fact is asked for if it decides whether a cell is forbidden at its own headings" {
-  var draft = joist_draft()
+  var draft = timber_draft()
   draft.footnote([:cell(["oak", "6"])], Footnote {
-    ..note(:forbid),
+    ..note("*", :forbid),
     when: [:equals("span", "6"), :equals("service", "wet")],
   })
 
@@ -74,8 +72,8 @@ test "a fact is asked for if it decides whether a cell is forbidden at its own h
 }
 
 test "a general note, or one on a next-higher axis, forbids only the points that meet it" {
-  too_long = Footnote { ..note(:forbid), when: [:above("span", "5")] }
-  var general = joist_draft(), stepped = joist_draft(:next_higher)
+  too_long = Footnote { ..note("*", :forbid), when: [:above("span", "5")] }
+  var general = timber_draft(), stepped = timber_draft(:next_higher)
   general.general_note(too_long)
   stepped.footnote([:heading("wood", "oak")], too_long)
   expect Chart(general).read([("wood", "oak"), ("span", "5")]).figure == figure("60")
@@ -85,28 +83,32 @@ test "a general note, or one on a next-higher axis, forbids only the points that
 }
 
 test "a fact is only needed for the cells that are used" {
-  if_wet = Footnote { ..note(:add("1")), when: [:equals("service", "wet")] }
+  if_wet = Footnote { ..note("*", :add("1")), when: [:equals("service", "wet")] }
   expect read([:heading("span", "6")], if_wet, "oak", "4").figure == figure("80")
   expect read([:heading("span", "6")], if_wet, "oak", "5") fails :missing_fact("service", "*")
 }
 
 test "a condition is about the point, and not the heading that it's moved to" {
-  var draft = joist_draft(:next_higher)
-  draft.footnote([:cell(["oak", "6"])], Footnote { ..note(:add("1")), when: [:below("span", "5")] })
+  var draft = timber_draft(:next_higher)
+  draft.footnote([:cell(["oak", "6"])], Footnote {
+    ..note("*", :add("1")),
+    when: [:below("span", "5")],
+  })
+
   expect Chart(draft).read([("wood", "oak"), ("span", "4.5")]).figure == figure("41")
   expect Chart(draft).read([("wood", "oak"), ("span", "5")]).figure == figure("40")
 }
 
 test "general notes come last, whenever they were entered" {
-  var draft = joist_draft()
+  var draft = timber_draft()
   draft.general_note(Footnote { mark: "1", text: "halve it", effect: :multiply("1/2") })
-  draft.footnote([:cell(["oak", "4"])], note(:add("10")))
+  draft.footnote([:cell(["oak", "4"])], note("*", :add("10")))
   expect Chart(draft).read([("wood", "oak"), ("span", "4")]).figure == figure("45")
 }
 
 test "a misplaced footnote is refused whole" {
-  var draft = joist_draft()
-  footnote = note(:replace("1"))
+  var draft = timber_draft()
+  footnote = note("*", :replace("1"))
   expect draft.footnote([], footnote) fails :marks_nothing("*")
   expect draft.footnote([:cell(["oak", "4"]), :cell(["ash", "6"])], footnote) fails :marks_blank(
     "*",
@@ -121,14 +123,14 @@ test "a misplaced footnote is refused whole" {
 
 test "a cell has to be entered before it's marked" {
   var draft = Draft([Axis.labeled("wood", ["oak"])])
-  expect draft.footnote([:cell(["oak"])], note(:remark)) fails :left_out(["oak"])
+  expect draft.footnote([:cell(["oak"])], note("*", :remark)) fails :left_out(["oak"])
 }
 
 test "a note on several places can't be entered again" {
-  var draft = joist_draft()
+  var draft = timber_draft()
   places: List<Place> = [:cell(["oak", "4"]), :heading("span", "6")]
-  draft.footnote(places, note(:add("1")))
-  expect draft.footnote(places, note(:add("1"))) fails :repeated_mark("*")
+  draft.footnote(places, note("*", :add("1")))
+  expect draft.footnote(places, note("*", :add("1"))) fails :repeated_mark("*")
 }
 
 test "a printed reading has every cell, weight and note" {
@@ -173,6 +175,6 @@ test "a marked note comes before a general one that was entered earlier" {
   var draft = Draft([Axis.numbered("span", :exact, ["24"])])
   draft.row([], ["8"])
   draft.general_note(Footnote { mark: "1", text: "Add 3.", effect: :add("3") })
-  draft.footnote([:cell(["24"])], note(:replace("6")))
+  draft.footnote([:cell(["24"])], note("*", :replace("6")))
   expect Chart(draft).read([("span", "24")]).figure == figure("9")
 }

@@ -1,6 +1,6 @@
 // Notes on the whole chart.
 import smallprint { Axis, Chart, Draft, Effect, Fact, Footnote, Reading }
-import ./helpers { figure }
+import ./helpers { figure, note }
 
 fn rate_draft() -> Draft {
   var draft = Draft(
@@ -16,8 +16,6 @@ fn read(notes: [Footnote], point: [(Text, Text)]) -> Reading {
   for note in notes { draft.general_note(note) }
   Chart(draft).read(point)
 }
-
-fn note(mark: Str, effect: Effect) -> Footnote { Footnote { mark, text: "see terms", effect } }
 
 fn halfway_with(effect: Effect) -> Text { "{read([note("a", effect)], [("kg", "15")]).figure}" }
 

@@ -1,16 +1,16 @@
 // Notes whose conditions no point can meet.
 import smallprint { Axis, Chart, Condition, Draft, Effect, Fact, Footnote }
-import ./helpers { figure }
+import ./helpers { figure_at }
+import ./sample_charts { service }
 
 fn crane_draft() -> Draft {
-  var draft = Draft(
-    [Axis.numbered("radius", :next_higher, ["3", "6"])],
-    [Fact.number("temp"), Fact.choice("service", ["dry", "wet"])],
-  )
+  var draft =
+    Draft([Axis.numbered("radius", :next_higher, ["3", "6"])], [Fact.number("temp"), service()])
   draft.row([], ["12", "7"])
   draft
 }
 
+const at_six: List<(Text, Text)> = [("radius", "6")]
 const cold_hot: List<Condition> = [:below("temp", "0"), :above("temp", "40")]
 
 // Returns the mistake as it's printed, or none if the note is accepted.
@@ -19,19 +19,15 @@ fn mistake_in(edit draft: Draft, footnote: Footnote) -> Text? {
   none
 }
 
-fn answer_at(draft: Draft, temp: Str) -> Text {
-  reading = Chart(draft).read([("radius", "6"), ("temp", temp)]) catch why { return "{why}" }
-  "{reading.figure}"
-}
-
 test "alternatives that are entered under `when` are refused, and can be entered again" {
   var draft = crane_draft()
   limit = Footnote { mark: "1", text: "Not for use below 0 or above 40.", effect: :forbid }
   expect mistake_in(edit draft, Footnote { ..limit, when: cold_hot })
     == "note 1 can never apply: no point meets its conditions"
   draft.general_note(Footnote { ..limit, when_any: cold_hot })
-  expect answer_at(draft, "55") == "note 1 forbids this: Not for use below 0 or above 40."
-  expect answer_at(draft, "40") == "7"
+  expect figure_at(draft, "temp", "55", at_six)
+    == "note 1 forbids this: Not for use below 0 or above 40."
+  expect figure_at(draft, "temp", "40", at_six) == "7"
 }
 
 fn remark(when: [Condition], when_any: [Condition] = []) -> Footnote {
@@ -60,7 +56,8 @@ const just_five: List<Condition> = [:at_least("temp", "5"), :at_most("temp", "5.
 test "a note can apply at a single value" {
   var draft = crane_draft()
   draft.general_note(Footnote { ..remark(just_five), effect: :add("1") })
-  expect answer_at(draft, "5") == "8" and answer_at(draft, "5.1") == "7"
+  expect figure_at(draft, "temp", "5", at_six) == "8"
+    and figure_at(draft, "temp", "5.1", at_six) == "7"
 }
 
 fn accepts_all(when: List<Condition>) -> Bool { is_accepted(when) }

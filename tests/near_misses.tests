@@ -1,24 +1,7 @@
 // A near miss doesn't get round a note that forbids its heading.
 import smallprint { Axis, Chart, Condition, Draft, Fact, Footnote, Policy }
-
-fn spacing(policy: Policy) -> Axis {
-  Axis.numbered("spacing", policy, ["305", "406", "488", "610"]).with_tolerance("0.5")
-}
-
-fn joists(axis: Axis) -> Draft {
-  var draft = Draft([axis], [Fact.choice("service", ["dry", "wet"])])
-  draft.row([], ["5.4", "4.9", "4.6", "4.2"])
-  draft
-}
-
-// Returns the figure or the refusal, as it's printed.
-fn answer(draft: Draft, value: Text, others: [(Text, Text)] = []) -> Text {
-  reading = Chart(draft).read(others + [("spacing", value)]) catch why { return "{why}" }
-  "{reading.figure}"
-}
-
-const wet: List<(Text, Text)> = [("service", "wet")]
-const dry: List<(Text, Text)> = [("service", "dry")]
+import ./helpers { figure_at }
+import ./sample_charts { dry, joists, load_axis, loaded_joists, tolerant_spacing, wet }
 
 fn forbidding(text: Text, when: [Condition]) -> Footnote {
   Footnote { mark: "a", text, effect: :forbid, when }
@@ -30,32 +13,33 @@ fn not_wet_at_610() -> Footnote {
 
 test "a marked note forbids a near miss of its heading, under every policy" {
   policy = each(Policy.all)
-  var draft = joists(spacing(policy))
+  var draft = joists(tolerant_spacing(policy))
   draft.footnote([:cell(["610"])], not_wet_at_610())
-  expect answer(draft, each("610", "609.6", "609.5"), wet)
+  expect figure_at(draft, "spacing", each("610", "609.6", "609.5"), wet)
     == "note a forbids the cell [610]: Not at 610 in wet service."
-  expect answer(draft, "609.6", dry) == "4.2"
-  expect answer(draft, "609.6") == "note a depends on service, which isn't given"
-  if policy == :next_higher { expect answer(draft, "609.4", wet) == "4.2" }
+  expect figure_at(draft, "spacing", "609.6", dry) == "4.2"
+  expect figure_at(draft, "spacing", "609.6") == "note a depends on service, which isn't given"
+  if policy == :next_higher { expect figure_at(draft, "spacing", "609.4", wet) == "4.2" }
 }
 
 test "a general note forbids a near miss of its heading, under every policy" {
-  var draft = joists(spacing(each(Policy.all)))
+  var draft = joists(tolerant_spacing(each(Policy.all)))
   draft.general_note(not_wet_at_610())
-  expect answer(draft, "609.6", wet) == "note a forbids this: Not at 610 in wet service."
-  expect answer(draft, "609.6", dry) == "4.2"
-  expect answer(draft, "609.6") == "note a depends on service, which isn't given"
+  expect figure_at(draft, "spacing", "609.6", wet)
+    == "note a forbids this: Not at 610 in wet service."
+  expect figure_at(draft, "spacing", "609.6", dry) == "4.2"
+  expect figure_at(draft, "spacing", "609.6") == "note a depends on service, which isn't given"
 }
 
 test "a note still forbids the value that was given" {
-  var draft = joists(spacing(:exact))
+  var draft = joists(tolerant_spacing(:exact))
   draft.general_note(forbidding("Not above 406.", [:above("spacing", "406")]))
-  expect answer(draft, "406.4") == "note a forbids this: Not above 406."
-  expect answer(draft, "405.6") == "4.9"
+  expect figure_at(draft, "spacing", "406.4") == "note a forbids this: Not above 406."
+  expect figure_at(draft, "spacing", "405.6") == "4.9"
 }
 
 test "a note that doesn't forbid isn't tried at the heading, even for a missing fact" {
-  var draft = joists(spacing(:exact))
+  var draft = joists(tolerant_spacing(:exact))
   draft.footnote([:cell(["488"])], Footnote {
     mark: "a",
     text: "Halve it at 488.",
@@ -64,20 +48,21 @@ test "a note that doesn't forbid isn't tried at the heading, even for a missing 
     when_any: if each(false, true) { [:equals("service", "wet")] } else { [] },
   })
 
-  expect answer(draft, "488", wet) == "2.3"
-  expect answer(draft, "488.2", wet) == "4.6"
-  expect answer(draft, "488.2") == "4.6"
+  expect figure_at(draft, "spacing", "488", wet) == "2.3"
+  expect figure_at(draft, "spacing", "488.2", wet) == "4.6"
+  expect figure_at(draft, "spacing", "488.2") == "4.6"
 }
 
 test "past an open end, only a value within the tolerance is a near miss" {
-  var draft = joists(spacing(each(Policy.all)).allow_above(:end_heading))
+  var draft = joists(tolerant_spacing(each(Policy.all)).allow_above(:end_heading))
   draft.general_note(not_wet_at_610())
-  expect answer(draft, "610.5", wet) == "note a forbids this: Not at 610 in wet service."
-  expect answer(draft, "610.6", wet) == "4.2"
+  expect figure_at(draft, "spacing", "610.5", wet)
+    == "note a forbids this: Not at 610 in wet service."
+  expect figure_at(draft, "spacing", "610.6", wet) == "4.2"
 }
 
 test "a refusal of the point itself comes before one at its headings" {
-  var draft = joists(spacing(:exact))
+  var draft = joists(tolerant_spacing(:exact))
   draft.footnote([:cell(["610"])], forbidding("Not at 610.", [:equals("spacing", "610")]))
   draft.general_note(Footnote {
     mark: "1",
@@ -86,15 +71,8 @@ test "a refusal of the point itself comes before one at its headings" {
     when: [:equals("service", "wet")],
   })
 
-  expect answer(draft, "609.6") == "note 1 depends on service, which isn't given"
-  expect answer(draft, "609.6", dry) == "note a forbids the cell [610]: Not at 610."
-}
-
-fn loaded_joists(load: Axis) -> Draft {
-  var draft = Draft([load, spacing(:exact)])
-  draft.row(["1"], ["5.4", "4.9", "4.6", "4.2"])
-  draft.row(["2"], ["4.4", "3.9", "3.6", "3.2"])
-  draft
+  expect figure_at(draft, "spacing", "609.6") == "note 1 depends on service, which isn't given"
+  expect figure_at(draft, "spacing", "609.6", dry) == "note a forbids the cell [610]: Not at 610."
 }
 
 fn too_heavy() -> Footnote {
@@ -102,32 +80,33 @@ fn too_heavy() -> Footnote {
 }
 
 test "all the near misses are put on their headings at once" {
-  var draft = loaded_joists(Axis.numbered("load", :exact, ["1", "2"]).with_tolerance("0.1"))
+  var draft = loaded_joists(load_axis(:exact).with_tolerance("0.1"), tolerant_spacing(:exact))
   draft.general_note(too_heavy())
-  expect answer(draft, "609.6", [("load", "1.92")]) == "note a forbids this: Too heavy."
-  expect answer(draft, "487.68", [("load", "1.92")]) == "3.6"
+  expect figure_at(draft, "spacing", "609.6", [("load", "1.92")])
+    == "note a forbids this: Too heavy."
+  expect figure_at(draft, "spacing", "487.68", [("load", "1.92")]) == "3.6"
 }
 
 test "near misses aren't put on their headings one at a time" {
-  var draft = loaded_joists(Axis.numbered("load", :exact, ["1", "2"]).with_tolerance("0.1"))
+  var draft = loaded_joists(load_axis(:exact).with_tolerance("0.1"), tolerant_spacing(:exact))
   draft.general_note(forbidding("Too light.", [:below("load", "2"), :equals("spacing", "610")]))
-  expect answer(draft, "609.6", [("load", "1.92")]) == "3.2"
+  expect figure_at(draft, "spacing", "609.6", [("load", "1.92")]) == "3.2"
 }
 
 test "beside a near miss, only a marked note is tried at an interpolated cell's own heading" {
-  var general = loaded_joists(Axis.numbered("load", :interpolated, ["1", "2"]))
+  var general = loaded_joists(load_axis(:interpolated), tolerant_spacing(:exact))
   var marked = copy general
   general.general_note(too_heavy())
   marked.footnote([:cell(["2", "610"])], too_heavy())
-  expect answer(general, "609.6", [("load", "1.5")]) == "3.7"
-  expect answer(marked, "609.6", [("load", "1.5")])
+  expect figure_at(general, "spacing", "609.6", [("load", "1.5")]) == "3.7"
+  expect figure_at(marked, "spacing", "609.6", [("load", "1.5")])
     == "note a forbids the cell [2, 610]: Too heavy."
 }
 
 test "beside a near miss, a marked note is also tried at an interpolated value itself" {
-  var draft = loaded_joists(Axis.numbered("load", :interpolated, ["1", "2"]))
+  var draft = loaded_joists(load_axis(:interpolated), tolerant_spacing(:exact))
   note = forbidding("Not halfway.", [:equals("load", "1.5"), :equals("spacing", "610")])
   draft.footnote([:heading("spacing", "610")], note)
-  expect answer(draft, "609.6", [("load", "1.5")])
+  expect figure_at(draft, "spacing", "609.6", [("load", "1.5")])
     == "note a forbids the cell [1, 610]: Not halfway."
 }
