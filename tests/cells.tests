@@ -146,9 +146,10 @@ test "a miscopied row is refused whole" {
   expect Chart(draft) fails :left_out(["10", "3"])
 }
 
-test "a chart needs axes with different names" {
+test "a chart needs an axis, and different names for its axes and facts" {
   expect Draft([]) fails :no_axes
   expect Draft([Axis.labeled("x", ["a"]), Axis.labeled("x", ["b"])]) fails :repeated_name("x")
+  expect Draft([Axis.labeled("x", ["a"])], [Fact.number("x")]) fails :repeated_name("x")
   facts = [Fact.number("y"), Fact.choice("y", ["a"])]
   expect Draft([Axis.labeled("x", ["a"])], facts) fails :repeated_name("y")
 }

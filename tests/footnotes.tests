@@ -40,6 +40,23 @@ test "a cell that's marked twice is changed once" {
   expect read(places, note("*", :multiply("0.5")), "oak", "4").figure == figure("40")
 }
 
+test "a note on many headings of two axes is on just the cells under them" {
+  headings = List.filled_by(40, at => "{at}")
+  axes = ["x", "y"].map(name => Axis.numbered(name, :exact, headings.map(text => text[..])))
+  var draft = Draft(axes)
+  draft.merge([:all, :all], "1")
+  places = List.filled_by(20, at => Place.heading("x", "{2 * at}"))
+    + List.filled_by(14, at => Place.heading("y", "{3 * at}"))
+  draft.footnote(places, Footnote { mark: "a", text: "See over.", effect: :remark })
+  chart = Chart(draft)
+  for x in 0..40 {
+    for y in 0..40 {
+      notes = chart.read([("x", "{x}"), ("y", "{y}")]).cells[0].notes
+      expect notes.size == if x % 2 == 0 or y % 3 == 0 { 1 } else { 0 }
+    }
+  }
+}
+
 test "interpolation doesn't draw on a cell that a footnote forbids" {
   places: List<Place> = [:cell(["oak", "6"])]
   expect read(places, note("*", :forbid), "oak", "4.001") fails :forbidden("*", "see terms", [
@@ -106,6 +123,14 @@ test "general notes come last, whenever they were entered" {
   expect Chart(draft).read([("wood", "oak"), ("span", "4")]).figure == figure("45")
 }
 
+test "a marked note comes before a general one that was entered earlier" {
+  var draft = Draft([Axis.numbered("span", :exact, ["24"])])
+  draft.row([], ["8"])
+  draft.general_note(Footnote { mark: "1", text: "Add 3.", effect: :add("3") })
+  draft.footnote([:cell(["24"])], note("*", :replace("6")))
+  expect Chart(draft).read([("span", "24")]).figure == figure("9")
+}
+
 test "a misplaced footnote is refused whole" {
   var draft = timber_draft()
   footnote = note("*", :replace("1"))
@@ -152,29 +177,4 @@ test "a printed reading has every cell, weight and note" {
       note 1: Double it. (17.5 becomes 35)
       note 2: At most 30. (35 becomes 30)
     """
-}
-
-test "a note on many headings of two axes is on just the cells under them" {
-  headings = List.filled_by(40, at => "{at}")
-  axes = ["x", "y"].map(name => Axis.numbered(name, :exact, headings.map(text => text[..])))
-  var draft = Draft(axes)
-  draft.merge([:all, :all], "1")
-  places = List.filled_by(20, at => Place.heading("x", "{2 * at}"))
-    + List.filled_by(14, at => Place.heading("y", "{3 * at}"))
-  draft.footnote(places, Footnote { mark: "a", text: "See over.", effect: :remark })
-  chart = Chart(draft)
-  for x in 0..40 {
-    for y in 0..40 {
-      notes = chart.read([("x", "{x}"), ("y", "{y}")]).cells[0].notes
-      expect notes.size == if x % 2 == 0 or y % 3 == 0 { 1 } else { 0 }
-    }
-  }
-}
-
-test "a marked note comes before a general one that was entered earlier" {
-  var draft = Draft([Axis.numbered("span", :exact, ["24"])])
-  draft.row([], ["8"])
-  draft.general_note(Footnote { mark: "1", text: "Add 3.", effect: :add("3") })
-  draft.footnote([:cell(["24"])], note("*", :replace("6")))
-  expect Chart(draft).read([("span", "24")]).figure == figure("9")
 }

@@ -72,7 +72,6 @@ test "a miscopied note is refused, and leaves its mark free" {
   draft.general_note(note("a", :add("5")))
   expect draft.general_note(note("a", :add("5"))) fails :repeated_mark("a")
   expect Chart(draft).read([("kg", "10")]).figure == figure("105")
-  expect Draft([Axis.labeled("x", ["a"])], [Fact.number("x")]) fails :repeated_name("x")
 }
 
 test "a note that changes nothing is still printed" {

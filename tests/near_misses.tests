@@ -22,6 +22,12 @@ test "a marked note forbids a near miss of its heading, under every policy" {
   if policy == :next_higher { expect figure_at(draft, "spacing", "609.4", wet) == "4.2" }
 }
 
+test "every axis asks whether a near miss's cell is forbidden at its own heading" {
+  var draft = joists(tolerant_spacing(each(Policy.all)))
+  draft.footnote([:cell(["406"])], forbidding("Not at 406.", [:equals("spacing", "406")]))
+  expect figure_at(draft, "spacing", "406.4") == "note a forbids the cell [406]: Not at 406."
+}
+
 test "a general note forbids a near miss of its heading, under every policy" {
   var draft = joists(tolerant_spacing(each(Policy.all)))
   draft.general_note(not_wet_at_610())

@@ -162,23 +162,6 @@ test "extrapolation begins past the tolerance, and measures from the headings th
   expect figure_at(draft, "spacing", "610.61") == "4.198"
 }
 
-fn forbidden_at_406(policy: Policy) -> Draft {
-  var draft = joists(tolerant_spacing(policy))
-  draft.footnote([:cell(["406"])], Footnote {
-    mark: "a",
-    text: "Not at 406.",
-    effect: :forbid,
-    when: [:equals("spacing", "406")],
-  })
-
-  draft
-}
-
-test "every axis asks whether a near miss's cell is forbidden at its own heading" {
-  expect reading_at(forbidden_at_406(each(Policy.all)), "spacing", "406.4")
-    == "note a forbids the cell [406]: Not at 406."
-}
-
 test "a computed float can miss a heading, unless there's a tolerance" {
   axis = Axis.numbered("spacing", :next_higher, ["0.3", "5"])
   var plain = Draft([axis]), forgiving = Draft([axis.with_tolerance("1e-9")])
