@@ -1,152 +1,9 @@
-// Enters random charts in both the package and the model, and compares what they answer.
+// Reads random charts in both the package and the model, and compares what they answer.
 import random { Rng }
-import smallprint { Axis, Chart, Condition, Draft, Effect, Fact, Figure, Footnote, Place }
-import smallprint { CountedAmount, Operation, Policy, Reading, Refusal, Tally, UsedCell, UsedNote }
-import ./model { Comparison, Fraction, Meter, Refused, Rule, Ruler, Step, follow }
-import ./random_models { Sample, facts, random_sample }
-import ./scales { Scale, Style, one_of, spelled }
-
-fn number_for(edit rng: Rng, number: Fraction) -> Text {
-  spelled(number.top, number.bottom, one_of(edit rng, Style.all))
-}
-
-fn axis_for(edit rng: Rng, ruler: Ruler, scale: Scale) -> Axis {
-  headings = ruler.headings.map(heading => scale.text(heading))
-  :parts(parts) = scale else return Axis.labeled(ruler.name, headings)
-  var axis = Axis.numbered(ruler.name, ruler.policy, headings)
-  is_tolerance_first = rng.below(2) == 0
-  if is_tolerance_first { give_tolerance(edit rng, edit axis, ruler, parts) }
-  if ruler.below is some(end) {
-    axis = axis.allow_below(end.beyond, end.limit.map(n => scale.random_text(edit rng, n)))
-  }
-
-  if ruler.above is some(end) {
-    axis = axis.allow_above(end.beyond, end.limit.map(n => scale.random_text(edit rng, n)))
-  }
-
-  if not is_tolerance_first { give_tolerance(edit rng, edit axis, ruler, parts) }
-  axis
-}
-
-fn give_tolerance(edit rng: Rng, edit axis: Axis, ruler: Ruler, parts: Int) {
-  tolerance = ruler.tolerance else return
-  in_units = Fraction { ..tolerance, bottom: tolerance.bottom * parts }
-  axis = axis.with_tolerance(number_for(edit rng, in_units))
-}
-
-fn fact_for(name: Str, scale: Scale) -> Fact {
-  if scale is :labels(labels) { Fact.choice(name, labels) } else { Fact.number(name) }
-}
-
-fn Sample.condition_for(self, edit rng: Rng, comparison: Comparison) -> Condition {
-  name = comparison.name
-  number = @scales[name].random_text(edit rng, comparison.number)
-  others = comparison.others.map(other => @scales[name].random_text(edit rng, other))
-  match comparison.relation {
-    :equal => :equals(name, number)
-    :among => :one_of(name, [number] + others)
-    :unequal => :other_than(name, number)
-    :less => :below(name, number)
-    :at_most => :at_most(name, number)
-    :more => :above(name, number)
-    :at_least => :at_least(name, number)
-  }
-}
-
-fn Sample.amount_for(self, edit rng: Rng, start: Str, meter: Meter) -> CountedAmount {
-  scale = @scales[meter.name]
-  :parts(parts) = scale else panic("only a number is counted")
-  threshold = scale.random_text(edit rng, meter.threshold)
-  CountedAmount {
-    start,
-    rate: number_for(edit rng, meter.rate),
-    counting: meter.name,
-    threshold: if meter.direction > 0 { :over(threshold) } else { :under(threshold) },
-    step: number_for(edit rng, Fraction { ..meter.step, bottom: meter.step.bottom * parts }),
-    part: meter.part,
-    end: meter.end.map(end => scale.random_text(edit rng, end)),
-  }
-}
-
-fn Sample.footnote_for(self, edit rng: Rng, rule: Rule) -> Footnote {
-  number = number_for(edit rng, rule.number)
-  effect: Effect = match rule.action {
-    _ if rule.meter is some(meter) => {
-      operation = Operation.from_name(rule.action.name) else panic("a metered action has an amount")
-      :counted(operation, @amount_for(edit rng, number, meter))
-    }
-    :add => :add(number)
-    :multiply => :multiply(number)
-    :replace => :replace(number)
-    :raise_to => :raise_to(number)
-    :cap_at => :cap_at(number)
-    :forbid => :forbid
-    :remark => :remark
-  }
-
-  when = rule.all.map(comparison => @condition_for(edit rng, comparison))
-  when_any = rule.any.map(comparison => @condition_for(edit rng, comparison))
-  Footnote { mark: rule.mark, text: rule.text, effect, when, when_any }
-}
-
-// Names any one cell of a block, with its headings in any spelling.
-fn Sample.random_name(self, edit rng: Rng, covers: [List<Int>]) -> List<Text> {
-  List.filled_by(covers.size, axis => {
-    heading = one_of(edit rng, covers[axis])
-    @scale_of(axis).random_text(edit rng, heading)
-  })
-}
-
-fn Sample.enter_rule(self, edit rng: Rng, edit draft: Draft, rule: Rule) {
-  var places = rule.blocks.map(block => Place.cell(@random_name(edit rng, block.covers)))
-  for (axis, heading) in rule.headings {
-    places.push(:heading(@model.rulers[axis].name, @scale_of(axis).random_text(edit rng, heading)))
-  }
-
-  footnote = @footnote_for(edit rng, rule)
-  if rule.is_general() { draft.general_note(footnote) } else { draft.footnote(places, footnote) }
-}
-
-fn Sample.enter_blocks(self, edit rng: Rng, edit draft: Draft) {
-  last = @model.rulers.size - 1
-  columns = @model.rulers[last].headings
-  var blocks = copy @model.blocks, rows = Map<List<List<Int>>, List<Text>>()
-  rng.shuffle(edit blocks)
-  for block in blocks {
-    printed = block.number.map(number => number_for(edit rng, number))
-      else Text(one_of(edit rng, ["-", " – ", "—"]))
-    if block.merged is some(spans) {
-      if block.number is none {
-        draft.blank(spans, block.reason)
-      } else {
-        draft.merge(spans, printed)
-      }
-    } else if rng.below(4) == 0 {
-      draft.cell(@random_name(edit rng, block.covers), printed)
-    } else {
-      edit row = rows.get_or_insert(block.covers[..last], columns.map(_ => Text("_")))
-      row[columns.find(block.covers[last][0]) else panic("a cell is in a column")] = printed
-    }
-  }
-
-  for covers, row in rows { draft.row(@random_name(edit rng, covers), row) }
-}
-
-fn Sample.chart(self, edit rng: Rng) -> Chart {
-  axes = @model.rulers.map(ruler => axis_for(edit rng, ruler, @scales[ruler.name]))
-  var draft = Draft(axes, facts.map(name => fact_for(name, @scales[name])))
-  @enter_blocks(edit rng, edit draft)
-  for rule in @model.rules {
-    if @can_apply(rule) {
-      @enter_rule(edit rng, edit draft, rule)
-    } else {
-      expect @enter_rule(edit rng, edit draft, rule) fails :never_applies(mark)
-        and mark == rule.mark
-    }
-  }
-
-  Chart(draft)
-}
+import smallprint { Chart, Figure, Reading, Refusal, Tally, UsedCell, UsedNote }
+import ./model { Fraction, Refused, Step, follow }
+import ./model_entry { chart_for }
+import ./random_models { Sample, random_sample }
 
 // This doesn't read text, so a slip in the package's reader can't change what's expected too.
 fn figure_for(fraction: Fraction) -> Figure {
@@ -301,10 +158,10 @@ fn Sample.compare_at(self, edit rng: Rng, chart: Chart, point: Map<Text, Int>) -
   reading
 }
 
-fn compare_chart(seed: u64) -> List<Reading> {
+pub fn compare_chart(seed: u64) -> List<Reading> {
   var rng = random.new(seed)
   var sample = random_sample(edit rng)
-  chart = sample.chart(edit rng)
+  chart = chart_for(edit rng, sample)
   sample.model.rules = sample.model.rules.filter(rule => sample.can_apply(rule))
   points = List.filled_by(25, _ => sample.random_point(edit rng))
   points.filter_map(point => sample.compare_at(edit rng, chart, point))
@@ -312,48 +169,13 @@ fn compare_chart(seed: u64) -> List<Reading> {
 
 test "a random chart reads as the model says" (seed: u64) { _ = compare_chart(seed) }
 
-test "the random charts reach four-way interpolation, stacked notes and counts" {
-  set_time_limit(120s)
-  readings = List.filled_by(2000, seed => u64(seed)).flat_map(compare_chart)
-  expect readings.size > 14_000
-  expect readings.any(reading => reading.cells.size == 8)
-  expect readings.any(reading => reading.cells.size == 16)
-  expect readings.any(reading => reading.cells.any(cell => cell.notes.size > 2))
-  expect readings.any(reading => reading.notes.size > 2)
-  expect readings.any(reading => reading.cells.any(cell => cell.weight.numerator.negative))
-  inner = readings.flat_map(reading => reading.cells).filter(cell => cell.weight.numerator.negative)
-  expect inner.count(cell => cell.figure != cell.printed) > 100
-  notes = readings.flat_map(reading => reading.cells.flat_map(cell => cell.notes) + reading.notes)
-  counts = notes.filter_map(note => note.tally?.count)
-  expect counts.count(count => count == Figure.of(0)) > 200
-  expect counts.count(count => count.compare(Figure.of(1)) > 0) > 200
-  expect counts.count(count => "{count}".contains("/")) > 20
-}
-
-test "the random points are often near misses, under every policy and past the ends" {
-  var rng = random.new(0), inside = List<Policy>(), outside = 0
-  for _ in 0..2000 {
-    sample = random_sample(edit rng)
-    point = sample.random_point(edit rng)
-    for ruler in sample.model.rulers {
-      value = point[ruler.name]
-      if ruler.headings.has(value) or ruler.near_headings(value).is_empty() { continue }
-      lower = ruler.headings.count(heading => heading < value)
-      if 0 < lower < ruler.headings.size { inside.push(ruler.policy) } else { outside += 1 }
-    }
-  }
-
-  for policy in Policy.all { expect inside.count(other => other == policy) >= 5 }
-  expect outside > 50
-}
-
 test "near misses read as the model says, on random charts whose notes forbid at headings" {
   var rng = random.new(0), refused_at_headings = 0
   for _ in 0..1000 {
     var sample = random_sample(edit rng)
     bans = List.filled_by(3, at => sample.random_ban(edit rng, "note {at}"))
     sample.model.rules = bans.filter(rule => sample.can_apply(rule))
-    chart = sample.chart(edit rng)
+    chart = chart_for(edit rng, sample)
     for _ in 0..25 {
       point = sample.random_point(edit rng)
       if sample.model.aligned(point) == point { continue }
