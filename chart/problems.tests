@@ -1,18 +1,24 @@
 fn refusal_text(refusal: Refusal) -> Text { "{refusal}" }
 
-// The demo's test has the other refusals.
 test refusal_text {
-  :unknown_name("spam")                        => `the chart has no axis or fact named "spam"`
-  :given_twice("span")                         => "span is given twice"
-  :unknown_value("span", "ten")                => `"ten" isn't a value for span`
-  :missing_axis("span")                        => "no value is given for span"
-  :too_low("span", Figure.of(1), Figure.of(3)) => "span is 1, and the chart only goes down to 3"
-  :blank(["oak", "6"], "too long")             => "the cell [oak, 6] is blank: too long"
-  :forbidden("a", "dry only", ["oak", "6"])    => "note a forbids the cell [oak, 6]: dry only"
+  :unknown_name("spam")                         => `the chart has no axis or fact named "spam"`
+  :given_twice("span")                          => "span is given twice"
+  :unknown_value("span", "ten")                 => `"ten" isn't a value for span`
+  :missing_axis("span")                         => "no value is given for span"
+  :too_low("span", Figure.of(1), Figure.of(3))  => "span is 1, and the chart only goes down to 3"
+  :blank(["oak", "6"], "too long")              => "the cell [oak, 6] is blank: too long"
+  :too_high("span", Figure.of(9), Figure.of(6)) => "span is 9, and the chart only goes up to 6"
+  :blank(["oak", "6"], "")                      => "the cell [oak, 6] is blank"
+  :missing_fact("wind", "a")                    => "note a depends on wind, which isn't given"
+  :forbidden("1", "dry only", [])               => "note 1 forbids this: dry only"
+  :forbidden("a", "dry only", ["oak", "6"])     => "note a forbids the cell [oak, 6]: dry only"
 }
 
 expect refusal_text(:between_headings("span", Figure.of(4), Figure.of(3), Figure.of(6)))
   == "span has to be on a heading, and 4 is between 3 and 6"
+
+expect refusal_text(:extrapolated_through_note("span", "a", "Add 1."))
+  == "span can't be extrapolated through note a: Add 1."
 
 fn mistake_text(mistake: Mistake) -> Text { "{mistake}" }
 

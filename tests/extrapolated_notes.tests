@@ -1,7 +1,7 @@
 // A marked note changes an extrapolated figure as it would a cell printed there, or refuses it.
 import smallprint { Axis, Chart, CountedAmount, Draft, Effect, Fact, Footnote, Operation, Place }
-import ./helpers { figure_at }
-import ./sample_charts { dry, load_axis, service, span_axis, spans, wet }
+import ./helpers { figure_at, reading_at }
+import ./sample_charts { dry, endless_span, load_axis, service, span_axis, spans, wet }
 
 fn open_span() -> Axis {
   span_axis(:interpolated).allow_below(:extrapolated, "8").allow_above(:extrapolated, "32")
@@ -40,6 +40,31 @@ test "a note that multiplies both cells multiplies the extrapolated figure" {
   var draft = spans(open_span())
   draft.footnote(both, halving())
   expect figure_at(draft, "span", "32", wet) == "3"
+}
+
+fn adding_one(mark: Text) -> Footnote { Footnote { mark, text: "Add 1.", effect: :add("1") } }
+
+test "notes on both cells apply in order, and the lower heading is listed first" {
+  var draft = spans(Axis.numbered("span", :interpolated, ["24", "16"]).allow_above(:extrapolated))
+  draft.footnote(both, adding_one("a"))
+  draft.footnote(both, Footnote { mark: "b", text: "Halve it.", effect: :multiply("0.5") })
+  expect reading_at(draft, "span", "32") == """
+    3.5
+      [16] is 10, with weight -1
+        note a: Add 1. (10 becomes 11)
+        note b: Halve it. (11 becomes 5.5)
+      [24] is 8, with weight 2
+        note a: Add 1. (8 becomes 9)
+        note b: Halve it. (9 becomes 4.5)
+    """
+}
+
+test "two notes that do the same aren't one on both cells, and the earlier entered is named" {
+  var draft = spans(endless_span())
+  draft.footnote([:cell(["24"])], adding_one("b"))
+  draft.footnote([:cell(["16"])], adding_one("a"))
+  expect figure_at(draft, "span", "20") == "10"
+  expect figure_at(draft, "span", "32") == "span can't be extrapolated through note b: Add 1."
 }
 
 test "a remark doesn't stop extrapolation" {

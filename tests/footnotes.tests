@@ -1,6 +1,7 @@
 // Notes that are marked on cells and headings.
 import smallprint { Axis, Chart, Draft, Effect, Fact, Footnote, Place, Policy, Reading }
-import ./helpers { figure, note }
+import ./helpers { figure, figure_at, note }
+import ./sample_charts { endless_span, spans }
 
 fn timber_draft(policy: Policy = :interpolated) -> Draft {
   var draft = Draft(
@@ -114,6 +115,14 @@ test "a condition is about the point, and not the heading that it's moved to" {
 
   expect Chart(draft).read([("wood", "oak"), ("span", "4.5")]).figure == figure("41")
   expect Chart(draft).read([("wood", "oak"), ("span", "5")]).figure == figure("40")
+}
+
+test "a note that begins at its cell's heading does nothing just short of it" {
+  var draft = spans(endless_span())
+  halving = Footnote { ..note("a", :multiply("0.5")), when: [:at_least("span", "24")] }
+  draft.footnote([:cell(["24"])], halving)
+  expect figure_at(draft, "span", "24") == "4"
+  expect figure_at(draft, "span", "23.9") == "8.025"
 }
 
 test "general notes come last, whenever they were entered" {

@@ -1,6 +1,7 @@
 // Notes on the whole chart.
 import smallprint { Axis, Chart, Draft, Effect, Fact, Footnote, Reading }
-import ./helpers { figure, note }
+import ./helpers { figure, figure_at, note }
+import ./sample_charts { dry, endless_span, spans, wet }
 
 fn rate_draft() -> Draft {
   var draft = Draft(
@@ -53,6 +54,22 @@ test "a note applies only under its conditions, and isn't skipped for want of a 
   expect read(notes, [("kg", "15"), ("fragile", "Yes")]) fails :unknown_value("fragile", "Yes")
 }
 
+test "a bad fact is refused though no note needs it" {
+  expect figure_at(spans(endless_span()), "span", "20", [("service", "damp")])
+    == `"damp" isn't a value for service`
+}
+
+test "a note asks for a fact even if its conditions cover all of that fact's values" {
+  var draft = spans(endless_span())
+  draft.general_note(Footnote {
+    ..note("1", :remark),
+    when_any: [:equals("service", "dry"), :equals("service", "wet")],
+  })
+
+  expect figure_at(draft, "span", "20", each(dry, wet)) == "9"
+  expect figure_at(draft, "span", "20") == "note 1 depends on service, which isn't given"
+}
+
 test "a note can forbid a reading, and a later one can't undo that" {
   expect read([note("a", :forbid), note("b", :replace("1"))], [("kg", "10")]) fails :forbidden(
     "a",
@@ -64,6 +81,21 @@ test "a note can forbid a reading, and a later one can't undo that" {
 test "a replacement doesn't fill a blank or open an end" {
   expect read([note("a", :replace("1"))], [("kg", "25")]) fails :blank(["30"], "")
   expect read([note("a", :replace("1"))], [("kg", "31")]) fails :too_high("kg", _, _)
+}
+
+test "an extrapolated figure can fall below 0, unless a note raises it" {
+  var draft = spans(endless_span())
+  expect figure_at(draft, "span", "100") == "-11"
+  draft.general_note(note("1", :raise_to("0")))
+  expect figure_at(draft, "span", "100") == "0"
+}
+
+test "a note doesn't change a chart that was already made from its draft" {
+  var draft = spans(endless_span())
+  earlier = Chart(draft)
+  draft.general_note(note("1", :add("1")))
+  expect earlier.read([("span", "20")]).figure == figure("9")
+  expect Chart(draft).read([("span", "20")]).figure == figure("10")
 }
 
 test "a miscopied note is refused, and leaves its mark free" {

@@ -1,6 +1,7 @@
 // Merged cells, and blocks of forbidden ones.
 import smallprint { Axis, Chart, Draft, Reading, Span }
-import ./helpers { figure }
+import ./helpers { figure, figure_at }
+import ./sample_charts { service, span_axis }
 
 const merged_block: List<Span> = [:all, :through("200", "100")]
 
@@ -24,6 +25,14 @@ test "a merged cell has its figure everywhere inside it" {
   reading = read(each("A", "B"), each("100", "133.3", "200"))
   expect reading.figure == figure("50")
   expect reading.cells.all(cell => cell.merged == merged_block)
+}
+
+test "an exact axis refuses a value between the headings of a merged cell" {
+  var draft = Draft([span_axis(:exact)], [service()])
+  draft.merge([:all], "10")
+  expect figure_at(draft, "span", "24") == "10"
+  expect figure_at(draft, "span", "20")
+    == "span has to be on a heading, and 20 is between 16 and 24"
 }
 
 test "interpolation starts from the edge of a merged cell" {

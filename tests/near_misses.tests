@@ -2,6 +2,7 @@
 import smallprint { Axis, Chart, Condition, Draft, Fact, Footnote, Policy }
 import ./helpers { figure_at }
 import ./sample_charts { dry, joists, load_axis, loaded_joists, tolerant_spacing, wet }
+import ./sample_charts { span_axis, spans }
 
 fn forbidding(text: Text, when: [Condition]) -> Footnote {
   Footnote { mark: "a", text, effect: :forbid, when }
@@ -79,6 +80,18 @@ test "a refusal of the point itself comes before one at its headings" {
 
   expect figure_at(draft, "spacing", "609.6") == "note 1 depends on service, which isn't given"
   expect figure_at(draft, "spacing", "609.6", dry) == "note a forbids the cell [610]: Not at 610."
+}
+
+test "the given value is tried first, and at the heading a marked note comes before a general one" {
+  var draft = spans(span_axis(:exact).with_tolerance("0.5"))
+  at_24: List<Condition> = [:equals("span", "24")]
+  just_short: List<Condition> = [:above("span", "23.9"), :below("span", "24")]
+  draft.general_note(Footnote { ..forbidding("Never 24.", at_24), mark: "1" })
+  draft.footnote([:cell(["24"])], forbidding("Not at 24.", at_24))
+  draft.general_note(Footnote { ..forbidding("Not just short.", just_short), mark: "2" })
+  expect figure_at(draft, "span", "23.6") == "note a forbids the cell [24]: Not at 24."
+  expect figure_at(draft, "span", "23.95") == "note 2 forbids this: Not just short."
+  expect figure_at(draft, "span", "16.5") == "10"
 }
 
 fn too_heavy() -> Footnote {

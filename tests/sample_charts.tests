@@ -33,6 +33,8 @@ pub fn loaded_joists(load: Axis, spacing: Axis) -> Draft {
 
 pub fn span_axis(policy: Policy) -> Axis { Axis.numbered("span", policy, ["16", "24"]) }
 
+pub fn endless_span() -> Axis { span_axis(:interpolated).allow_above(:extrapolated) }
+
 pub fn spans(span: Axis) -> Draft {
   var draft = Draft([span], [service()])
   draft.cell(["16"], "10")
