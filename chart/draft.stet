@@ -1,4 +1,6 @@
 // A chart while it's being entered. A call that fails leaves the draft as it was.
+part draft/blocks, draft/cells, draft/gaps, proofs/draft
+
 import ./axis { Axis }
 import ./footnote { Footnote, Note }
 import ./grid { Cell, Content, Position, Span }
@@ -64,105 +66,6 @@ pub fn Draft.new(axes: [Axis], facts: [Input] = []) -> Draft fails Mistake {
   }
 
   Draft { axes, inputs }
-}
-
-// Enters one cell, which is a number, or a dash for a blank.
-pub fn Draft.cell(edit self, headings: [Str], printed: Str) fails Mistake {
-  claim every position: Position {
-    if succeeds and are_named(@axes, position, headings) {
-      not (old @cells).has(position) and @has_own_cell(position, printed)
-    } else {
-      @cells.get(position) == (old @cells).get(position)
-    }
-  }
-
-  @fill([position_on(@axes, headings)], content_of(printed))
-}
-
-// Enters the cells along the last axis, in the order that its headings were given. `headings` has
-// one for each other axis. A "_" leaves its cell for another call.
-pub fn Draft.row(edit self, headings: [Str], printed: [Str]) fails Mistake {
-  claim every position: Position {
-    if succeeds and @text_in_row(position, headings, printed) is some(text) {
-      not (old @cells).has(position) and @has_own_cell(position, text)
-    } else {
-      @cells.get(position) == (old @cells).get(position)
-    }
-  }
-
-  start = position_on(@axes[..@axes.size - 1], headings)
-  across = @axes[@axes.size - 1]
-  if printed.size != across.headings.size {
-    fail :wrong_cell_count(across.headings.size, printed.size)
-  }
-
-  var entries = List<(Position, Cell)>()
-  for column, text in printed {
-    invariant every entry in entries { @is_row_entry(entry.0, entry.1, headings, printed) }
-    invariant every other: Position {
-      if @text_in_row(other, headings, printed) is not none
-          and across.column_of(other[@axes.size - 1]) < column {
-        any entry in entries { entry.0 == other }
-      }
-    }
-
-    if text.trim() == "_" { continue }
-    position = start + [across.heading_in_column(column)]
-    prove position[..@axes.size - 1] == start and @is_inside(position)
-    prove @text_in_row(position, headings, printed) == text
-    prove every other: Position {
-      if @text_in_row(other, headings, printed) is not none
-          and across.column_of(other[@axes.size - 1]) == column {
-        other[..@axes.size - 1] == start and other == position
-      }
-    }
-
-    @check_vacant(position)
-    entries.push((position, Cell { content: content_of(text), first: position }))
-  }
-
-  spec checked = entries
-  for at, (position, cell) in take entries {
-    invariant identical(self, Draft { ..old self, cells: @cells })
-    invariant every entry in checked[..at] { @cells.has(entry.0) }
-    invariant every other: Position {
-      @cells.get(other) == (old @cells).get(other)
-        or (@cells.get(other) is some(added)
-          and (old self).is_row_entry(other, added, headings, printed))
-    }
-
-    @cells[position] = Frozen.of(cell)
-  }
-}
-
-// Enters one cell that covers a block of headings, with a span for each axis.
-pub fn Draft.merge(edit self, block: [Span], printed: Str) fails Mistake {
-  claim every position: Position {
-    if succeeds and is_in_block(@axes, position, block) {
-      not (old @cells).has(position)
-        and @cells.get(position) is some(cell)
-        and cell.content.is_entered_as(printed)
-        and cell.merged == block
-        and @is_merged_over(block, cell)
-    } else {
-      @cells.get(position) == (old @cells).get(position)
-    }
-  }
-
-  @fill(@positions_in(block), content_of(printed), block)
-}
-
-// Enters a block of forbidden cells. A refusal gives the reason.
-pub fn Draft.blank(edit self, block: [Span], reason: Str) fails Mistake {
-  claim every position: Position {
-    if succeeds and is_in_block(@axes, position, block) {
-      not (old @cells).has(position) and @cells.get(position)?.content == :blank(reason)
-    } else {
-      @cells.get(position) == (old @cells).get(position)
-    }
-  }
-
-  @fill(@positions_in(block), :blank(reason))
 }
 
 // Enters a note that's marked on some headings, or on cells that are already entered. It changes
@@ -248,92 +151,6 @@ fn Draft.check_can_apply(self, note: Note) fails Mistake {
   if point_meeting(note.trigger, @inputs) is none { fail :never_applies(note.mark) }
 }
 
-fn Draft.fill(
-  edit self,
-  positions: [Position],
-  take content: Content,
-  take merged: List<Span>? = none,
-) fails Mistake {
-  proved require positions.size >= 1, every position in positions { @is_inside(position) }
-  claim succeeds == every position in positions { not (old @cells).has(position) }
-  claim every position: Position {
-    if succeeds and positions.has(position) {
-      @cells.get(position) is some(cell) and cell == Cell { content, first: positions[0], merged }
-    } else {
-      @cells.get(position) == (old @cells).get(position)
-    }
-  }
-
-  for position in positions { @check_vacant(position) }
-  cell = Frozen.of(Cell { content, first: positions[0], merged })
-  for at, position in positions {
-    invariant every other: Position {
-      @cells.get(other) == if positions[..at].has(other) { cell } else { (old @cells).get(other) }
-    }
-
-    @cells[position] = cell
-  }
-}
-
-fn Draft.check_vacant(self, position: Position) fails Mistake {
-  proved require @is_inside(position)
-
-  if @cells.has(position) { fail :entered_twice(@headings_at(position)) }
-}
-
-// An empty text isn't a blank, since it's as likely to be a cell that got lost.
-fn content_of(printed: Str) -> Content fails Mistake {
-  if printed.trim() is "-" | "–" | "—" { :blank("") } else { :printed(entered_number(printed)) }
-}
-
-fn Draft.positions_in(self, block: [Span]) -> List<Position> fails Mistake {
-  claim if succeeds { result.size >= 1 }
-  claim if succeeds {
-    every position: Position { result.has(position) == is_in_block(@axes, position, block) }
-  }
-
-  if block.size != @axes.size { fail :wrong_heading_count(@axes.size, block.size) }
-  var positions: List<Position> = [Position()]
-  for at, axis in @axes {
-    invariant every position: Position {
-      positions.has(position) == is_in_block(@axes[..at], position, block[..at])
-    }
-
-    (first, last) = ends_of(block[at], axis)
-    positions = with_each_heading(positions, first, last)
-  }
-
-  positions
-}
-
-fn with_each_heading(starts: [Position], first: Size, last: Size) -> List<Position> {
-  proved require first <= last
-  claim every position: Position {
-    result.has(position)
-      == (position.last() is some(heading)
-        and first <= heading <= last
-        and starts.has(position[..position.size - 1]))
-  }
-
-  starts.flat_map(start => List.filled_by(last - first + 1, n => start + [first + n]))
-}
-
-fn ends_of(span: Span, axis: Axis) -> (Size, Size) fails Mistake {
-  claim if succeeds {
-    every heading: Size {
-      (result.0 <= heading <= result.1) == spans(span, axis, heading)
-    }
-  }
-
-  (one, other) = match span {
-    :at(heading) => (axis.find_heading(heading), axis.find_heading(heading))
-    :through(from, to) => (axis.find_heading(from), axis.find_heading(to))
-    :all => (0, axis.headings.size - 1)
-  }
-
-  (min(one, other), max(one, other))
-}
-
 fn position_on(axes: [Axis], headings: [Str]) -> Position fails Mistake {
   claim if fails mistake {
     mistake is :wrong_heading_count(_, _) | :unknown_heading(_, _)
@@ -390,55 +207,6 @@ internal fn Draft.headings_at(self, position: Position) -> List<Text> {
   List.filled_by(@axes.size, at => @axes[at].headings[position[at]])
 }
 
-// Returns the first position that has no cell yet. It visits at most one more position than there
-// are cells, however large the axes make the chart.
-internal fn Draft.first_gap(self) -> Position? {
-  claim if result is some(gap) { @is_inside(gap) and not @cells.has(gap) }
-  claim if result is none { @is_complete() }
-
-  var position: Position = List.filled(@axes.size, 0)
-  for passed in 0..@cells.size {
-    // The position stays in the chart, and all that it has passed are cells.
-    invariant @is_inside(position)
-    invariant @cells.keys().count(key => is_before(key, position)) >= passed
-    invariant every other: Position {
-      if @is_inside(other) and is_before(other, position) { @cells.has(other) }
-    }
-
-    if not @cells.has(position) { break }
-    spec previous = position
-    if not @advance(edit position) { return none }
-    proof passes_one_more(@cells.keys(), previous, position)
-  }
-
-  position
-}
-
-// Counts up like an odometer, and returns false if it rolls over.
-fn Draft.advance(self, edit position: Position) -> Bool {
-  proved require @is_inside(position)
-  claim @is_inside(position)
-  claim if result { is_before(old position, position) }
-  claim every other: Position {
-    if @is_inside(other) and (not result or is_before(other, position)) {
-      other == old position or is_before(other, old position)
-    }
-  }
-
-  for at, axis in reverse @axes {
-    invariant position.size == @axes.size
-    invariant every i in 0..at { position[i] == (old position)[i] }
-    invariant every i in at..@axes.size {
-      position[i] == 0 and (old position)[i] == @axes[i].headings.size - 1
-    }
-
-    position[at] = (position[at] + 1) % axis.headings.size
-    if position[at] > 0 { return true }
-  }
-
-  false
-}
-
 internal spec fn Draft.notes_marked_on(self, cell: Cell, position: [Size]) -> [Frozen<Note>] {
   @marked_notes.filter(marked => marked.is_on(cell, position)).map(marked => marked.note)
 }
@@ -486,78 +254,8 @@ internal spec fn Draft.name_of(self, position: [Size]) -> [Text] {
   range_list(0, @axes.size).map(at => @axes[at].headings[position[at]])
 }
 
-internal spec fn Draft.is_complete(self) -> Bool {
-  every position: Position {
-    if @is_inside(position) { @cells.has(position) }
-  }
-}
-
 spec fn are_named(axes: [Axis], position: [Size], headings: [Str]) -> Bool {
   position.size == axes.size
     and headings.size == axes.size
     and every at, axis in axes { axis.names(headings[at], position[at]) }
-}
-
-spec fn is_in_block(axes: [Axis], position: [Size], block: [Span]) -> Bool {
-  position.size == axes.size
-    and block.size == axes.size
-    and every at, axis in axes { spans(block[at], axis, position[at]) }
-}
-
-spec fn spans(span: Span, axis: Axis, heading: Int) -> Bool {
-  match span {
-    :at(text) => axis.names(text, heading)
-    :through(from, to) => axis.is_among(from, to, heading) or axis.is_among(to, from, heading)
-    :all => 0 <= heading < axis.headings.size
-  }
-}
-
-// What a row has for a position, unless that's in another row or is left for another call.
-spec fn Draft.text_in_row(self, position: [Size], headings: [Str], printed: [Str]) -> Str? {
-  last = @axes.size - 1
-  if last < 0 or not @is_inside(position) { return none }
-  if not are_named(@axes[..last], position[..last], headings) { return none }
-  text = try printed.get(@axes[last].column_of(position[last]))
-  if text.trim() == "_" { none } else { text }
-}
-
-spec fn Draft.is_row_entry(
-  self,
-  position: Position,
-  cell: Cell,
-  headings: [Str],
-  printed: [Str],
-) -> Bool {
-  not @cells.has(position)
-    and @text_in_row(position, headings, printed) is some(text)
-    and cell.content.is_entered_as(text)
-    and cell.merged is none
-    and cell.first == position
-}
-
-// The whole block shares the cell, which is known by a position of its own.
-spec fn Draft.is_merged_over(self, block: [Span], cell: Cell) -> Bool {
-  is_in_block(@axes, cell.first, block) and every position: Position {
-    if is_in_block(@axes, position, block) { @cells.get(position) is some(other) and other == cell }
-  }
-}
-
-spec fn Draft.has_own_cell(self, position: Position, printed: Str) -> Bool {
-  @cells.get(position) is some(cell)
-    and cell.content.is_entered_as(printed)
-    and cell.merged is none
-    and cell.first == position
-}
-
-// The order in which an odometer counts.
-spec fn is_before(a: [Size], b: [Size]) -> Bool {
-  a.size == b.size and any at in 0..a.size {
-    a[at] < b[at] and every i in 0..at { a[i] == b[i] }
-  }
-}
-
-// So the search can't pass more positions than there are cells.
-proof fn passes_one_more(keys: [Position], previous: [Size], next: [Size]) {
-  require keys.has(previous), is_before(previous, next)
-  claim keys.count(key => is_before(key, next)) > keys.count(key => is_before(key, previous))
 }
