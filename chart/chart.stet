@@ -2,7 +2,7 @@
 part extrapolation, near_misses, proofs/chart
 
 import ./axis { Axis, LowerHeading, Stop }
-import ./draft { Draft, MarkedNote }
+import ./draft { Draft, MarkedNote, NoteIndex }
 import ./figure { Figure }
 import ./footnote { Note, UsedNote, apply_notes, applying, cannot_forbid, is_working }
 import ./footnote { check_not_forbidden, has_forbidding, is_forbidden_by }
@@ -17,6 +17,10 @@ import ./reading { Reading, UsedCell }
 // A chart that has every one of its cells. It never changes.
 pub type Chart { entered: Draft }
   claim @entered.is_complete()
+
+// A cell while it's being read. `note_indexes` has all the notes that are marked on it, whether or
+// not they apply.
+data CellInUse { used: UsedCell, note_indexes: List<NoteIndex> }
 
 // Fails if a cell was left out, since a forgotten cell shouldn't pass for a blank.
 pub fn Chart.new(take draft: Draft) -> Chart fails Mistake {
@@ -122,7 +126,7 @@ fn Chart.read_at(self, point: Point) -> Reading fails Refusal {
   }
 
   claim if succeeds {
-    is_noted(point, @entered.general_notes, weighted_sum(result.cells), result.notes, result.figure)
+    is_noted(point, @entered.general_notes, before_notes(result), result.notes, result.figure)
   }
 
   // Unless an axis extrapolates, the cells never give more than the largest or less than the least.
@@ -147,30 +151,31 @@ fn Chart.read_at(self, point: Point) -> Reading fails Refusal {
     )
   }
 
-  var cells = List<UsedCell>(), marked = List<List<Frozen<Note>>>()
-  for at, corner in corners {
-    invariant cells.size == at and marked.size == at
-    invariant every i in 0..at { @are_marked_at(marked[i], corners[i].position) }
-    invariant every i, used in cells {
-      used.position == corners[i].position
-        and used.weight == corners[i].weight
-        and @is_true_account(point, used)
+  var cells = List<CellInUse>()
+  cells.reserve_exact(corners.size)
+  spec around = corners
+  for at, corner in take corners {
+    invariant cells.size == at
+    invariant every i, cell in cells {
+      cell.used.position == around[i].position
+        and cell.used.weight == around[i].weight
+        and @is_true_account(point, cell.used)
+        and @has_own_notes(cell)
     }
 
-    (used, on_cell) = @use_cell(corner, point)
-    cells.push(used)
-    marked.push(on_cell)
+    cells.push(@use_cell(corner, point))
   }
 
-  prove cells.map(used => used.weight) == weights_of(corners)
+  spec listed = used_of(cells)
+  prove listed.map(used => used.weight) == weights_of(around)
   total = weighted_sum(cells)
-  prove if not @extrapolates_to(point) { is_between_cells(total, cells) } by {
-    prove every used in cells { used.weight.top() >= 0 } by {
+  prove if not @extrapolates_to(point) { is_between_cells(total, listed) } by {
+    prove every used in listed { used.weight.top() >= 0 } by {
       @weighs_at_least_zero(point, used.position)
       same_sign(exact(used.weight), @weight_of(point, used.position))
     }
 
-    mean_is_between(total, cells)
+    mean_is_between(total, listed)
   }
 
   (figure, notes) = apply_notes(@entered.general_notes, total, point, [])
@@ -180,13 +185,13 @@ fn Chart.read_at(self, point: Point) -> Reading fails Refusal {
     }
   } by {
     prove are_on_headings(stops)
-    prove corners[0].position == position
+    prove around[0].position == position
     prove figure == total
   }
 
-  @check_near_misses(point, cells, marked)
-  @check_extrapolation(point, stops, cells, marked)
-  Reading { figure, cells, notes }
+  @check_near_misses(point, cells)
+  @check_extrapolation(point, stops, cells)
+  Reading { figure, cells: into_used(cells), notes }
 }
 
 fn Chart.stops_at(self, point: Point) -> List<Stop> fails Refusal {
@@ -213,24 +218,22 @@ fn Chart.stops_at(self, point: Point) -> List<Stop> fails Refusal {
   stops
 }
 
-// Also returns the notes that are marked on the cell, since finding them goes through every note.
-fn Chart.use_cell(self, corner: Corner, point: Point) -> (UsedCell, List<Frozen<Note>>)
-    fails Refusal {
+fn Chart.use_cell(self, take corner: Corner, point: Point) -> CellInUse fails Refusal {
   proved require @entered.is_inside(corner.position)
   claim if succeeds {
-    result.0.position == corner.position and result.0.weight == corner.weight
+    result.used.position == (old corner).position and result.used.weight == (old corner).weight
   }
 
-  claim if succeeds { @is_true_account(point, result.0) }
-  claim if succeeds { @are_marked_at(result.1, corner.position) }
-  claim succeeds == @can_use(point, corner.position)
-  claim if fails refusal { @is_stopped_by_cell(refusal, point, corner.position) }
-  claim if @is_on_headings(point, corner.position)
-      and @plain_figure(point, corner.position) is some(printed) {
-    succeeds and result.0.figure == printed
+  claim if succeeds { @is_true_account(point, result.used) }
+  claim if succeeds { @has_own_notes(result) }
+  claim succeeds == @can_use(point, (old corner).position)
+  claim if fails refusal { @is_stopped_by_cell(refusal, point, (old corner).position) }
+  claim if @is_on_headings(point, (old corner).position)
+      and @plain_figure(point, (old corner).position) is some(printed) {
+    succeeds and result.used.figure == printed
   }
 
-  Corner { position, weight } = corner
+  Corner { position, weight } = take corner
   cell = @entered.cells.get(position) else panic("a chart has a cell at every position")
   headings = @entered.headings_at(position)
   printed = match cell.content {
@@ -238,33 +241,44 @@ fn Chart.use_cell(self, corner: Corner, point: Point) -> (UsedCell, List<Frozen<
     :printed(number) => number
   }
 
-  marked = @entered.notes_on(cell, position)
-  (figure, notes) = apply_notes(marked, printed, point, headings)
+  note_indexes = @entered.find_notes(cell, position)
+  notes = @entered.notes_at(note_indexes)
+  (figure, applied) = apply_notes(notes, printed, point, headings)
 
   // This step spares the prover a long search.
-  prove if are_ruled_out(marked, point) { notes.is_empty() and figure == printed }
+  prove if are_ruled_out(notes, point) { applied.is_empty() and figure == printed }
 
-  if has_forbidding(marked) { @check_cell_itself(marked, point, position, headings) }
-  (UsedCell { position, headings, merged: cell.merged, printed, notes, figure, weight }, marked)
+  if has_forbidding(notes) { @check_cell_itself(notes, point, position, headings) }
+  used = UsedCell {
+    position,
+    headings,
+    merged: cell.merged,
+    printed,
+    notes: applied,
+    figure,
+    weight,
+  }
+
+  CellInUse { used, note_indexes }
 }
 
 // Interpolation takes a cell for the figure at its headings, so it has to be permitted there too.
 fn Chart.check_cell_itself(
   self,
-  marked: [Frozen<Note>],
+  notes: [Frozen<Note>],
   point: Point,
   position: Position,
   headings: [Text],
 ) fails Refusal {
-  proved require @entered.is_inside(position), @are_marked_at(marked, position)
+  proved require @entered.is_inside(position), @are_marked_at(notes, position)
   claim succeeds == @is_permitted_itself(point, position)
-  claim if @is_on_headings(point, position) and are_ruled_out(marked, point) { succeeds }
+  claim if @is_on_headings(point, position) and are_ruled_out(notes, point) { succeeds }
   claim if fails refusal {
-    @is_forbidden_itself(marked, refusal, point, position, headings)
+    @is_forbidden_itself(notes, refusal, point, position, headings)
   }
 
   moved = @moved_to_cell(point, position)
-  prove every note in marked {
+  prove every note in notes {
     if @is_on_headings(point, position) and note.trigger.is_ruled_out(point) {
       note.trigger.is_ruled_out(moved)
     }
@@ -272,7 +286,7 @@ fn Chart.check_cell_itself(
     note.trigger.stays_ruled_out(point, moved)
   }
 
-  check_not_forbidden(marked, moved, headings)
+  check_not_forbidden(notes, moved, headings)
 }
 
 // The other axes keep their values, since there a cell stands for every value that's taken to it.
@@ -288,20 +302,24 @@ fn Chart.moved_to_cell(self, point: Point, position: Position) -> Point {
   moved
 }
 
-fn weighted_sum(cells: [UsedCell]) -> Figure {
-  claim if cells.size == 1 and cells[0].weight.is_ratio(1, 1) { result.equals(cells[0].figure) }
-  claim exact(result).equals(weighted_total(cells))
+fn weighted_sum(cells: [CellInUse]) -> Figure {
+  claim if cells.size == 1 and cells[0].used.weight.is_ratio(1, 1) {
+    result.equals(cells[0].used.figure)
+  }
+
+  claim exact(result).equals(weighted_total(used_of(cells)))
 
   var total = Figure.of(0)
   for at, cell in cells {
     invariant if at == 0 { total.top() == 0 }
-    invariant exact(total).equals(weighted_total(cells[..at]))
+    invariant exact(total).equals(weighted_total(used_of(cells)[..at]))
 
-    part = cell.figure.mul(cell.weight)
+    used = cell.used
+    part = used.figure.mul(used.weight)
     next = total.add(part)
-    proof cell.figure.survives_whole_weight(cell.weight, part, total, next)
-    spec before = weighted_total(cells[..at])
-    spec term = exact(cell.figure).times(exact(cell.weight))
+    proof used.figure.survives_whole_weight(used.weight, part, total, next)
+    spec before = weighted_total(used_of(cells)[..at])
+    spec term = exact(used.figure).times(exact(used.weight))
     proof same_sum(exact(total), exact(part), before, term)
     proof equals_chain(exact(next), exact(total).plus(exact(part)), before.plus(term))
     total = next
@@ -309,6 +327,22 @@ fn weighted_sum(cells: [UsedCell]) -> Figure {
 
   total
 }
+
+fn into_used(take cells: List<CellInUse>) -> List<UsedCell> {
+  claim result == used_of(old cells)
+
+  var used = List<UsedCell>()
+  used.reserve_exact(cells.size)
+  for at, cell in take cells {
+    invariant used == used_of(old cells)[..at]
+
+    used.push(cell.used)
+  }
+
+  used
+}
+
+spec fn used_of(cells: [CellInUse]) -> [UsedCell] { cells.map(cell => cell.used) }
 
 spec fn Chart.weight_of(self, point: Point, position: [Size]) -> Ratio {
   heading = position.last() else return whole(1)
@@ -453,49 +487,48 @@ spec fn Chart.is_stopped_by_cell(self, refusal: Refusal, point: Point, position:
   cell = @entered.cells.get(position) else return false
   if not @entered.is_inside(position) { return false }
   headings = @entered.name_of(position)
-  marked = @entered.notes_marked_on(cell, position)
+  notes = @entered.notes_marked_on(cell, position)
   match cell.content {
     :blank(reason) => refusal is :blank(named, why) and named == headings and why == reason
-    :printed(_) => (any note in marked { note.explains(refusal, point, headings) })
-      or @is_forbidden_itself(marked, refusal, point, position, headings)
+    :printed(_) => (any note in notes { note.explains(refusal, point, headings) })
+      or @is_forbidden_itself(notes, refusal, point, position, headings)
   }
 }
 
 spec fn Chart.is_forbidden_itself(
   self,
-  marked: [Frozen<Note>],
+  notes: [Frozen<Note>],
   refusal: Refusal,
   point: Point,
   position: Position,
   headings: [Text],
 ) -> Bool {
   any moved: Point {
-    @is_moved_to_cell(moved, point, position) and is_forbidden_by(marked, refusal, moved, headings)
+    @is_moved_to_cell(moved, point, position) and is_forbidden_by(notes, refusal, moved, headings)
   }
 }
 
-spec fn Chart.are_marked_at(self, marked: [Frozen<Note>], position: Position) -> Bool {
-  @entered.cells.get(position) is some(cell) and marked == @entered.notes_marked_on(cell, position)
+spec fn Chart.are_marked_at(self, notes: [Frozen<Note>], position: Position) -> Bool {
+  @entered.cells.get(position) is some(cell) and notes == @entered.notes_marked_on(cell, position)
 }
 
-// These are just the cells that the point needs, and `marked` has the notes on each.
-spec fn Chart.are_cells_for(
-  self,
-  point: Point,
-  cells: [UsedCell],
-  marked: [List<Frozen<Note>>],
-) -> Bool {
+spec fn Chart.has_own_notes(self, cell: CellInUse) -> Bool {
+  @entered.cells.get(cell.used.position) is some(entered)
+    and @entered.are_found_on(cell.note_indexes, entered, cell.used.position)
+}
+
+// These are just the cells that the point needs.
+spec fn Chart.are_cells_for(self, point: Point, cells: [CellInUse]) -> Bool {
   cells.size >= 1
-    and marked.size == cells.size
-    and (every at, used in cells {
-      @may_use(point, used.position)
-        and @entered.is_inside(used.position)
-        and used.headings == @entered.name_of(used.position)
-        and @are_marked_at(marked[at], used.position)
+    and (every cell in cells {
+      @may_use(point, cell.used.position)
+        and @entered.is_inside(cell.used.position)
+        and cell.used.headings == @entered.name_of(cell.used.position)
+        and @has_own_notes(cell)
     })
     and every position: Position {
       if @may_use(point, position) {
-        any used in cells { used.position == position }
+        any cell in cells { cell.used.position == position }
       }
     }
 }

@@ -21,8 +21,6 @@ pub type Draft {
     every i in 0..j { @axes[i].input.name != axis.input.name }
   }
 
-  claim every index, marked in @marked_notes { marked.note.index == index }
-
   // Every note applies at some point.
   claim every marked in @marked_notes { marked.note.trigger.can_be_met(@inputs) }
   claim every note in @general_notes { note.trigger.can_be_met(@inputs) }

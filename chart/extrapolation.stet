@@ -2,23 +2,17 @@
 // note that adds to, multiplies or replaces both of them does the same to the figure.
 part of chart
 
-fn Chart.check_extrapolation(
-  self,
-  point: Point,
-  stops: [Stop],
-  cells: [UsedCell],
-  marked: [List<Frozen<Note>>],
-) fails Refusal {
+fn Chart.check_extrapolation(self, point: Point, stops: [Stop], cells: [CellInUse]) fails Refusal {
   proved require stops.size == @entered.axes.size
   proved require every at, axis in @entered.axes { is_stop_for(point, axis, stops[at]) }
-  proved require @are_cells_for(point, cells, marked)
-  proved require every used in cells { @is_true_account(point, used) }
+  proved require @are_cells_for(point, cells)
+  proved require every cell in cells { @is_true_account(point, cell.used) }
   claim succeeds == @is_safe_to_extrapolate(point)
   claim if fails refusal { @is_stopped_extrapolating(refusal, point) }
   claim if are_on_headings(stops) { succeeds }
 
-  if cells.all(cell => cell.notes.is_empty()) {
-    proof @is_safe_without_notes(point, cells, marked)
+  if cells.all(cell => cell.used.notes.is_empty()) {
+    proof @is_safe_without_notes(point, cells)
     return
   }
 
@@ -28,7 +22,7 @@ fn Chart.check_extrapolation(
     proof axis.stop_shows_extrapolation(stops[along], point[axis.input.name])
     :between(lower, _) = stops[along] else continue
     if not axis.is_past_an_end(point[axis.input.name]) { continue }
-    index = @first_in_the_way(point, along, lower, cells, marked) else continue
+    index = @first_in_the_way(point, along, lower, cells) else continue
     note = @entered.marked_notes[index].note
     fail :extrapolated_through_note(axis.input.name, note.mark, note.text)
   }
@@ -41,28 +35,27 @@ fn Chart.first_in_the_way(
   point: Point,
   along: Size,
   lower: LowerHeading,
-  cells: [UsedCell],
-  marked: [List<Frozen<Note>>],
-) -> Size? {
-  proved require @are_cells_for(point, cells, marked), @uses_two(point, along, lower)
+  cells: [CellInUse],
+) -> NoteIndex? {
+  proved require @are_cells_for(point, cells), @uses_two(point, along, lower)
   claim if result is some(index) { @is_first_in_the_way(index, point, along) }
   claim if result is none { @is_safe_along(point, along) }
 
-  var first: Size? = none
+  var first: NoteIndex? = none
   for at, cell in cells {
     invariant if first is some(index) {
-      @entered.marked_notes.get(index) is some(own) and @is_in_the_way(own, point, along)
+      @entered.marked_notes.get(index) is some(marked) and @is_in_the_way(marked, point, along)
     }
 
     invariant every i in 0..at {
-      every index, own in @entered.marked_notes {
-        if @is_in_the_way_at(own, point, along, cells[i].position) {
+      every index, marked in @entered.marked_notes {
+        if @is_in_the_way_at(marked, point, along, cells[i].used.position) {
           first is some(least) and least <= index
         }
       }
     }
 
-    index = @first_on_cell(point, along, lower, cell.position, marked[at]) else continue
+    index = @first_on_cell(point, along, lower, cell) else continue
     first = min(first else index, index)
   }
 
@@ -74,19 +67,22 @@ fn Chart.first_on_cell(
   point: Point,
   along: Size,
   lower: LowerHeading,
-  position: Position,
-  marked: [Frozen<Note>],
-) -> Size? {
-  proved require @may_use(point, position), @are_marked_at(marked, position)
+  cell: CellInUse,
+) -> NoteIndex? {
+  proved require @may_use(point, cell.used.position), @has_own_notes(cell)
   proved require @uses_two(point, along, lower)
   claim if result is some(index) {
-    @entered.marked_notes.get(index) is some(own) and @is_in_the_way_at(own, point, along, position)
+    @entered.marked_notes.get(index) is some(marked)
+      and @is_in_the_way_at(marked, point, along, cell.used.position)
   }
 
-  claim every index, own in @entered.marked_notes {
-    if @is_in_the_way_at(own, point, along, position) { result is some(least) and least <= index }
+  claim every index, marked in @entered.marked_notes {
+    if @is_in_the_way_at(marked, point, along, cell.used.position) {
+      result is some(least) and least <= index
+    }
   }
 
+  position = cell.used.position
   var other = copy position
   other[along] = if position[along] == lower { lower + 1 } else { lower }
   prove @are_paired(point, along, position, other)
@@ -95,32 +91,19 @@ fn Chart.first_on_cell(
   }
 
   beside = @entered.cells.get(other) else panic("a chart has a cell at every position")
-  prove every note in marked {
-    @entered.marked_notes.get(note.index) is some(own)
-      and own.note == note
-      and @is_marked_on(own, position)
-  }
-
-  prove every own in @entered.marked_notes {
-    if @is_marked_on(own, position) { marked.has(own.note) }
-  }
-
-  prove every j in 0..marked.size {
-    every i in 0..j { marked[i].index < marked[j].index }
-  }
-
-  for at, note in marked {
-    invariant every i in 0..at {
-      not @is_in_the_way_at(@entered.marked_notes[marked[i].index], point, along, position)
+  for at, index in cell.note_indexes {
+    invariant every earlier in cell.note_indexes[..at] {
+      not @is_in_the_way_at(@entered.marked_notes[earlier], point, along, position)
     }
 
-    :fixed(operation, _) | :counted(operation, _) = note.change else continue
+    marked = @entered.marked_notes[index]
+    :fixed(operation, _) | :counted(operation, _) = marked.note.change else continue
     carries_over = match operation {
-      :add | :multiply | :replace => @entered.marked_notes[note.index].covers(beside, other)
+      :add | :multiply | :replace => marked.covers(beside, other)
       :raise_to | :cap_at => false
     }
 
-    if not carries_over and note.trigger.verdict(point) is :applies { return note.index }
+    if not carries_over and marked.note.trigger.verdict(point) is :applies { return index }
   }
 
   none

@@ -41,13 +41,12 @@ pub data UsedNote {
 // A Counter is kept behind a pointer, or its size would slow the entering of every fixed note.
 pub type Change = fixed(Operation, Figure) | counted(Operation, Frozen<Counter>) | forbid | remark
 
-// A footnote whose numbers and conditions have been checked. `index` is where it comes among its
-// chart's marked notes, or among the general ones.
-pub data Note { index: Size, mark: Text, text: Text, change: Change, trigger: Trigger }
+// A footnote whose numbers and conditions have been checked.
+pub data Note { mark: Text, text: Text, change: Change, trigger: Trigger }
 
-pub fn Note.new(footnote: Footnote, index: Size, inputs: Map<Text, Input>) -> Note fails Mistake {
+pub fn Note.new(footnote: Footnote, inputs: Map<Text, Input>) -> Note fails Mistake {
   claim if succeeds {
-    result.is_entered_as(footnote, inputs) and result.trigger.fits(inputs) and result.index == index
+    result.is_entered_as(footnote, inputs) and result.trigger.fits(inputs)
   }
 
   claim if fails mistake { mistake is not :never_applies(_) }
@@ -58,7 +57,7 @@ pub fn Note.new(footnote: Footnote, index: Size, inputs: Map<Text, Input>) -> No
     any: footnote.when_any.map(condition => Check(condition, inputs)),
   }
 
-  Note { index, mark: footnote.mark, text: footnote.text, change, trigger }
+  Note { mark: footnote.mark, text: footnote.text, change, trigger }
 }
 
 fn Change.new(effect: Effect, mark: Str, inputs: Map<Text, Input>) -> Change fails Mistake {

@@ -2,9 +2,8 @@
 part of chart
 
 // Tries the notes that forbid again, with all of the point's near misses on their headings.
-fn Chart.check_near_misses(self, point: Point, cells: [UsedCell], marked: [List<Frozen<Note>>])
-    fails Refusal {
-  proved require @are_cells_for(point, cells, marked), @is_permitted(point)
+fn Chart.check_near_misses(self, point: Point, cells: [CellInUse]) fails Refusal {
+  proved require @are_cells_for(point, cells), @is_permitted(point)
   claim succeeds == @is_permitted_if_aligned(point)
   claim if fails refusal { @is_forbidden_if_aligned(refusal, point) }
   claim every position: Position {
@@ -22,15 +21,20 @@ fn Chart.check_near_misses(self, point: Point, cells: [UsedCell], marked: [List<
     @aligning_keeps_cells(aligned, point)
   }
 
-  if not marked.any(has_forbidding) and not has_forbidding(@entered.general_notes) { return }
-  aligned = @aligned(point, cells[0].position) else return
+  can_forbid = has_forbidding(@entered.general_notes) or cells.any(cell => {
+    cell.note_indexes.any(index => @entered.marked_notes[index].note.change is :forbid)
+  })
+
+  if not can_forbid { return }
+  aligned = @aligned(point, cells[0].used.position) else return
 
   proof @aligns_one_way(aligned, point)
   for at, cell in cells {
-    invariant every i in 0..at { @is_cell_permitted(aligned, cells[i].position) }
+    invariant every i in 0..at { @is_cell_permitted(aligned, cells[i].used.position) }
 
-    check_not_forbidden(marked[at], aligned, cell.headings)
-    @check_cell_itself(marked[at], aligned, cell.position, cell.headings)
+    notes = @entered.notes_at(cell.note_indexes)
+    check_not_forbidden(notes, aligned, cell.used.headings)
+    @check_cell_itself(notes, aligned, cell.used.position, cell.used.headings)
   }
 
   check_not_forbidden(@entered.general_notes, aligned, [])
@@ -124,7 +128,7 @@ spec fn Chart.is_cell_permitted(self, point: Point, position: Position) -> Bool 
 spec fn Chart.is_cell_forbidden(self, refusal: Refusal, point: Point, position: Position) -> Bool {
   cell = @entered.cells.get(position) else return false
   if not @entered.is_inside(position) { return false }
-  (marked, headings) = (@entered.notes_marked_on(cell, position), @entered.name_of(position))
-  is_forbidden_by(marked, refusal, point, headings)
-    or @is_forbidden_itself(marked, refusal, point, position, headings)
+  (notes, headings) = (@entered.notes_marked_on(cell, position), @entered.name_of(position))
+  is_forbidden_by(notes, refusal, point, headings)
+    or @is_forbidden_itself(notes, refusal, point, position, headings)
 }

@@ -4,10 +4,39 @@ part of draft
 // `cells` has the first position of each marked cell, and `headings` an axis and a heading on it.
 pub data MarkedNote { note: Frozen<Note>, cells: Set<Position>, headings: Set<(Size, Size)> }
 
-internal fn Draft.notes_on(self, cell: Cell, position: Position) -> List<Frozen<Note>> {
-  claim result == @notes_marked_on(cell, position)
+// Where a note comes in a draft's `marked_notes`, so a lower one was entered earlier.
+pub type NoteIndex = Size
 
-  @marked_notes.filter_map(marked => if marked.covers(cell, position) { marked.note } else { none })
+// This goes through every marked note, so a reading calls it just once for each cell.
+internal fn Draft.find_notes(self, cell: Cell, position: Position) -> List<NoteIndex> {
+  claim @are_found_on(result, cell, position)
+
+  var indexes = List<NoteIndex>()
+  for index, marked in @marked_notes {
+    invariant every found in indexes { found < index }
+    invariant every earlier in 0..index {
+      indexes.has(earlier) == @marked_notes[earlier].is_on(cell, position)
+    }
+
+    invariant every j in 0..indexes.size {
+      every i in 0..j { indexes[i] < indexes[j] }
+    }
+
+    invariant indexes.map(found => @marked_notes[found].note)
+      == @marked_notes[..index]
+        .filter(other => other.is_on(cell, position))
+        .map(other => other.note)
+
+    if marked.covers(cell, position) { indexes.push(index) }
+  }
+
+  indexes
+}
+
+internal fn Draft.notes_at(self, indexes: [NoteIndex]) -> List<Frozen<Note>> {
+  proved require every index in indexes { index < @marked_notes.size }
+
+  indexes.map(index => @marked_notes[index].note)
 }
 
 // Looking a heading up in a Set takes about as long as going through this many, as timed with one
@@ -33,6 +62,23 @@ internal fn MarkedNote.covers(self, cell: Cell, position: Position) -> Bool {
 
 internal spec fn Draft.notes_marked_on(self, cell: Cell, position: [Size]) -> [Frozen<Note>] {
   @marked_notes.filter(marked => marked.is_on(cell, position)).map(marked => marked.note)
+}
+
+// The indexes are those of just the notes that are marked on the cell, earliest first.
+internal spec fn Draft.are_found_on(
+  self,
+  indexes: [NoteIndex],
+  cell: Cell,
+  position: [Size],
+) -> Bool {
+  (every index in indexes { index < @marked_notes.size })
+    and (every index, marked in @marked_notes {
+      indexes.has(index) == marked.is_on(cell, position)
+    })
+    and (every j in 0..indexes.size {
+      every i in 0..j { indexes[i] < indexes[j] }
+    })
+    and indexes.map(index => @marked_notes[index].note) == @notes_marked_on(cell, position)
 }
 
 internal spec fn MarkedNote.is_on(self, cell: Cell, position: [Size]) -> Bool {

@@ -19,15 +19,9 @@ pub fn Draft.footnote(edit self, places: [Place], footnote: Footnote) fails Mist
   claim if fails :never_applies(mark) { mark == footnote.mark and @is_impossible(footnote) }
 
   if places.is_empty() { fail :marks_nothing(footnote.mark) }
-  var marked = MarkedNote {
-    note: @checked_note(footnote, @marked_notes.size),
-    cells: Set(),
-    headings: Set(),
-  }
-
+  var marked = MarkedNote { note: @checked_note(footnote), cells: Set(), headings: Set() }
   for done, place in places {
     invariant marked.note.is_entered_as(footnote, @inputs)
-    invariant marked.note.index == @marked_notes.size
     invariant every first: Position {
       marked.cells.has(first) == any i in 0..done { @names_cell(places[i], first) }
     }
@@ -68,16 +62,16 @@ pub fn Draft.general_note(edit self, footnote: Footnote) fails Mistake {
 
   claim if fails :never_applies(mark) { mark == footnote.mark and @is_impossible(footnote) }
 
-  note = @checked_note(footnote, @general_notes.size)
+  note = @checked_note(footnote)
   @check_can_apply(note)
   @general_notes.push(note)
   @marks.add(footnote.mark)
 }
 
 // A mark can't be used again, since a note that was entered twice would apply twice.
-fn Draft.checked_note(self, footnote: Footnote, index: Size) -> Frozen<Note> fails Mistake {
+fn Draft.checked_note(self, footnote: Footnote) -> Frozen<Note> fails Mistake {
   if @marks.has(footnote.mark) { fail :repeated_mark(footnote.mark) }
-  Frozen.of(Note(footnote, index, @inputs))
+  Frozen.of(Note(footnote, @inputs))
 }
 
 // This is checked last, since any other mistake says more about what was miscopied.

@@ -111,23 +111,21 @@ proof fn Chart.misses_no_other_heading(self, point: Point, position: Position) {
   }
 }
 
-proof fn Chart.is_safe_without_notes(
-  self,
-  point: Point,
-  cells: [UsedCell],
-  marked: [List<Frozen<Note>>],
-) {
-  require @are_cells_for(point, cells, marked)
-  require every used in cells { @is_true_account(point, used) and used.notes.is_empty() }
+proof fn Chart.is_safe_without_notes(self, point: Point, cells: [CellInUse]) {
+  require @are_cells_for(point, cells)
+  require every cell in cells {
+    @is_true_account(point, cell.used) and cell.used.notes.is_empty()
+  }
+
   claim @is_safe_to_extrapolate(point)
 
-  prove every used in cells {
-    every own in @entered.marked_notes {
-      if @is_marked_on(own, used.position) { not own.note.trigger.is_met(point) }
+  prove every cell in cells {
+    every marked in @entered.marked_notes {
+      if @is_marked_on(marked, cell.used.position) { not marked.note.trigger.is_met(point) }
     }
   } by {
-    if @entered.cells.get(used.position) is some(cell) {
-      prove @entered.notes_marked_on(cell, used.position).has(own.note)
+    if @entered.cells.get(cell.used.position) is some(entered) {
+      prove @entered.notes_marked_on(entered, cell.used.position).has(marked.note)
     }
   }
 }
