@@ -1,11 +1,10 @@
 // A finished chart, and how it's read.
-part extrapolation, near_misses, proofs/chart
+part extrapolation, forbidding, proofs/chart
 
 import ./axis { Axis, LowerHeading, Stop }
 import ./draft { Draft, MarkedNote, NoteIndex }
 import ./figure { Figure }
-import ./footnote { Note, UsedNote, apply_notes, applying, cannot_forbid, is_working }
-import ./footnote { check_not_forbidden, has_forbidding, is_forbidden_by }
+import ./footnote { Note, UsedNote, apply_notes, applying, is_working }
 import ./grid { Corner, Position, corners_around, is_around, weight_among, weights_of }
 import ./grid { are_on_headings }
 import ./input { Point }
@@ -91,11 +90,11 @@ fn Chart.read_at(self, point: Point) -> Reading fails Refusal {
 
   // Interpolation can't get at a cell that would be forbidden to someone who asked for it.
   claim if succeeds {
-    every used in result.cells { @is_permitted_itself(point, used.position) }
+    every used in result.cells { @is_permitted_at_cell(point, used.position) }
   }
 
   // Nor can a near miss get a figure that would be forbidden on its headings.
-  claim if succeeds { @is_permitted_if_aligned(point) }
+  claim if succeeds { @is_permitted_when_snapped(point) }
 
   // Every cell that the axes allow is listed, once.
   claim every position: Position {
@@ -189,7 +188,7 @@ fn Chart.read_at(self, point: Point) -> Reading fails Refusal {
     prove figure == total
   }
 
-  @check_near_misses(point, cells)
+  @check_when_snapped(point, cells)
   @check_extrapolation(point, stops, cells)
   Reading { figure, cells: into_used(cells), notes }
 }
@@ -248,7 +247,7 @@ fn Chart.use_cell(self, take corner: Corner, point: Point) -> CellInUse fails Re
   // This step spares the prover a long search.
   prove if are_ruled_out(notes, point) { applied.is_empty() and figure == printed }
 
-  if has_forbidding(notes) { @check_cell_itself(notes, point, position, headings) }
+  if has_forbidding(notes) { @check_at_cell(notes, point, position, headings) }
   used = UsedCell {
     position,
     headings,
@@ -260,46 +259,6 @@ fn Chart.use_cell(self, take corner: Corner, point: Point) -> CellInUse fails Re
   }
 
   CellInUse { used, note_indexes }
-}
-
-// Interpolation takes a cell for the figure at its headings, so it has to be permitted there too.
-fn Chart.check_cell_itself(
-  self,
-  notes: [Frozen<Note>],
-  point: Point,
-  position: Position,
-  headings: [Text],
-) fails Refusal {
-  proved require @entered.is_inside(position), @are_marked_at(notes, position)
-  claim succeeds == @is_permitted_itself(point, position)
-  claim if @is_on_headings(point, position) and are_ruled_out(notes, point) { succeeds }
-  claim if fails refusal {
-    @is_forbidden_itself(notes, refusal, point, position, headings)
-  }
-
-  moved = @moved_to_cell(point, position)
-  prove every note in notes {
-    if @is_on_headings(point, position) and note.trigger.is_ruled_out(point) {
-      note.trigger.is_ruled_out(moved)
-    }
-  } by {
-    note.trigger.stays_ruled_out(point, moved)
-  }
-
-  check_not_forbidden(notes, moved, headings)
-}
-
-// The other axes keep their values, since there a cell stands for every value that's taken to it.
-fn Chart.moved_to_cell(self, point: Point, position: Position) -> Point {
-  proved require @entered.is_inside(position)
-  claim @is_moved_to_cell(result, point, position)
-
-  var moved = copy point
-  for at, axis in @entered.axes {
-    if axis.policy == :interpolated { moved[axis.input.name] = axis.numbers[position[at]] }
-  }
-
-  moved
 }
 
 fn weighted_sum(cells: [CellInUse]) -> Figure {
@@ -423,7 +382,7 @@ spec fn Chart.has_answer(self, point: Point) -> Bool {
       if @may_use(point, position) { @can_use(point, position) }
     })
     and (every note in @entered.general_notes { note.lets_through(point) })
-    and @is_permitted_if_aligned(point)
+    and @is_permitted_when_snapped(point)
     and @is_safe_to_extrapolate(point)
 }
 
@@ -437,29 +396,7 @@ spec fn Chart.can_use(self, point: Point, position: Position) -> Bool {
   @entered.cells.get(position) is some(cell)
     and cell.content is :printed(_)
     and (every note in @entered.notes_marked_on(cell, position) { note.lets_through(point) })
-    and @is_permitted_itself(point, position)
-}
-
-// At the cell's own headings, every note that could forbid it is ruled out.
-spec fn Chart.is_permitted_itself(self, point: Point, position: Position) -> Bool {
-  cell = @entered.cells.get(position) else return false
-  every moved: Point {
-    if @is_moved_to_cell(moved, point, position) {
-      cannot_forbid(@entered.notes_marked_on(cell, position), moved)
-    }
-  }
-}
-
-// `moved` is on the cell's heading of each interpolated axis, and is otherwise the same point.
-spec fn Chart.is_moved_to_cell(self, moved: Point, point: Point, position: [Size]) -> Bool {
-  @entered.is_inside(position)
-    and (every at, axis in @entered.axes {
-      if axis.policy == :interpolated { moved.get(axis.input.name) == axis.numbers[position[at]] }
-    })
-    and every name: Text {
-      moved.get(name) == point.get(name)
-        or any axis in @entered.axes { axis.policy == :interpolated and axis.input.name == name }
-    }
+    and @is_permitted_at_cell(point, position)
 }
 
 // The refusal names something that really is in this point's way.
@@ -469,7 +406,7 @@ spec fn Chart.explains(self, refusal: Refusal, point: Point) -> Bool {
       @may_use(point, position) and @is_stopped_by_cell(refusal, point, position)
     })
     or (any note in @entered.general_notes { note.explains(refusal, point, []) })
-    or @is_forbidden_if_aligned(refusal, point)
+    or @is_forbidden_when_snapped(refusal, point)
     or @is_stopped_extrapolating(refusal, point)
 }
 
@@ -491,20 +428,7 @@ spec fn Chart.is_stopped_by_cell(self, refusal: Refusal, point: Point, position:
   match cell.content {
     :blank(reason) => refusal is :blank(named, why) and named == headings and why == reason
     :printed(_) => (any note in notes { note.explains(refusal, point, headings) })
-      or @is_forbidden_itself(notes, refusal, point, position, headings)
-  }
-}
-
-spec fn Chart.is_forbidden_itself(
-  self,
-  notes: [Frozen<Note>],
-  refusal: Refusal,
-  point: Point,
-  position: Position,
-  headings: [Text],
-) -> Bool {
-  any moved: Point {
-    @is_moved_to_cell(moved, point, position) and is_forbidden_by(notes, refusal, moved, headings)
+      or @is_forbidden_at_cell(refusal, point, position)
   }
 }
 

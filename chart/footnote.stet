@@ -77,7 +77,8 @@ fn Change.new(effect: Effect, mark: Str, inputs: Map<Text, Input>) -> Change fai
 }
 
 // Applies the notes in order, and returns the figure with those that applied. `headings` names the
-// cell in a refusal, and is empty for general notes.
+// cell in a refusal, and is empty for general notes. A note that forbids refuses here, and
+// forbidding.stet tries it at other points too.
 pub fn apply_notes(
   notes: [Frozen<Note>],
   start: Figure,
@@ -120,26 +121,6 @@ pub fn apply_notes(
   (figure, used)
 }
 
-// Fails if one of the notes forbids the point, or might. Those that don't forbid are ignored.
-internal fn check_not_forbidden(notes: [Frozen<Note>], point: Point, headings: [Text])
-    fails Refusal {
-  claim succeeds == cannot_forbid(notes, point)
-  claim if fails refusal { is_forbidden_by(notes, refusal, point, headings) }
-
-  for note in notes {
-    if note.change is not :forbid { continue }
-    match note.trigger.verdict(point) {
-      :does_not_apply => {}
-      :depends_on(fact) => fail :missing_fact(fact, note.mark)
-      :applies => fail :forbidden(note.mark, note.text, headings)
-    }
-  }
-}
-
-internal fn has_forbidding(notes: [Frozen<Note>]) -> Bool {
-  notes.any(note => note.change is :forbid)
-}
-
 fn Note.applied_to(self, before: Figure, point: Point, headings: [Text]) -> UsedNote fails Refusal {
   var tally: Frozen<Tally>? = none
   after = match @change {
@@ -174,25 +155,6 @@ fn Operation.applied_to(self, figure: Figure, amount: Figure) -> Figure {
 pub spec fn Note.lets_through(self, point: Point) -> Bool {
   @trigger.is_ruled_out(point)
     or (@trigger.is_met(point) and @change is not :forbid and @change.lacks(point) is none)
-}
-
-// The point rules out each of the notes that forbids.
-pub spec fn cannot_forbid(notes: [Frozen<Note>], point: Point) -> Bool {
-  every note in notes {
-    if note.change is :forbid { note.trigger.is_ruled_out(point) }
-  }
-}
-
-// The refusal is from one of the notes that forbids, which applies or is in doubt.
-pub spec fn is_forbidden_by(
-  notes: [Frozen<Note>],
-  refusal: Refusal,
-  point: Point,
-  headings: [Text],
-) -> Bool {
-  any note in notes {
-    note.change is :forbid and note.explains(refusal, point, headings)
-  }
 }
 
 // The name that's counted, if the point has no value for it.

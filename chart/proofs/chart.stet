@@ -69,13 +69,13 @@ proof fn total_is_within(cells: [UsedCell], limit: Ratio, side: Int) {
   adds_within(weighted_total(rest), weights, exact(last.figure), exact(last.weight), limit, side)
 }
 
-proof fn Chart.aligning_keeps_cells(self, aligned: Point, point: Point) {
-  require @is_aligned(aligned, point)
-  claim every position: Position { @may_use(aligned, position) == @may_use(point, position) }
+proof fn Chart.snapping_keeps_cells(self, snapped: Point, point: Point) {
+  require @is_snapped(snapped, point)
+  claim every position: Position { @may_use(snapped, position) == @may_use(point, position) }
 
   prove every axis in @entered.axes {
     every heading: Size {
-      (aligned.get(axis.input.name) is some(value) and axis.may_use(heading, value))
+      (snapped.get(axis.input.name) is some(value) and axis.may_use(heading, value))
         == (point.get(axis.input.name) is some(value) and axis.may_use(heading, value))
     }
   } by {
@@ -83,21 +83,23 @@ proof fn Chart.aligning_keeps_cells(self, aligned: Point, point: Point) {
   }
 }
 
-// Aligned points differ only in the order of their names, so any one of them settles it.
-proof fn Chart.aligns_one_way(self, aligned: Point, point: Point) {
-  require @is_aligned(aligned, point)
-  claim @is_permitted_if_aligned(point) == @is_permitted(aligned)
+// Snapped points differ only in the order of their names, so any one of them settles it.
+proof fn Chart.snaps_one_way(self, snapped: Point, point: Point) {
+  require @is_snapped(snapped, point)
+  claim @is_permitted_when_snapped(point) == @passes_first_two_tries(snapped)
 
   prove every other: Point {
-    if @is_aligned(other, point) and @is_permitted(aligned) { @is_permitted(other) }
+    if @is_snapped(other, point) and @passes_first_two_tries(snapped) {
+      @passes_first_two_tries(other)
+    }
   } by {
-    @permits_alike(aligned, other)
+    @permits_alike(snapped, other)
   }
 }
 
 proof fn Chart.permits_alike(self, point: Point, other: Point) {
-  require @is_permitted(point), every name: Text { other.get(name) == point.get(name) }
-  claim @is_permitted(other)
+  require @passes_first_two_tries(point), every name: Text { other.get(name) == point.get(name) }
+  claim @passes_first_two_tries(other)
 }
 
 proof fn Chart.misses_no_other_heading(self, point: Point, position: Position) {
