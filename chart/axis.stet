@@ -275,10 +275,9 @@ internal fn Axis.is_past_an_end(self, value: Figure) -> Bool {
   value.compare(@lowest()) < 0 or value.compare(@highest()) > 0
 }
 
-// Whether the value is within the tolerance of the heading, without being on it.
-internal fn Axis.is_just_off(self, heading: Size, value: Figure) -> Bool {
+internal fn Axis.sees_near_miss_of(self, heading: Size, value: Figure) -> Bool {
   proved require heading < @numbers.size
-  claim result == (@is_near(heading, value) and not @is_on(heading, value))
+  claim result == @is_near_miss_of(heading, value)
 
   @tolerance is not none and value.compare(@numbers[heading]) != 0 and @tolerates(heading, value)
 }
@@ -419,6 +418,11 @@ spec fn Axis.is_near_any(self, value: Figure) -> Bool {
   any heading in 0..@numbers.size { @is_near(heading, value) }
 }
 
+// A near miss is within the tolerance of a heading, without being on it.
+internal spec fn Axis.is_near_miss_of(self, heading: Int, value: Figure) -> Bool {
+  @is_near(heading, value) and not @is_on(heading, value)
+}
+
 spec fn Axis.is_near_miss(self, value: Figure) -> Bool {
   @is_near_any(value) and not any heading in 0..@numbers.size { @is_on(heading, value) }
 }
@@ -445,17 +449,14 @@ internal spec fn Axis.weight_of(self, heading: Int, value: Figure) -> Ratio {
   whole(1)
 }
 
-internal spec fn Axis.extrapolates_to(self, value: Figure) -> Bool {
-  (@is_under(value) and extrapolates(@below)) or (@is_over(value) and extrapolates(@above))
-}
-
-// A near miss past such an end is read at its heading instead.
+// The value is past an end that extrapolates. A near miss there is read at its heading instead.
 internal spec fn Axis.is_extrapolated_at(self, value: Figure) -> Bool {
-  @extrapolates_to(value) and not @is_near_any(value)
+  ((@is_under(value) and extrapolates(@below)) or (@is_over(value) and extrapolates(@above)))
+    and not @is_near_any(value)
 }
 
 internal proof fn Axis.weighs_at_least_zero(self, heading: Int, value: Figure) {
-  require @may_use(heading, value), not @extrapolates_to(value)
+  require @may_use(heading, value), not @is_extrapolated_at(value)
   claim @weight_of(heading, value).top >= 0
 
   @is_near_only_a_neighbor(value)

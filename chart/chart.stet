@@ -128,12 +128,12 @@ fn Chart.read_at(self, point: Point) -> Reading fails Refusal {
     is_noted(point, @entered.general_notes, before_notes(result), result.notes, result.figure)
   }
 
-  // Unless an axis extrapolates, the cells never give more than the largest or less than the least.
-  claim if succeeds and not @extrapolates_to(point) {
+  // Unless an axis is extrapolated, the sum is between the least and the largest of the cells.
+  claim if succeeds and not @is_extrapolated(point) {
     is_between_cells(before_notes(result), result.cells)
   }
 
-  // If one does, a marked note only adds to, multiplies or replaces both of its cells alike.
+  // If one is, a marked note only adds to, multiplies or replaces both of its cells alike.
   claim if succeeds { @is_safe_to_extrapolate(point) }
 
   stops = @stops_at(point)
@@ -168,7 +168,7 @@ fn Chart.read_at(self, point: Point) -> Reading fails Refusal {
   spec listed = used_of(cells)
   prove listed.map(used => used.weight) == weights_of(around)
   total = weighted_sum(cells)
-  prove if not @extrapolates_to(point) { is_between_cells(total, listed) } by {
+  prove if not @is_extrapolated(point) { is_between_cells(total, listed) } by {
     prove every used in listed { used.weight.top() >= 0 } by {
       @weighs_at_least_zero(point, used.position)
       same_sign(exact(used.weight), @weight_of(point, used.position))
@@ -312,12 +312,6 @@ spec fn Chart.weight_of(self, point: Point, position: [Size]) -> Ratio {
 
 spec fn before_notes(reading: Reading) -> Figure {
   reading.notes.first()?.before else reading.figure
-}
-
-spec fn Chart.extrapolates_to(self, point: Point) -> Bool {
-  any axis in @entered.axes {
-    point.get(axis.input.name) is some(value) and axis.extrapolates_to(value)
-  }
 }
 
 spec fn is_between_cells(figure: Figure, cells: [UsedCell]) -> Bool {

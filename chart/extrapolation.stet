@@ -116,7 +116,7 @@ spec fn Chart.is_safe_to_extrapolate(self, point: Point) -> Bool {
 }
 
 spec fn Chart.is_safe_along(self, point: Point, along: Int) -> Bool {
-  not @is_extrapolated(point, along)
+  not @is_extrapolated_along(point, along)
     or every marked in @entered.marked_notes { not @is_in_the_way(marked, point, along) }
 }
 
@@ -127,7 +127,7 @@ spec fn Chart.is_stopped_extrapolating(self, refusal: Refusal, point: Point) -> 
   :extrapolated_through_note(name, mark, text) = refusal else return false
   any along, axis in @entered.axes {
     name == axis.input.name
-      and @is_extrapolated(point, along)
+      and @is_extrapolated_along(point, along)
       and (every earlier in 0..along { @is_safe_along(point, earlier) })
       and any index, marked in @entered.marked_notes {
         @is_first_in_the_way(index, point, along)
@@ -153,10 +153,14 @@ spec fn Chart.uses_two(self, point: Point, along: Int, lower: Int) -> Bool {
     }
 }
 
-spec fn Chart.is_extrapolated(self, point: Point, along: Int) -> Bool {
+spec fn Chart.is_extrapolated_along(self, point: Point, along: Int) -> Bool {
   @entered.axes.get(along) is some(axis)
     and point.get(axis.input.name) is some(value)
     and axis.is_extrapolated_at(value)
+}
+
+spec fn Chart.is_extrapolated(self, point: Point) -> Bool {
+  any along in 0..@entered.axes.size { @is_extrapolated_along(point, along) }
 }
 
 spec fn Chart.is_in_the_way(self, marked: MarkedNote, point: Point, along: Int) -> Bool {

@@ -209,7 +209,7 @@ fn Chart.snap_near_misses(self, point: Point, position: Position) -> Point? {
   var snapped: Point? = none
   for at, axis in @entered.axes {
     invariant every i in 0..at {
-      if just_misses(point, @entered.axes[i], position[i]) {
+      if has_near_miss_of(point, @entered.axes[i], position[i]) {
         (snapped else point).get(@entered.axes[i].input.name)
           == @entered.axes[i].numbers[position[i]]
       }
@@ -217,11 +217,12 @@ fn Chart.snap_near_misses(self, point: Point, position: Position) -> Point? {
 
     invariant every name: Text {
       (snapped else point).get(name) == point.get(name) or any i in 0..at {
-        @entered.axes[i].input.name == name and just_misses(point, @entered.axes[i], position[i])
+        @entered.axes[i].input.name == name
+          and has_near_miss_of(point, @entered.axes[i], position[i])
       }
     }
 
-    if not axis.is_just_off(position[at], point[axis.input.name]) { continue }
+    if not axis.sees_near_miss_of(position[at], point[axis.input.name]) { continue }
     var next = snapped.take() else copy point
     next[axis.input.name] = axis.numbers[position[at]]
     snapped = next
@@ -234,21 +235,19 @@ fn Chart.snap_near_misses(self, point: Point, position: Position) -> Point? {
 spec fn Chart.is_snapped(self, snapped: Point, point: Point) -> Bool {
   (every axis in @entered.axes {
     every heading, number in axis.numbers {
-      if just_misses(point, axis, heading) { snapped.get(axis.input.name) == number }
+      if has_near_miss_of(point, axis, heading) { snapped.get(axis.input.name) == number }
     }
   })
     and every name: Text {
       snapped.get(name) == point.get(name) or any axis in @entered.axes {
         axis.input.name == name
-          and any heading in 0..axis.numbers.size { just_misses(point, axis, heading) }
+          and any heading in 0..axis.numbers.size { has_near_miss_of(point, axis, heading) }
       }
     }
 }
 
-spec fn just_misses(point: Point, axis: Axis, heading: Int) -> Bool {
-  point.get(axis.input.name) is some(value)
-    and axis.is_near(heading, value)
-    and not axis.is_on(heading, value)
+spec fn has_near_miss_of(point: Point, axis: Axis, heading: Int) -> Bool {
+  point.get(axis.input.name) is some(value) and axis.is_near_miss_of(heading, value)
 }
 
 spec fn Chart.is_permitted_when_snapped(self, point: Point) -> Bool {

@@ -21,7 +21,7 @@ proof fn Chart.weighs_as_stops(self, point: Point, stops: [Stop], position: [Siz
 }
 
 proof fn Chart.weighs_at_least_zero(self, point: Point, position: [Size]) {
-  require not @extrapolates_to(point), position.size <= @entered.axes.size
+  require not @is_extrapolated(point), position.size <= @entered.axes.size
   require every at, heading in position {
     point.get(@entered.axes[at].input.name) is some(value)
       and @entered.axes[at].may_use(heading, value)
@@ -106,7 +106,7 @@ proof fn Chart.misses_no_other_heading(self, point: Point, position: Position) {
   require @may_use(point, position) or @is_on_headings(point, position)
   claim every at, axis in @entered.axes {
     every heading in 0..axis.numbers.size {
-      if just_misses(point, axis, heading) { heading == position[at] }
+      if has_near_miss_of(point, axis, heading) { heading == position[at] }
     }
   } by {
     if point.get(axis.input.name) is some(value) { axis.is_near_no_other(position[at], value) }
