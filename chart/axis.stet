@@ -404,6 +404,12 @@ internal spec fn Axis.explains(self, refusal: Refusal, value: Figure) -> Bool {
   }
 }
 
+// The refusal is `too_low` or `too_high` exactly when the value is past that end.
+spec fn Axis.blames_right_end(self, refusal: Refusal, value: Figure) -> Bool {
+  (refusal is :too_low(_, _, _)) == @is_under(value)
+    and (refusal is :too_high(_, _, _)) == @is_over(value)
+}
+
 internal spec fn Axis.is_on(self, heading: Int, value: Figure) -> Bool {
   0 <= heading < @numbers.size and @numbers[heading].equals(value)
 }
@@ -455,29 +461,16 @@ internal spec fn Axis.is_extrapolated_at(self, value: Figure) -> Bool {
     and not @is_near_any(value)
 }
 
-internal proof fn Axis.weighs_at_least_zero(self, heading: Int, value: Figure) {
-  require @may_use(heading, value), not @is_extrapolated_at(value)
-  claim @weight_of(heading, value).top >= 0
-
-  @is_near_only_a_neighbor(value)
-  prove every lower in 0..@numbers.size - 1 {
-    if @may_use(lower, value) and @may_use(lower + 1, value) { @is_in_gap(lower, value) }
-  }
-
-  // The value can be in the gap on either side of the heading.
-  if @is_in_gap(heading - 1, value) { @progress_is_a_share(heading - 1, value) }
-  if @is_in_gap(heading, value) { @progress_is_a_share(heading, value) }
-}
-
-proof fn Axis.progress_is_a_share(self, lower: Int, value: Figure) {
-  require @is_in_gap(lower, value)
-  claim 0 <= @progress(lower, value).top <= @progress(lower, value).bottom
-}
-
 internal spec fn Axis.weighs_as(self, stop: Stop, value: Figure) -> Bool {
   every heading: Size {
     if stop.draws_on(heading) { stop.weight_of(heading).equals(@weight_of(heading, value)) }
   }
+}
+
+// A stop between two headings has the very share that `along` gives, and not just an equal one.
+spec fn Axis.has_own_share(self, stop: Stop, value: Figure) -> Bool {
+  :between(lower, _) = stop else return true
+  lower + 1 < @numbers.size and stop == @along(lower, value)
 }
 
 // How far a value is along the way from one heading to the next.
@@ -548,17 +541,6 @@ spec fn is_rising(numbers: [Figure]) -> Bool {
 spec fn is_falling(numbers: [Figure]) -> Bool {
   every j in 0..numbers.size {
     every i in 0..j { numbers[j].is_below(numbers[i]) }
-  }
-}
-
-// A value that's past the last of some ordered numbers is past them all.
-proof fn follows_all(numbers: [Figure], value: Figure) {
-  claim if is_rising(numbers) and numbers.last() is some(last) and last.is_below(value) {
-    every number in numbers { number.is_below(value) }
-  }
-
-  claim if is_falling(numbers) and numbers.last() is some(last) and value.is_below(last) {
-    every number in numbers { value.is_below(number) }
   }
 }
 

@@ -1,4 +1,6 @@
 // The conditions under which a footnote applies.
+part proofs/condition
+
 import ./choices { Choices }
 import ./figure { Figure }
 import ./input { Input, Point, is_possible }
@@ -166,15 +168,6 @@ pub spec fn Trigger.waits_for(self, name: Str, point: Point) -> Bool {
   is_any_open = every check in @any { not check.is_true(point) }
   (any check in @all { check.name == name })
     or (is_any_open and any check in @any { check.name == name })
-}
-
-// Conditions look only at values, however they're written.
-pub proof fn Trigger.stays_ruled_out(self, point: Point, other: Point) {
-  claim if @is_ruled_out(point) and has_values_of(other, point) { @is_ruled_out(other) }
-}
-
-spec fn has_values_of(other: Point, point: Point) -> Bool {
-  every name, value in point { other.get(name) is some(same) and same.equals(value) }
 }
 
 internal spec fn Check.is_true(self, point: Point) -> Bool {

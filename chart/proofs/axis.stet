@@ -1,5 +1,35 @@
-// Lemmas for the claims on a tolerance and on extrapolation.
+// Lemmas for the claims on an axis.
 part of axis
+
+// A value that's past the last of some ordered numbers is past them all.
+proof fn follows_all(numbers: [Figure], value: Figure) {
+  claim if is_rising(numbers) and numbers.last() is some(last) and last.is_below(value) {
+    every number in numbers { number.is_below(value) }
+  }
+
+  claim if is_falling(numbers) and numbers.last() is some(last) and value.is_below(last) {
+    every number in numbers { value.is_below(number) }
+  }
+}
+
+internal proof fn Axis.weighs_at_least_zero(self, heading: Int, value: Figure) {
+  require @may_use(heading, value), not @is_extrapolated_at(value)
+  claim @weight_of(heading, value).top >= 0
+
+  @is_near_only_a_neighbor(value)
+  prove every lower in 0..@numbers.size - 1 {
+    if @may_use(lower, value) and @may_use(lower + 1, value) { @is_in_gap(lower, value) }
+  }
+
+  // The value can be in the gap on either side of the heading.
+  if @is_in_gap(heading - 1, value) { @progress_is_a_share(heading - 1, value) }
+  if @is_in_gap(heading, value) { @progress_is_a_share(heading, value) }
+}
+
+proof fn Axis.progress_is_a_share(self, lower: Int, value: Figure) {
+  require @is_in_gap(lower, value)
+  claim 0 <= @progress(lower, value).top <= @progress(lower, value).bottom
+}
 
 // No other heading is between a value and one that it's near, or is near it too.
 proof fn Axis.is_near_only_a_neighbor(self, value: Figure) {
@@ -128,16 +158,6 @@ proof fn compares_alike(a: Ratio, b: Ratio, x: Ratio, y: Ratio) {
   claim a.is_within(b, 1) == x.is_within(y, 1)
 
   if x.is_within(y, 1) { same_order(a, b, x, y, 1) }
-}
-
-spec fn Axis.has_own_share(self, stop: Stop, value: Figure) -> Bool {
-  :between(lower, _) = stop else return true
-  lower + 1 < @numbers.size and stop == @along(lower, value)
-}
-
-spec fn Axis.blames_right_end(self, refusal: Refusal, value: Figure) -> Bool {
-  (refusal is :too_low(_, _, _)) == @is_under(value)
-    and (refusal is :too_high(_, _, _)) == @is_over(value)
 }
 
 proof fn Axis.allows_alike(self, plain: Axis, value: Figure) {
