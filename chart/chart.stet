@@ -10,7 +10,7 @@ import ./grid { are_on_headings }
 import ./input { Point }
 import ./problems { Mistake, Refusal }
 import ./ratio { Ratio, equals_chain, exact, same_product, same_sum, sum_of, whole }
-import ./ratio { adds_within, same_order, same_sign }
+import ./ratio { Side, adds_within, same_order, same_sign }
 import ./reading { Reading, UsedCell }
 
 // A chart that has every one of its cells. It never changes.

@@ -195,7 +195,7 @@ pub proof fn Counter.never_falls(self, nearer: Figure, near: Tally, further: Fig
   @distance_keeps_order(nearer, further)
   dividing_keeps_order(@distance_of(nearer), @distance_of(further), exact(@step))
   @part.keeps_order(@steps_of(nearer), @steps_of(further))
-  same_order(exact(near.count), exact(far.count), @count_of(nearer), @count_of(further), 1)
+  same_order(exact(near.count), exact(far.count), @count_of(nearer), @count_of(further))
 }
 
 pub proof fn Counter.counts_whole_steps(self, value: Figure, tally: Tally, steps: Int) {

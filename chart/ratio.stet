@@ -31,9 +31,8 @@ pub spec fn Ratio.equals(self, other: Ratio) -> Bool {
   @bottom > 0 and other.bottom > 0 and @top * other.bottom == other.top * @bottom
 }
 
-// The side is 1 for "at most the limit", and -1 for "at least the limit".
-pub spec fn Ratio.is_within(self, limit: Ratio, side: Int) -> Bool {
-  @bottom > 0 and limit.bottom > 0 and side * @minus(limit).top <= 0
+pub spec fn Ratio.is_at_most(self, limit: Ratio) -> Bool {
+  @bottom > 0 and limit.bottom > 0 and @minus(limit).top <= 0
 }
 
 pub spec fn sum_of(figures: [Figure]) -> Ratio {

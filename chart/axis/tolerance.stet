@@ -50,7 +50,7 @@ spec fn suits(tolerance: Figure, numbers: [Figure]) -> Bool {
 spec fn is_under_half(tolerance: Figure, low: Figure, high: Figure) -> Bool {
   opaque
 
-  not exact(high).minus(exact(low)).is_within(whole(2).times(exact(tolerance)), 1)
+  not exact(high).minus(exact(low)).is_at_most(whole(2).times(exact(tolerance)))
 }
 
 internal spec fn Axis.is_near(self, heading: Int, value: Figure) -> Bool {
@@ -75,7 +75,7 @@ spec fn Axis.is_near_miss(self, value: Figure) -> Bool {
 spec fn is_close(value: Figure, number: Figure, tolerance: Figure) -> Bool {
   opaque
 
-  distance_between(value, number).is_within(exact(tolerance), 1)
+  distance_between(value, number).is_at_most(exact(tolerance))
 }
 
 spec fn distance_between(a: Figure, b: Figure) -> Ratio {
@@ -93,16 +93,16 @@ pub proof fn Axis.moves_no_further_than_its_tolerance(self, plain: Axis, value: 
     own is :on(heading)
       and @numbers.get(heading) is some(number)
       and @tolerance is some(tolerance)
-      and exact(number).minus(exact(value)).is_within(exact(tolerance), 1)
-      and exact(value).minus(exact(number)).is_within(exact(tolerance), 1)
+      and exact(number).minus(exact(value)).is_at_most(exact(tolerance))
+      and exact(value).minus(exact(number)).is_at_most(exact(tolerance))
   }
 
   if not @is_near_any(value) { @leaves_other_values_alone(plain, value) }
   tolerance = @tolerance else return
   prove every number in @numbers {
     if is_close(value, number, tolerance) {
-      exact(number).minus(exact(value)).is_within(exact(tolerance), 1)
-        and exact(value).minus(exact(number)).is_within(exact(tolerance), 1)
+      exact(number).minus(exact(value)).is_at_most(exact(tolerance))
+        and exact(value).minus(exact(number)).is_at_most(exact(tolerance))
     }
   } by {
     unfold is_close(value, number, tolerance)

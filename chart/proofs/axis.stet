@@ -155,9 +155,9 @@ proof fn doubling_decides(
 
 proof fn compares_alike(a: Ratio, b: Ratio, x: Ratio, y: Ratio) {
   require a.equals(x), b.equals(y)
-  claim a.is_within(b, 1) == x.is_within(y, 1)
+  claim a.is_at_most(b) == x.is_at_most(y)
 
-  if x.is_within(y, 1) { same_order(a, b, x, y, 1) }
+  if x.is_at_most(y) { same_order(a, b, x, y) }
 }
 
 proof fn Axis.allows_alike(self, plain: Axis, value: Figure) {

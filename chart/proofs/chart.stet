@@ -43,19 +43,23 @@ proof fn mean_is_between(mean: Figure, cells: [UsedCell]) {
 
   weights = sum_of(cells.map(cell => cell.weight))
   prove every limit: Figure {
-    every side in [1, -1] {
+    every side: Side {
       if (every cell in cells { exact(cell.figure).is_within(exact(limit), side) }) {
         exact(mean).is_within(exact(limit), side)
       }
     }
   } by {
     total_is_within(cells, exact(limit), side)
-    same_order(exact(mean), exact(limit), weighted_total(cells), exact(limit).times(weights), side)
+    (total, share) = (weighted_total(cells), exact(limit).times(weights))
+    match side {
+      :at_most => same_order(exact(mean), exact(limit), total, share)
+      :at_least => same_order(exact(limit), exact(mean), share, total)
+    }
   }
 }
 
-proof fn total_is_within(cells: [UsedCell], limit: Ratio, side: Int) {
-  require side == 1 or side == -1, limit.bottom > 0
+proof fn total_is_within(cells: [UsedCell], limit: Ratio, side: Side) {
+  require limit.bottom > 0
   require every cell in cells {
     cell.weight.top() >= 0 and exact(cell.figure).is_within(limit, side)
   }

@@ -20,8 +20,8 @@ proof fn PartStep.same_worth(self, a: Ratio, b: Ratio) {
 }
 
 proof fn PartStep.keeps_order(self, less: Ratio, more: Ratio) {
-  require less.is_within(more, 1)
-  claim @worth_of(less).is_within(@worth_of(more), 1)
+  require less.is_at_most(more)
+  claim @worth_of(less).is_at_most(@worth_of(more))
 
   if self is :whole_step { order_chain(less, more, @worth_of(more)) }
   if self is :nothing { order_chain(@worth_of(less), less, more) }
@@ -29,7 +29,7 @@ proof fn PartStep.keeps_order(self, less: Ratio, more: Ratio) {
 
 proof fn Counter.distance_keeps_order(self, nearer: Figure, further: Figure) {
   require not @side.is_past(nearer, further)
-  claim @distance_of(nearer).is_within(@distance_of(further), 1)
+  claim @distance_of(nearer).is_at_most(@distance_of(further))
 
   @side.excess_keeps_order(nearer, further, @threshold)
   end = @end else return
@@ -39,7 +39,7 @@ proof fn Counter.distance_keeps_order(self, nearer: Figure, further: Figure) {
 
 proof fn Side.excess_keeps_order(self, nearer: Figure, further: Figure, bound: Figure) {
   claim if not @is_past(nearer, further) {
-    @excess(nearer, bound).is_within(@excess(further, bound), 1)
+    @excess(nearer, bound).is_at_most(@excess(further, bound))
   }
 
   prove @excess(nearer, bound).minus(@excess(further, bound)).top
@@ -47,13 +47,13 @@ proof fn Side.excess_keeps_order(self, nearer: Figure, further: Figure, bound: F
 }
 
 proof fn dividing_keeps_order(less: Ratio, more: Ratio, divisor: Ratio) {
-  require less.is_within(more, 1), divisor.top > 0, divisor.bottom > 0
-  claim less.over(divisor).is_within(more.over(divisor), 1)
+  require less.is_at_most(more), divisor.top > 0, divisor.bottom > 0
+  claim less.over(divisor).is_at_most(more.over(divisor))
 }
 
 proof fn order_chain(a: Ratio, b: Ratio, c: Ratio) {
-  require a.is_within(b, 1), b.is_within(c, 1)
-  claim a.is_within(c, 1)
+  require a.is_at_most(b), b.is_at_most(c)
+  claim a.is_at_most(c)
 
   prove a.minus(c).top * b.bottom == a.minus(b).top * c.bottom + b.minus(c).top * a.bottom
 }

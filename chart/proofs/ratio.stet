@@ -46,9 +46,9 @@ pub proof fn same_quotient(a: Ratio, b: Ratio, x: Ratio, y: Ratio) {
   claim a.over(b).equals(x.over(y))
 }
 
-pub proof fn same_order(a: Ratio, b: Ratio, x: Ratio, y: Ratio, side: Int) {
-  require a.equals(x), b.equals(y), x.is_within(y, side), side == 1 or side == -1
-  claim a.is_within(b, side)
+pub proof fn same_order(a: Ratio, b: Ratio, x: Ratio, y: Ratio) {
+  require a.equals(x), b.equals(y), x.is_at_most(y)
+  claim a.is_at_most(b)
 
   same_difference(a, b, x, y)
 }
@@ -58,6 +58,16 @@ pub proof fn same_sign(a: Ratio, b: Ratio) {
   claim (a.top < 0) == (b.top < 0) and (a.top > 0) == (b.top > 0)
 }
 
+// Which side of a limit a ratio is on, so that one lemma can serve for both.
+pub type Side = at_most | at_least
+
+pub spec fn Ratio.is_within(self, limit: Ratio, side: Side) -> Bool {
+  match side {
+    :at_most => @is_at_most(limit)
+    :at_least => limit.is_at_most(self)
+  }
+}
+
 // Adding a figure that's within a limit keeps a weighted total within that limit's share.
 pub proof fn adds_within(
   total: Ratio,
@@ -65,9 +75,9 @@ pub proof fn adds_within(
   figure: Ratio,
   weight: Ratio,
   limit: Ratio,
-  side: Int,
+  side: Side,
 ) {
-  require side == 1 or side == -1, weight.top >= 0, weight.bottom > 0, weights.bottom > 0
+  require weight.top >= 0, weight.bottom > 0, weights.bottom > 0
   require total.is_within(limit.times(weights), side), figure.is_within(limit, side)
   claim total.plus(figure.times(weight)).is_within(limit.times(weights.plus(weight)), side)
 
@@ -76,5 +86,6 @@ pub proof fn adds_within(
   (first, second) =
     (figure.bottom * weight.bottom * weight.bottom, total.bottom * weights.bottom * weight.bottom)
   prove excess.top == earlier.top * first + added.top * second
-  prove side * added.top <= 0 and first > 0 and second > 0
+  prove first > 0 and second > 0
+  prove if side is :at_most { added.top <= 0 } else { added.top >= 0 }
 }
