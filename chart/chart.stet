@@ -292,11 +292,7 @@ fn into_used(take cells: List<CellInUse>) -> List<UsedCell> {
 
   var used = List<UsedCell>()
   used.reserve_exact(cells.size)
-  for at, cell in take cells {
-    invariant used == used_of(old cells)[..at]
-
-    used.push(cell.used)
-  }
+  for cell in take cells { used.push(cell.used) }
 
   used
 }

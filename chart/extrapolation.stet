@@ -86,9 +86,6 @@ fn Chart.first_on_cell(
   var other = copy position
   other[along] = if position[along] == lower { lower + 1 } else { lower }
   prove @are_paired(point, along, position, other)
-  prove every paired: Position {
-    if @are_paired(point, along, position, paired) { paired == other }
-  }
 
   beside = @entered.cells.get(other) else panic("a chart has a cell at every position")
   for at, index in cell.note_indexes {

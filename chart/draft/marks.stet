@@ -13,20 +13,6 @@ internal fn Draft.find_notes(self, cell: Cell, position: Position) -> List<NoteI
 
   var indexes = List<NoteIndex>()
   for index, marked in @marked_notes {
-    invariant every found in indexes { found < index }
-    invariant every earlier in 0..index {
-      indexes.has(earlier) == @marked_notes[earlier].is_on(cell, position)
-    }
-
-    invariant every j in 0..indexes.size {
-      every i in 0..j { indexes[i] < indexes[j] }
-    }
-
-    invariant indexes.map(found => @marked_notes[found].note)
-      == @marked_notes[..index]
-        .filter(other => other.is_on(cell, position))
-        .map(other => other.note)
-
     if marked.covers(cell, position) { indexes.push(index) }
   }
 

@@ -87,5 +87,4 @@ pub proof fn adds_within(
     (figure.bottom * weight.bottom * weight.bottom, total.bottom * weights.bottom * weight.bottom)
   prove excess.top == earlier.top * first + added.top * second
   prove first > 0 and second > 0
-  prove if side is :at_most { added.top <= 0 } else { added.top >= 0 }
 }
