@@ -1,5 +1,6 @@
-// A slow, plain reader of charts, written from SPEC.md and NOTES.md. It has its own fractions, and
-// calls nothing of the package's. It interpolates one axis at a time, and has no weights.
+// A slow, plain reader of charts, written from SPEC.md, README.md and NOTES.md. It has its own
+// fractions, and calls nothing of the package's. It interpolates one axis at a time, and has no
+// weights.
 import smallprint { Beyond, PartStep, Policy, Span }
 
 pub data Fraction { top: Int, bottom: Int = 1 }
